@@ -1,0 +1,100 @@
+// What a string of probes says about the water at a depth, and where it says nothing.
+
+// The water is cut into layers of 10 cm, and each is judged at its middle. Layer 0 is at the
+// surface, and the last one ends at 100 m.
+pub const layers_per_metre = 10
+pub const layer_count = 1000
+
+pub type Layer = Int where 0 <= it < layer_count
+
+// A depth in decimetres, which is also the number of layers above it.
+pub type Depth = Int where 0 <= it <= layer_count
+
+// The top probe speaks for one metre above it, and the bottom probe for one metre below.
+pub const reach = 10
+
+// Hundredths of a degree, or of a percentage point of oxygen saturation.
+pub type Reading = Int where -1000 <= it <= 25_000
+
+// A probe is dead during an hour in which it has no reading.
+pub data Probe { depth: Depth, reading: Reading? }
+
+// One hour of one kind of probe, from the top down.
+pub type Profile = List<Probe> where is_in_order(it)
+
+fn is_in_order(probes: [Probe]) -> Bool {
+  every i in 1..probes.size { probes[i - 1].depth < probes[i].depth }
+}
+
+// The exact fraction total / weight, so that no rounding can carry a value across a limit.
+pub data Estimate { total: Int, weight: Int }
+
+pub fn Estimate.is_at_most(self, limit: Reading) -> Bool { @total <= limit * @weight }
+
+pub fn Estimate.is_at_least(self, limit: Reading) -> Bool { @total >= limit * @weight }
+
+// Draws a straight line between the probes just above and below the layer. If either is dead the
+// answer is none, since a line across a dead probe could hide a warm or airless layer.
+pub fn estimate(profile: Profile, layer: Layer) -> Estimate? {
+  // Between two neighbours, the layer is known just when both are alive, and is on their line.
+  claim every i in 1..profile.size {
+    if profile[i - 1].depth <= layer < profile[i].depth {
+      result == between(profile[i - 1], profile[i], layer)
+    }
+  }
+
+  claim if profile.is_empty() { result is none }
+  claim if profile.first() is some(top) and layer < top.depth {
+    result == if top.depth - layer <= reach { alone(top) } else { none }
+  }
+
+  claim if profile.last() is some(bottom) and layer >= bottom.depth {
+    result == if layer - bottom.depth < reach { alone(bottom) } else { none }
+  }
+
+  if profile.is_empty() { return none }
+  below = profile.partition_point(probe => probe.depth <= layer)
+  if below == 0 {
+    if profile[0].depth - layer <= reach { alone(profile[0]) } else { none }
+  } else if below == profile.size {
+    if layer - profile[below - 1].depth < reach { alone(profile[below - 1]) } else { none }
+  } else {
+    between(profile[below - 1], profile[below], layer)
+  }
+}
+
+fn alone(probe: Probe) -> Estimate? { Estimate { total: try probe.reading, weight: 1 } }
+
+fn between(upper: Probe, lower: Probe, layer: Layer) -> Estimate? {
+  claim (result is none) == (upper.reading is none or lower.reading is none)
+
+  // A value is never invented beyond the two readings that it lies between.
+  claim if upper.depth <= layer < lower.depth and result is some(value) {
+    upper.reading is some(a)
+      and lower.reading is some(b)
+      and value.weight > 0
+      and value.is_at_least(min(a, b))
+      and value.is_at_most(max(a, b))
+  }
+
+  // The distances are in half layers, because they are measured from the layer's middle.
+  to_upper = 2 * (layer - upper.depth) + 1
+  to_lower = 2 * (lower.depth - layer) - 1
+  Estimate {
+    total: (try upper.reading) * to_lower + (try lower.reading) * to_upper,
+    weight: to_upper + to_lower,
+  }
+}
+
+// Whether the layer is anywhere between the neighbours of a dead probe.
+pub spec fn is_uncovered(profile: [Probe], layer: Int) -> Bool {
+  any i in 0..profile.size {
+    profile[i].reading is none
+      and (i == 0 or profile[i - 1].depth <= layer)
+      and (i == profile.size - 1 or layer < profile[i + 1].depth)
+  }
+}
+
+pub proof fn dead_probe_leaves_unknown(profile: Profile, layer: Layer) {
+  claim if is_uncovered(profile, layer) { estimate(profile, layer) is none }
+}

@@ -1,0 +1,98 @@
+// Which water is comfortable, in each hour.
+import ./probes { Depth, Estimate, Layer, Profile, Reading, estimate, is_uncovered, layer_count }
+
+pub data Hour { temperature: Profile, oxygen: Profile }
+
+// A value that is exactly on its limit is comfortable.
+pub data Limits { warmest: Reading, least_oxygen: Reading }
+
+// Where only one kind of probe is dead, the layer is still shown as unknown. But if the other kind
+// rules it out, it can't be room for the fish, whatever the dead one would have said.
+pub table Water    | label: Str                            | is_unknown: Bool {
+  comfortable      | "Comfortable"                         | false
+  warm             | "Too warm"                            | false
+  low_oxygen       | "Low oxygen"                          | false
+  warm_and_low     | "Too warm and low oxygen"             | false
+  unknown          | "Unknown"                             | true
+  unknown_but_warm | "Oxygen unknown, but too warm"        | true
+  unknown_but_low  | "Temperature unknown, but low oxygen" | true
+}
+
+type Check = met | missed | silent
+
+table combine(temperature: Check, oxygen: Check) -> Water {
+  :met    | :met    => :comfortable
+  :missed | :met    => :warm
+  :met    | :missed => :low_oxygen
+  :missed | :missed => :warm_and_low
+  :missed | :silent => :unknown_but_warm
+  :silent | :missed => :unknown_but_low
+  _       | _       => :unknown
+}
+
+fn check(value: Estimate?, is_met: fn(Estimate) -> Bool) -> Check {
+  known = value else return :silent
+  if is_met(known) { :met } else { :missed }
+}
+
+pub fn water_at(hour: Hour, limits: Limits, layer: Layer) -> Water {
+  spec heat = estimate(hour.temperature, layer)
+  spec air = estimate(hour.oxygen, layer)
+  spec is_too_warm = heat is some(t) and t.total > limits.warmest * t.weight
+  spec is_too_low = air is some(o) and o.total < limits.least_oxygen * o.weight
+
+  // Water is comfortable just when both limits are known to be met at this one depth.
+  claim result.is_unknown == (heat is none or air is none)
+  claim (result == :comfortable) == not (result.is_unknown or is_too_warm or is_too_low)
+  claim (result == :unknown) == (result.is_unknown and not is_too_warm and not is_too_low)
+  claim (result is :warm | :warm_and_low | :unknown_but_warm) == is_too_warm
+  claim (result is :low_oxygen | :warm_and_low | :unknown_but_low) == is_too_low
+
+  combine(
+    check(estimate(hour.temperature, layer), value => value.is_at_most(limits.warmest)),
+    check(estimate(hour.oxygen, layer), value => value.is_at_least(limits.least_oxygen)),
+  )
+}
+
+pub proof fn uncovered_water_is_unknown(hour: Hour, limits: Limits, layer: Layer) {
+  claim if is_uncovered(hour.temperature, layer) or is_uncovered(hour.oxygen, layer) {
+    water_at(hour, limits, layer).is_unknown
+  }
+
+  probes.dead_probe_leaves_unknown(hour.temperature, layer)
+  probes.dead_probe_leaves_unknown(hour.oxygen, layer)
+}
+
+// A run of layers that hold the same kind of water.
+pub data Band { top: Depth, bottom: Depth, water: Water } where top < bottom
+
+// One hour's water, as bands that go from the surface to 100 m with no gap and no overlap.
+pub type Column { pub readonly bands: List<Band> }
+  claim not @bands.is_empty() and @bands[0].top == 0
+  claim @bands[@bands.size - 1].bottom == layer_count
+  claim every i in 1..@bands.size { @bands[i - 1].bottom == @bands[i].top }
+
+pub fn Column.new(hour: Hour, limits: Limits) -> Column {
+  claim every band in result.bands {
+    every layer in band.top..band.bottom { band.water == water_at(hour, limits, layer) }
+  }
+
+  // Nothing is known below the probes' reach, so those layers needn't be tried one by one.
+  floor = max(end_of_reach(hour.temperature), end_of_reach(hour.oxygen))
+  var bands = List<Band>(), top: Depth = 0, water = water_at(hour, limits, 0)
+  for layer in 1..min(floor + 1, layer_count) {
+    here = water_at(hour, limits, layer)
+    if here == water { continue }
+    bands.push(Band { top, bottom: layer, water })
+    top = layer
+    water = here
+  }
+
+  bands.push(Band { top, bottom: layer_count, water })
+  Column { bands }
+}
+
+fn end_of_reach(profile: Profile) -> Int {
+  bottom = profile.last() else return 0
+  bottom.depth + probes.reach
+}

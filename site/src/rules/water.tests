@@ -1,0 +1,52 @@
+import ./probes { Probe }
+
+const usual = Limits { warmest: 1600, least_oxygen: 7000 }
+
+// Probes at 1, 5, 10 and 20 m, with readings in whole degrees or percent.
+fn profile(readings: [Int?]) -> Profile {
+  depths = [10, 50, 100, 200]
+  List.filled_by(4, i => Probe { depth: depths[i], reading: readings[i].map(n => n * 100) })
+}
+
+fn bands(temperature: [Int?], oxygen: [Int?]) -> List<Text> {
+  hour = Hour { temperature: profile(temperature), oxygen: profile(oxygen) }
+  Column(hour, usual).bands.map(band => "{band.top}-{band.bottom} {band.water.name}")
+}
+
+test "the comfortable layer lies between the warm water and the low oxygen" {
+  expect bands([19, 18, 14, 10], [100, 95, 80, 60])
+    == ["0-75 warm", "75-150 comfortable", "150-210 low_oxygen", "210-1000 unknown"]
+}
+
+test "cool water at one depth and good oxygen at another leave no comfortable water" {
+  expect bands([19, 18, 14, 10], [90, 70, 60, 50])
+    == ["0-50 warm", "50-75 warm_and_low", "75-210 low_oxygen", "210-1000 unknown"]
+}
+
+test "water that is exactly on both limits is comfortable" {
+  expect bands([16, 16, 16, 16], [70, 70, 70, 70]) == ["0-210 comfortable", "210-1000 unknown"]
+}
+
+test "a dead sensor leaves the water between its neighbours unknown" {
+  expect bands([12, 12, none, 12], [90, 90, none, 90])
+    == ["0-50 comfortable", "50-200 unknown", "200-210 comfortable", "210-1000 unknown"]
+}
+
+test "a live thermometer can rule out water whose oxygen is unknown" {
+  expect bands([19, 18, 14, 10], [100, none, 90, 90]) == [
+    "0-10 warm",
+    "10-75 unknown_but_warm",
+    "75-100 unknown",
+    "100-210 comfortable",
+    "210-1000 unknown",
+  ]
+}
+
+test "one probe speaks for a metre each way, and no probes say nothing" {
+  probe = Probe { depth: 50, reading: 1000 }
+  hour = Hour { temperature: [probe], oxygen: [Probe { ..probe, reading: 9000 }] }
+  expect Column(hour, usual).bands.filter(band => band.water == :comfortable)
+    == [Band { top: 40, bottom: 60, water: :comfortable }]
+  expect Column(Hour { temperature: [], oxygen: [] }, usual).bands
+    == [Band { top: 0, bottom: layer_count, water: :unknown }]
+}
