@@ -1,0 +1,73 @@
+// The net's shape, and how much water it holds at each depth.
+import ./probes { Depth, Layer, layer_count }
+
+// A circumference in metres, which is how pens are sold.
+pub type Ring = Int where 0 <= it <= 400
+
+// How much deeper a trial net is, in decimetres. It moves in half metres, up to 20 m.
+pub const extra_step = 5
+pub const most_extra = 200
+
+pub type Extra = Int where 0 <= it <= most_extra
+
+// A round net hangs straight down for `wall` layers, and then narrows for `taper` more, to a flat
+// bottom or a point.
+pub data Net { ring: Ring, wall: Depth, taper: Depth, bottom_ring: Ring }
+  where bottom_ring <= ring and wall + taper <= layer_count
+
+pub fn Net.depth(self) -> Depth { @wall + @taper }
+
+// A deeper net has a longer wall, with the same taper under it.
+pub fn Net.deepened(self, extra: Extra) -> Net {
+  require @depth() + extra <= layer_count
+
+  Net { ..self, wall: @wall + extra }
+}
+
+// The circumference at the middle of a layer, in millimetres.
+pub fn Net.millimetres_round(self, layer: Layer) -> Int {
+  claim 0 <= result <= @ring * 1000
+  claim if layer < @wall { result == @ring * 1000 }
+  claim if layer >= @depth() { result == 0 }
+
+  if layer < @wall { return @ring * 1000 }
+  if layer >= @depth() { return 0 }
+  half_layers_left = 2 * (@depth() - layer) - 1
+  @bottom_ring * 1000 + (@ring - @bottom_ring) * 500 * half_layers_left / @taper
+}
+
+// A circle's area is its circumference squared over 4π, and 355/113 is π to seven figures.
+pub fn Net.litres_in(self, layer: Layer) -> Int {
+  claim result >= 0
+  claim if layer >= @depth() { result == 0 }
+
+  round = @millimetres_round(layer)
+  round * round * 113 / (4 * 355 * 10_000)
+}
+
+pub proof fn deeper_net_is_no_narrower(net: Net, extra: Extra, layer: Layer) {
+  require net.depth() + extra <= layer_count
+  claim net.deepened(extra).litres_in(layer) >= net.litres_in(layer)
+}
+
+// A net with running totals of its volume, so that a band of water is measured by one subtraction.
+pub type Pen { pub readonly net: Net, litres_above: List<Size> }
+  claim @litres_above.size == layer_count + 1 and @litres_above[0] == 0
+  claim every layer in 0..layer_count {
+    @litres_above[layer + 1] == @litres_above[layer] + @net.litres_in(layer)
+  }
+
+pub fn Pen.new(net: Net) -> Pen {
+  var litres_above: List<Size> = [0]
+  for layer in 0..layer_count {
+    litres_above.push(litres_above[layer] + net.litres_in(layer))
+  }
+
+  Pen { net, litres_above }
+}
+
+pub fn Pen.litres_between(self, top: Depth, bottom: Depth) -> Int {
+  @litres_above[bottom] - @litres_above[top]
+}
+
+pub fn Pen.litres(self) -> Int { @litres_between(0, layer_count) }

@@ -1,0 +1,53 @@
+// How much room the fish had in an hour, and whether that was enough.
+import ./net { Pen }
+import ./water { Band, Column, Water }
+
+// Litres inside the net. `possible` is unknown water that may have been comfortable.
+pub data Room { comfortable: Int = 0, possible: Int = 0 }
+
+pub fn measure(column: Column, pen: Pen) -> Room {
+  Room {
+    comfortable: column.bands.sum(band => litres_in_band(:comfortable, band, pen)),
+    possible: column.bands.sum(band => litres_in_band(:unknown, band, pen)),
+  }
+}
+
+pub fn litres_in_band(kind: Water, band: Band, pen: Pen) -> Int {
+  if band.water == kind { pen.litres_between(band.top, band.bottom) } else { 0 }
+}
+
+// The fish's total weight, and the most that should share a cubic metre. A kilogram in a cubic
+// metre is a gram in a litre.
+pub data Stock { grams: Int, most_per_litre: Int } where grams > 0 and most_per_litre > 0
+
+// The least water in which the fish aren't crowded.
+pub fn Stock.litres_needed(self) -> Int { @grams.ceil_div(@most_per_litre) }
+
+pub table Verdict | label: Str {
+  roomy           | "Roomy"
+  crowded         | "Crowded"
+  undecided       | "Undecided"
+}
+
+pub fn judge(room: Room, stock: Stock) -> Verdict {
+  // The verdict is never a guess. It holds however much of the unknown water was comfortable.
+  claim every hidden in 0..=room.possible {
+    is_over = stock.grams > stock.most_per_litre * (room.comfortable + hidden)
+    (result != :roomy or not is_over) and (result != :crowded or is_over)
+  }
+
+  // An hour is undecided just when the unknown water could tip it either way.
+  claim (result == :undecided)
+    == (stock.most_per_litre * room.comfortable
+      < stock.grams
+      <= stock.most_per_litre * (room.comfortable + room.possible))
+
+  needed = stock.litres_needed()
+  if room.comfortable >= needed { return :roomy }
+  if room.comfortable + room.possible < needed { :crowded } else { :undecided }
+}
+
+// Kilograms in a cubic metre, or none if there's no water to share.
+pub fn Stock.density_in(self, litres: Int) -> F64? {
+  if litres <= 0 { none } else { F64(@grams) / F64(litres) }
+}
