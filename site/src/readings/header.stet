@@ -1,0 +1,123 @@
+// Working out what a file's columns hold from their names, in English or Norwegian.
+import ../rules/probes { Depth, layers_per_metre }
+
+pub table Quantity | label: Str {
+  temperature      | "temperature"
+  oxygen           | "oxygen"
+}
+
+// A column of readings. Its name gives its depth, unless the file has a column of depths.
+pub data Source { column: Size, quantity: Quantity, depth: Depth? }
+
+// `times` is one column, or else a date's and then a time's.
+pub data Header {
+  width: Size,
+  times: List<Size>,
+  is_utc: Bool,
+  depths: Size?,
+  sources: List<Source>,
+}
+
+// Why a file can't be used, as a sentence for the person who chose it.
+pub data Unusable { reason: Text }
+
+pub const oxygen_unit_advice = "This page needs oxygen as percent saturation, and not in mg/L."
+
+type Role = date | time | depth | reading(Quantity) | oxygen_by_weight | other
+
+const oxygen_words: List<Text> = ["oxygen", "oksygen", "o2", "o₂", "metning", "saturation"]
+
+fn role_of(name: Str) -> Role {
+  lower = name.lower_ascii()
+  if oxygen_words.any(word => lower.contains(word)) or first_word(lower) == "do" {
+    return if lower.contains("mg") { :oxygen_by_weight } else { :reading(:oxygen) }
+  }
+
+  if lower.contains("temp") { return :reading(:temperature) }
+  match first_word(lower) {
+    "depth" | "dybde" | "dyp" => :depth
+    "date" | "dato" => :date
+    "time" | "timestamp" | "datetime" | "tid" | "tidspunkt" | "klokkeslett" => :time
+    else => :other
+  }
+}
+
+const letters = ascii_set_where(c => c is 'a'..='z')
+
+fn first_word(name: Str) -> Str { name.first_bytes(name.bytes.skip(0, letters)) }
+
+// Reads a number that has a decimal point or a decimal comma.
+pub fn read_number(text: Str) -> F64? {
+  number = try text.trim().replace(",", ".").to_float()
+  if number.is_finite() { number } else { none }
+}
+
+// Reads metres, which some loggers write as negative, to the nearest decimetre.
+pub fn read_depth(text: Str) -> Depth? {
+  metres = try read_number(text.trim().strip_suffix("m") else text)
+  Depth.of(try (metres.abs() * F64(layers_per_metre)).round().to_int())
+}
+
+// Finds the depth in a name such as "Temp 2,5 m" or "o2_10m".
+fn depth_in(name: Str) -> Depth? {
+  bytes = name.lower_ascii().replace("o2", "oxygen").replace(" m", "m").into_bytes()
+  var from = 0
+  for at, byte in bytes {
+    if byte == 'm' and from < at and not letters.has(bytes.get(at + 1) else ' ') {
+      return read_depth(bytes[from..at].utf8_lossy())
+    }
+
+    is_in_number = byte.is_digit() or (from < at and byte is '.' | ',')
+    if not is_in_number { from = at + 1 }
+  }
+
+  none
+}
+
+// Returns none for a row that isn't a header, such as a logger's title line.
+pub fn read_header(names: [Text]) -> Header? {
+  roles = names.map(name => role_of(name.trim()))
+  times: List<Size> = [roles.find(:date), roles.find(:time)].filter_map(column => column)
+  if times.is_empty() or not roles.any(role => role is :reading(_) | :oxygen_by_weight) {
+    return none
+  }
+
+  depths = roles.find(:depth)
+  sources = find_sources(names, roles, has_depths: depths is not none)
+  for quantity in Quantity.all {
+    if sources.any(source => source.quantity == quantity) { continue }
+    fail Unusable { reason: why_missing(quantity, roles) }
+  }
+
+  is_utc = times.any(column => names[column].lower_ascii().contains("utc"))
+  Header { width: names.size, times, is_utc, depths, sources }
+}
+
+fn find_sources(names: [Text], roles: [Role], has_depths: Bool = false) -> List<Source> {
+  var sources = List<Source>()
+  for column, role in roles {
+    :reading(quantity) = role else continue
+    depth = depth_in(names[column])
+    if depth is none and not has_depths { continue }
+    if sources.first_where(other => other.quantity == quantity and other.depth == depth)
+        is some(twin) {
+      fail Unusable {
+        reason: "“{names[twin.column]}” and “{names[column]}” look like the same probe. Remove one.",
+      }
+    }
+
+    sources.push(Source { column, quantity, depth })
+  }
+
+  sources
+}
+
+fn why_missing(quantity: Quantity, roles: [Role]) -> Text {
+  if roles.has(:reading(quantity)) {
+    "It doesn't say how deep the {quantity.label} was measured. Add a column called depth."
+  } else if quantity == :oxygen and roles.has(:oxygen_by_weight) {
+    oxygen_unit_advice
+  } else {
+    "It has no column for {quantity.label}."
+  }
+}

@@ -1,0 +1,42 @@
+fn probes(names: [Text]) -> List<Text> {
+  found = read_header(names) else return []
+  found.sources.map(source => "{source.column} {source.quantity.name} {source.depth else -1}")
+}
+
+test "a file may have a row for each depth" {
+  expect read_header(["Tidspunkt", "Dybde (m)", "Temperatur (°C)", "Oksygenmetning (%)"])?.depths
+    == 1
+  expect probes(["time", "depth", "O2 mg/L", "DO %", "temp"]) == ["3 oxygen -1", "4 temperature -1"]
+}
+
+test "or a column for each probe" {
+  expect probes(["Dato", "Tid", "Air temp", "Temp 0,5 m", "o2_10m", "Temp. 12.5m (°C)", "O2 3 m"])
+    == ["3 temperature 5", "4 oxygen 100", "5 temperature 125", "6 oxygen 30"]
+  expect read_header(["Tid", "Dato", "temp 1m", "o2 1m"])?.times == [1, 0]
+}
+
+expect read_header(["Time (UTC)", "temp 1m", "o2 1m"])?.is_utc == true
+expect read_header(["Logger 7", "Temperature string"]) is none
+
+test "a header that can't be used says why" {
+  expect read_header(["time", "depth", "temp"]) fails Unusable {
+    reason: "It has no column for oxygen.",
+  }
+
+  expect read_header(["time", "depth", "temp", "Oxygen mg/l"]) fails Unusable {
+    reason: oxygen_unit_advice,
+  }
+
+  expect read_header(["time", "temp", "oxygen"]) fails Unusable {
+    reason: "It doesn't say how deep the temperature was measured. Add a column called depth.",
+  }
+
+  expect read_header(["time", "depth", "Air temp", "Sea temp", "oxygen"]) fails Unusable {
+    reason: "“Air temp” and “Sea temp” look like the same probe. Remove one.",
+  }
+}
+
+expect read_depth("-4,96") == 50
+expect read_depth("5 m") == 50
+expect read_depth("100.1") is none
+expect read_number("NaN") is none
