@@ -1,0 +1,152 @@
+// Reading a logger's CSV file into a season.
+import csv
+import ../rules/probes { Depth, Probe, Profile, Reading }
+import ../rules/water { Hour }
+import ./clock
+import ./header { Header, Quantity, Unusable, read_depth, read_header, read_number }
+import ./season { Season }
+
+const most_days = 400
+const most_probes = 80
+const most_title_lines = 30
+
+// No sea is this poor in oxygen all season, so such numbers are milligrams in a litre.
+const highest_by_weight = 2000
+
+// A season, and what had to be left out of it. `skipped_lines` are rows that couldn't be placed at
+// a time and a depth, and `bad_values` counts cells that held something other than a reading.
+pub data Loaded { season: Season, skipped_lines: List<Int> = [], bad_values: Int = 0 }
+
+pub fn load(text: Str) -> Loaded fails Unusable {
+  read_rows(text) catch csv.ParseError(problem) {
+    fail Unusable { reason: "It can't be read as CSV at line {problem.line}." }
+  }
+}
+
+fn read_rows(text: Str) -> Loaded {
+  separator = csv.guess_separator(text)
+  repaired = csv.repair(text, separator)
+  var reader = csv.reader(repaired, separator)
+  header = find_header(edit reader)
+  var log = Logbook {}, skipped_lines = List<Int>()
+  while reader.next() {
+    if reader.row.all(cell => cell.is_blank()) { continue }
+    if not log.add_row(reader.row, header) { skipped_lines.push(reader.line) }
+    if log.probes.size > most_probes {
+      fail Unusable {
+        reason: "It has over {most_probes} probes. Give each sensor one fixed depth.",
+      }
+    }
+  }
+
+  Loaded { season: log.season(), skipped_lines, bad_values: log.bad_values }
+}
+
+fn find_header(edit reader: csv.Reader) -> Header {
+  for _ in 0..=most_title_lines {
+    if not reader.next() { break }
+    if read_header(reader.row) is some(header) { return header }
+  }
+
+  fail Unusable {
+    reason: "It has no row of column names such as time, depth, temperature, oxygen.",
+  }
+}
+
+// Loggers write codes such as -999 for a failed probe, and a failed oxygen probe often says 0.
+fn read_reading(text: Str, quantity: Quantity) -> Reading? {
+  value = try read_number(text)
+  is_possible = if quantity == :temperature { -2.5 <= value <= 35.0 } else { 0.0 < value <= 250.0 }
+  if is_possible { Reading.of(try (value * 100.0).round().to_int()) } else { none }
+}
+
+data Sum { total: Int = 0, count: Int = 0 }
+
+// The mean, to the nearest hundredth.
+fn Sum.mean(self) -> Reading { (2 * @total + @count).floor_div(2 * @count) }
+
+// The rows so far. Each probe has the sum of its readings in each hour that it had any.
+data Logbook {
+  probes: Map<(Quantity, Depth), Map<Int, Sum>> = Map(),
+  hours: Set<Int> = Set(),
+  seen_once: Set<(Int, Depth?)> = Set(),
+  bad_values: Int = 0,
+}
+
+// Returns false if the row can't be placed. A row with cells to spare has been split in the wrong
+// places, as by a decimal comma, so none of its cells can be trusted.
+fn Logbook.add_row(edit self, row: [Text], header: Header) -> Bool {
+  if row[min(header.width, row.size)..].any(spare => not spare.is_blank()) { return false }
+  row_depth = header.depths.map(column => read_depth(cell(row, column))) else none
+  if header.depths is not none and row_depth is none { return false }
+  written = header.times.map(column => Text(cell(row, column))).join(" ")
+  stamp = clock.read(written, header.is_utc) else return false
+  hour = clock.hour_of(@moment_of(stamp, row_depth))
+  @hours.add(hour)
+  for source in header.sources {
+    depth = source.depth else row_depth else panic("a source has a depth of its own or its row's")
+    @add_cell(cell(row, source.column), source.quantity, depth, hour)
+  }
+
+  true
+}
+
+fn cell(row: [Text], column: Size) -> Str {
+  if column < row.size { row[column].trim() } else { "" }
+}
+
+// Of two rows with the same doubled time, the one that comes second is after the clocks went back.
+fn Logbook.moment_of(edit self, stamp: clock.Stamp, depth: Depth?) -> Moment {
+  match stamp {
+    :once(moment) => moment
+    :twice(first, second) => if @seen_once.add((first.ms(), depth)) { first } else { second }
+  }
+}
+
+fn Logbook.add_cell(edit self, text: Str, quantity: Quantity, depth: Depth, hour: Int) {
+  // A probe is listed even if it never reads, or the line would be drawn across it.
+  edit sums = @probes.get_or_insert((quantity, depth), Map())
+  if read_reading(text, quantity) is some(reading) {
+    edit sum = sums.get_or_insert(hour, Sum {})
+    sum.total += reading
+    sum.count += 1
+  } else if not text.is_empty() {
+    @bad_values += 1
+  }
+}
+
+fn Logbook.season(self) -> Season {
+  numbers = @hours.keys()
+  (some(first), some(last)) = (numbers.min(), numbers.max())
+    else fail Unusable { reason: "It has no row with a depth and a time such as 2026-07-14 13:00." }
+
+  if last - first >= most_days * 24 {
+    dates = "{clock.format("%-d %b %Y", first)} to {clock.format("%-d %b %Y", last)}"
+    fail Unusable { reason: "It runs from {dates}, and the most is {most_days} days." }
+  }
+
+  keys = @probes.keys().sorted_by(((_, depth)) => depth)
+  hours = List.filled_by(last - first + 1, index => Hour {
+    temperature: @profile(keys, :temperature, first + index),
+    oxygen: @profile(keys, :oxygen, first + index),
+  })
+
+  if is_oxygen_by_weight(hours) { fail Unusable { reason: header.oxygen_unit_advice } }
+  Season { first_hour: first, hours }
+}
+
+fn Logbook.profile(self, keys: [(Quantity, Depth)], quantity: Quantity, hour: Int) -> Profile {
+  var found = List<Probe>()
+  for key in keys {
+    if key.0 == quantity and @probes.get(key) is some(sums) {
+      found.push(Probe { depth: key.1, reading: sums.get(hour)?.mean() })
+    }
+  }
+
+  found
+}
+
+fn is_oxygen_by_weight(hours: [Hour]) -> Bool {
+  highest = hours.filter_map(hour => hour.oxygen.filter_map(probe => probe.reading).max()).max()
+  highest is some(value) and value <= highest_by_weight
+}

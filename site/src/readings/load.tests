@@ -1,0 +1,81 @@
+// Each hour's probes, as "depth:reading", with the temperatures first.
+fn shown(text: Str) -> List<Text> {
+  load(text).season.hours.map(hour => {
+    (hour.temperature + hour.oxygen).map(probe => "{probe.depth}:{probe.reading else -1}").join(" ")
+  })
+}
+
+fn refusal(text: Str) -> Text {
+  _ = load(text) catch problem { return problem.reason }
+  "none"
+}
+
+test "rows may come in any order, and an hour without any is still an hour" {
+  text = """
+    time,depth,temperature,oxygen
+    2026-07-01 12:00,5,14.25,88
+    2026-07-01 10:00,1,17,101.5
+    2026-07-01 10:00,5,13,
+    """
+
+  expect shown(text)
+    == ["10:1700 50:1300 10:10150 50:-1", "10:-1 50:-1 10:-1 50:-1", "10:-1 50:1425 10:-1 50:8800"]
+  expect load(text).season.format("%F %H:%M", 0) == "2026-07-01 10:00"
+}
+
+test "a Norwegian export is read, and the readings in one hour are averaged" {
+  text = """
+    \u{feff}Merd 7;;;;
+    Dato;Klokkeslett;Temp 1 m;Temp 5 m;Oksygen 3 m
+    01.07.2026;10:00;17,0;12,5;90
+    01.07.2026;10:30;18,0;-999;95
+    ;;;;
+    """
+
+  expect shown(text) == ["10:1750 50:1250 30:9250"]
+  expect load(text).bad_values == 1 and load(text).skipped_lines.is_empty()
+}
+
+test "a probe that never gives a reading is dead, and not absent" {
+  text = "time,temp 1m,temp 5m,temp 9m,o2 1m,o2 5m\n2026-07-01 10:00,12,NaN,85,90,0"
+  expect shown(text) == ["10:1200 50:-1 90:-1 10:9000 50:-1"]
+}
+
+test "the hour that is repeated in October counts twice, and March's missing one not at all" {
+  head = "time,depth,temp,o2\n"
+  autumn = ["01:00,1,1,90", "02:00,1,2,90", "02:00,1,3,90", "03:00,1,4,90"]
+  expect shown(head + autumn.map(row => "2026-10-25 {row}\n").join(""))
+    == ["10:100 10:9000", "10:200 10:9000", "10:300 10:9000", "10:400 10:9000"]
+  expect shown(head + "2026-03-29 01:00,1,5,90\n2026-03-29 03:00,1,6,90").size == 2
+}
+
+test "rows that can't be placed are left out, and their lines are named" {
+  text = """
+    time,depth,temp,o2
+    2026-07-01 10:00,1,12,90
+    yesterday,1,12,90
+    2026-07-01 10:00,deep,12,90
+    2026-07-01 10:00,1,12,5,90
+    """
+
+  expect shown(text) == ["10:1200 10:9000"]
+  expect load(text).skipped_lines == [3, 4, 5]
+}
+
+test "a file that can't be used says why" {
+  head = "time,depth,temp,o2\n"
+  expect refusal("") == "It has no row of column names such as time, depth, temperature, oxygen."
+  expect refusal(head) == "It has no row with a depth and a time such as 2026-07-14 13:00."
+  expect refusal(head + "\"2026") == "It can't be read as CSV at line 2."
+  expect refusal(head + "2026-07-01 10:00,1,12,8.4") == header.oxygen_unit_advice
+  expect refusal(head + "1970-01-01 10:00,1,12,90\n2026-07-01 10:00,1,12,90")
+    == "It runs from 1 Jan 1970 to 1 Jul 2026, and the most is 400 days."
+  expect refusal(head + List.filled_by(41, i => "2026-07-01 10:00,{i},12,90\n").join(""))
+    == "It has over 80 probes. Give each sensor one fixed depth."
+}
+
+test "no text makes the reader panic" (cells: List<Text>, year: u16) {
+  _ = refusal(cells.join(","))
+  _ = refusal("time,depth,temp,o2\n{year.zero_pad(4)}-12-31 23:00,{cells.join(",")}")
+  _ = refusal("time,temp 1m,o2 1m\n{year.zero_pad(4)}-01-01T00:00+14,{cells.join(",")}")
+}
