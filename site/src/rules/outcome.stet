@@ -1,0 +1,19 @@
+// A whole season in one net.
+import ./net { Pen }
+import ./room { Room, Stock, Verdict, judge, measure }
+import ./water { Column }
+
+// Each list has one entry for each hour.
+pub data Outcome { rooms: List<Room>, verdicts: List<Verdict> } where rooms.size == verdicts.size
+
+pub fn Outcome.new(columns: [Column], pen: Pen, stock: Stock) -> Outcome {
+  claim result.rooms.size == columns.size
+  claim every hour, column in columns {
+    result.rooms[hour] == measure(column, pen)
+      and result.verdicts[hour] == judge(result.rooms[hour], stock)
+  }
+
+  rooms = columns.map(column => measure(column, pen))
+  verdicts = rooms.map(each => judge(each, stock))
+  Outcome { rooms, verdicts }
+}

@@ -1,0 +1,74 @@
+// What the farm manager enters, in the units that they enter it in.
+import json { Json }
+import ./rules/net { Net }
+import ./rules/probes { layer_count }
+import ./rules/room { Stock }
+import ./rules/water { Limits }
+
+pub type Tenths = Decimal(1)
+pub type Hundredths = Decimal(2)
+
+pub type Celsius = Tenths where 5 <= it <= 25, "Enter 5 to 25 °C."
+pub type Saturation = Int where 30 <= it <= 110, "Enter a whole number from 30 to 110."
+pub type FishCount = Int where 1 <= it <= 5_000_000, "Enter 1 to 5,000,000 fish."
+pub type Kilograms = Hundredths where 0.01 <= it <= 20, "Enter 0.01 to 20 kg."
+pub type Density = Int where 1 <= it <= 200, "Enter a whole number from 1 to 200."
+pub type TopRing = Int where 10 <= it <= 400, "Enter 10 to 400 whole metres."
+pub type BottomRing = Int where 0 <= it <= 400, "Enter 0 to 400 whole metres."
+pub type Metres = Tenths where 0 <= it <= 80, "Enter 0 to 80 m."
+
+// Each field is in its own range, but together they may still not describe a net.
+pub data Draft {
+  warmest: Celsius = 16.0,
+  least_oxygen: Saturation = 70,
+  fish: FishCount = 150_000,
+  weight: Kilograms = 3.0,
+  most_density: Density = 25,
+  ring: TopRing = 160,
+  wall: Metres = 12.0,
+  taper: Metres = 12.0,
+  bottom_ring: BottomRing = 20,
+}
+
+Draft is Json
+
+pub type Settings = Draft where it.problem() is none
+
+// There has to be space under the net for the deepest trial.
+const deepest_net = layer_count - net.most_extra
+
+pub fn Draft.problem(self) -> Text? {
+  depth = @wall.units + @taper.units
+  if @bottom_ring > @ring { return "The bottom can't be wider than the top ring." }
+  if depth < 10 or depth > deepest_net { return "The wall and the taper must add up to 1 to 80 m." }
+  none
+}
+
+pub fn limits_of(settings: Settings) -> Limits {
+  Limits { warmest: settings.warmest.units * 10, least_oxygen: settings.least_oxygen * 100 }
+}
+
+pub fn stock_of(settings: Settings) -> Stock {
+  Stock { grams: settings.fish * settings.weight.units * 10, most_per_litre: settings.most_density }
+}
+
+pub fn net_of(settings: Settings) -> Net {
+  claim result.depth() + net.most_extra <= layer_count
+
+  Net {
+    ring: settings.ring,
+    wall: settings.wall.units,
+    taper: settings.taper.units,
+    bottom_ring: settings.bottom_ring,
+  }
+}
+
+expect limits_of(Draft { warmest: 16.5 }) == Limits { warmest: 1650, least_oxygen: 7000 }
+
+expect stock_of(Draft { fish: 1000, weight: 2.45 })
+  == Stock { grams: 2_450_000, most_per_litre: 25 }
+
+expect net_of(Draft { wall: 7.5 }) == Net { ring: 160, wall: 75, taper: 120, bottom_ring: 20 }
+expect Draft { bottom_ring: 161 }.problem() is not none
+expect Draft { wall: 0.4, taper: 0.5 }.problem() is not none
+expect Draft { wall: 40.0, taper: 40.1 }.problem() is not none
