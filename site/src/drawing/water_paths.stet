@@ -1,0 +1,46 @@
+// The season's water as SVG paths, in which x is in hours and y is in layers.
+import ../rules/water { Column, Water }
+
+pub fn rectangle(x: Int, y: Int, width: Int, height: Int) -> Text {
+  "M{x} {y}h{width}v{height}h-{width}z"
+}
+
+// The picture is painted in coats over a comfortable background. An unknown layer that the other
+// probe rules out gets that probe's colour first, and the hatching goes over it.
+pub type Coat = warm | low | both | blank | hatch
+
+pub table is_in_coat(coat: Coat, water: Water) -> Bool {
+  :warm  | :warm or :unknown_but_warm      => true
+  :low   | :low_oxygen or :unknown_but_low => true
+  :both  | :warm_and_low                   => true
+  :blank | :unknown                        => true
+  :hatch | :unknown or :unknown_but_warm or :unknown_but_low => true
+  _      | _                               => false
+}
+
+// One coat, down to `floor`. Neighbouring hours that would be painted alike share their rectangles.
+pub fn coat_path(coat: Coat, columns: [Column], floor: Int) -> Text {
+  painted = columns.map(column => stretches(coat, column, floor))
+  var path = "", from = 0
+  for hour, here in painted {
+    if painted.get(hour + 1) == here { continue }
+    for (top, bottom) in here {
+      path.add(rectangle(from, top, hour + 1 - from, bottom - top))
+    }
+
+    from = hour + 1
+  }
+
+  path
+}
+
+fn stretches(coat: Coat, column: Column, floor: Int) -> List<(Int, Int)> {
+  var found = List<(Int, Int)>()
+  for band in column.bands {
+    if band.top < floor and is_in_coat(coat, band.water) {
+      found.push((band.top, min(band.bottom, floor)))
+    }
+  }
+
+  found
+}

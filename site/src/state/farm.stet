@@ -1,0 +1,26 @@
+// The readings and the settings, and what follows from them in the net as it is.
+import storage
+import ../readings/clock
+import ../readings/sample
+import ../rules/net { Pen }
+import ../rules/outcome { Outcome }
+import ../rules/squeezes
+import ../rules/water { Column }
+import ../settings { Draft, Settings, limits_of, net_of, stock_of }
+
+pub var season = sample.summer()
+
+live saved = storage.slot<Settings>("settings", Draft {})
+
+pub live entered: Settings = @saved.value
+pub live limits = limits_of(@entered)
+pub live stock = stock_of(@entered)
+pub live shape = net_of(@entered)
+pub live pen = Pen(@shape)
+
+pub live calendar =
+  List.filled_by(@season.hours.size, hour => clock.local(@season.first_hour + hour))
+
+pub live columns = @season.hours.map(hour => Column(hour, @limits))
+pub live outcome = Outcome(@columns, @pen, @stock)
+pub live ranked = squeezes.ranked(@outcome.verdicts)

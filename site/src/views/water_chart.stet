@@ -1,0 +1,57 @@
+// The water by depth and time.
+import ../drawing/water_paths { Coat, coat_path }
+import ../state/farm
+import ../state/focus
+import ./depth_scale
+
+pub view WaterChart() {
+  live view_box = "{focus.viewport.from} 0 {focus.viewport.width} {depth_scale.floor}"
+
+  <div class="plot water" style.height="{depth_scale.height}px">
+    <svg
+      viewBox={@view_box}
+      preserveAspectRatio="none"
+      role="img"
+      aria-label="Water by depth and time"
+    >
+      <Hatch
+        id="water-hatch"
+        across={focus.viewport.width / 800.0}
+        down={1.0 / depth_scale.pixels_per_layer}
+      />
+      for coat in Coat.all { <CoatOfPaint coat={coat}/> }
+    </svg>
+    <div class="outside" style.top="{depth_scale.pixels(farm.shape.depth())}px"></div>
+  </div>
+}
+
+view CoatOfPaint(coat: Coat) {
+  live path = coat_path(coat, farm.columns, depth_scale.floor)
+
+  <path class="coat-{coat.name}" d={@path}/>
+}
+
+// Stripes that stay the same size on the screen, where a pixel is `across` by `down` units.
+pub view Hatch(id: HtmlName, across: F64, down: F64) {
+  <defs>
+    <pattern
+      id={id}
+      width="7"
+      height="7"
+      patternUnits="userSpaceOnUse"
+      patternTransform="scale({across} {down})"
+    >
+      <path class="stripe" d="M0 7L7 0M-1 1L1 -1M6 8L8 6"/>
+    </pattern>
+  </defs>
+}
+
+pub view Legend() {
+  <ul class="legend" aria-label="Key">
+    <li><i class="swatch comfortable"></i>"Comfortable"</li>
+    <li><i class="swatch warm"></i>"Above {farm.entered.warmest} °C"</li>
+    <li><i class="swatch low"></i>"Oxygen below {farm.entered.least_oxygen}%"</li>
+    <li><i class="swatch both"></i>"Both"</li>
+    <li><i class="swatch undecided"></i>"Unknown"</li>
+  </ul>
+}
