@@ -23,6 +23,10 @@
 .top h1 { display: flex; align-items: center; gap: 10px; margin-inline-end: auto; font-size: 1.3rem }
 .top h1 svg { color: var(--primary-text) }
 
+.provenance { display: grid; margin: 0; font-size: .85rem; line-height: 1.3; text-align: end; overflow-wrap: anywhere }
+.provenance span { color: var(--muted-foreground) }
+.notice { display: flex; align-items: center; justify-content: space-between; margin-block: 0 12px; overflow-wrap: anywhere }
+
 /* The key */
 
 .legend { display: flex; flex-wrap: wrap; gap: 2px 16px; margin: 0; padding: 0; list-style: none; font-size: .85rem }

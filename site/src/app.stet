@@ -1,13 +1,13 @@
-import icons { Icon }
+import uploads
 import ./views/season_view { SeasonView }
+import ./views/top_bar { Notices, TopBar }
 
 view Page() {
-  <div class="app">
-    <header class="top">
-      <h1><Icon name={icons.fish}/>"Room in the Pen"</h1>
-    </header>
+  <uploads.DropZone class="app" on.files={top_bar.open_first(value)}>
+    <TopBar/>
+    <Notices/>
     <main>
       <SeasonView/>
     </main>
-  </div>
+  </uploads.DropZone>
 }

@@ -2,6 +2,7 @@
 import storage
 import ../readings/clock
 import ../readings/sample
+import ../readings/season { Season }
 import ../rules/net { Pen }
 import ../rules/outcome { Outcome }
 import ../rules/squeezes
@@ -24,3 +25,5 @@ pub live calendar =
 pub live columns = @season.hours.map(hour => Column(hour, @limits))
 pub live outcome = Outcome(@columns, @pen, @stock)
 pub live ranked = squeezes.ranked(@outcome.verdicts)
+
+pub fn set_season(loaded: Season) { @season = loaded }

@@ -1,0 +1,51 @@
+import test_tabs { css, open_tab, role }
+import ../helpers { drop_file, logger_file, text_of, two_days }
+
+with test_tabs
+
+test "a dropped file is shown, and is still there after a reload" {
+  tab = open_tab("/")
+  expect text_of(tab, ".provenance > *")
+    == "An invented sample | 1 Jun – 30 Sep 2026 · 11 sensors, 1 m to 36 m"
+  drop_file(tab, "pen 7.csv", logger_file(two_days))
+  tab.reload()
+  expect text_of(tab, ".provenance > *")
+    == "pen 7.csv | 1 Jul – 2 Jul 2026 · 5 sensors, 0 m to 16 m"
+  tab.click("Back to the sample")
+  tab.reload()
+  expect text_of(tab, ".provenance strong") == "An invented sample"
+}
+
+test "a file that can't be used says why, and replaces nothing" {
+  tab = open_tab("/")
+  drop_file(tab, "good.csv", logger_file("..w"))
+  drop_file(tab, "bad.csv", "time,depth,temp\n")
+  expect text_of(tab, ".notice span") == "bad.csv wasn't loaded. It has no column for oxygen."
+  tab.click("Dismiss")
+  expect tab.count(css(".notice")) == 0
+  tab.reload()
+  expect text_of(tab, ".provenance strong") == "good.csv"
+}
+
+test "what was left out of a file is reported, until another is loaded" {
+  tab = open_tab("/")
+  latin_1 = concat(["tid;dybde;temp ", [u8(0xb0)], "C;o2\n1.7.2026 10:00;1;-999;90\nslutt;;;\n"])
+  drop_file(tab, "messy.csv", latin_1)
+  expect text_of(tab, ".notice")
+    == "Left out 1 row with no clear time, depth or columns, starting at line 3. "
+      + "Treated 1 impossible value as missing."
+  drop_file(tab, "clean.csv", logger_file("."))
+  expect tab.count(css(".notice")) == 0
+}
+
+test "a file that can't be kept is still shown, and an older one doesn't come back" {
+  tab = open_tab("/")
+  drop_file(tab, "old.csv", logger_file(".."))
+  tab.set_storage_full(true)
+  drop_file(tab, "new.csv", logger_file("ww"))
+  expect text_of(tab, ".provenance strong") == "new.csv"
+  expect text_of(tab, ".notice")
+    == "This browser couldn't keep the file, so load it again next time."
+  tab.reload()
+  expect text_of(tab, ".provenance strong") == "An invented sample"
+}
