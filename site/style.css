@@ -27,6 +27,30 @@
 .provenance span { color: var(--muted-foreground) }
 .notice { display: flex; align-items: center; justify-content: space-between; margin-block: 0 12px; overflow-wrap: anywhere }
 
+main { display: grid; grid-template-columns: 232px minmax(0, 1fr); gap: 16px 24px; align-items: start }
+main > * { grid-column: 2 }
+main h2 { margin: 0; font-family: var(--font-heading); font-size: 1.2rem }
+
+.headline { grid-column: 1 / -1; padding-block: 4px }
+.headline h2 { font-size: clamp(1.4rem, 2.5vw, 2.1rem); line-height: 1.2; font-weight: 600 }
+.headline em { color: var(--crowded); font-style: normal }
+.headline p { margin: 4px 0 0; color: var(--muted-foreground) }
+
+.panel { padding: 14px 16px; border: 1px solid var(--border); border-radius: 12px; background: var(--card) }
+
+/* The settings */
+
+.settings { grid-column: 1; grid-row: 2 / span 3; display: grid; gap: 20px }
+.settings section { display: grid; gap: 8px; align-content: start }
+.settings h2 { padding-bottom: 4px; border-bottom: 1px solid var(--border); font-size: 1.05rem }
+.settings label > .input { grid-area: 1 / 2 }
+.settings label { display: grid; grid-template-columns: 1fr 124px; align-items: center; gap: 8px; font-size: .88rem; font-weight: 400; line-height: 1.2 }
+.settings .input input { width: 100%; min-width: 0; text-align: end; font-variant-numeric: tabular-nums }
+.settings .unit { flex: none; color: var(--muted-foreground); font-size: .8rem }
+.settings .input:has(:invalid) { border-color: var(--crowded) }
+.settings [type=range] { width: 100%; margin: 0 }
+.settings p { margin: 0; font-size: .82rem }
+
 /* The key */
 
 .legend { display: flex; flex-wrap: wrap; gap: 2px 16px; margin: 0; padding: 0; list-style: none; font-size: .85rem }
@@ -59,3 +83,9 @@
 .axis span { position: absolute; right: 0; translate: 0 -50% }
 .time-axis { position: relative; height: 24px; overflow: hidden }
 .time-axis span { position: absolute; padding: 4px 0 0 4px; line-height: 1.2; border-left: 1px solid var(--input) }
+
+@media (max-width: 1140px) {
+  main { grid-template-columns: minmax(0, 1fr) }
+  main > * { grid-column: 1 }
+  .settings { grid-row: auto; grid-template-columns: repeat(auto-fit, minmax(220px, 1fr)) }
+}

@@ -1,5 +1,7 @@
 import uploads
+import ./views/headline { Headline }
 import ./views/season_view { SeasonView }
+import ./views/settings_panel { SettingsPanel }
 import ./views/top_bar { Notices, TopBar }
 
 view Page() {
@@ -7,7 +9,9 @@ view Page() {
     <TopBar/>
     <Notices/>
     <main>
+      <Headline/>
       <SeasonView/>
+      <SettingsPanel/>
     </main>
   </uploads.DropZone>
 }

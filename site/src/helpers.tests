@@ -60,3 +60,8 @@ pub fn text_of(tab: BrowserTab, selector: Str) -> Text { tab.texts(css(selector)
 pub fn path_of(tab: BrowserTab, selector: Str) -> Text {
   tab.attribute(css(selector), "d") else panic("it has no path")
 }
+
+pub fn fill_in(tab: BrowserTab, label: Str, text: Str) {
+  tab.type(label, text)
+  tab.press_in(label, "enter")
+}

@@ -11,6 +11,19 @@ pub fn hours(count: Int) -> Text {
   "{count.with_commas()} {if count == 1 { "hour" } else { "hours" }}"
 }
 
+// A length of time in days and hours.
+pub fn duration(count: Int) -> Text {
+  if count < 48 { return hours(count) }
+  if count % 24 == 0 { "{count / 24} days" } else { "{count / 24} days {hours(count % 24)}" }
+}
+
+pub fn cubic_metres(litres: Int) -> Text { "{((litres + 500) / 1000).with_commas()} m³" }
+
+pub fn density(kilograms: F64?) -> Text {
+  known = kilograms else return "no room"
+  if known < 999.95 { "{known.to_fixed(1)} kg/m³" } else { "over 1,000 kg/m³" }
+}
+
 pub fn moment(season: Season, hour: Int) -> Text { season.format("%-d %b %H:%M", hour) }
 
 pub fn dates(season: Season) -> Text {
@@ -22,3 +35,5 @@ pub fn dates(season: Season) -> Text {
 
 expect metres(240) == "24 m" and metres(5) == "0.5 m"
 expect hours(1) == "1 hour" and hours(2928) == "2,928 hours"
+expect [47, 48, 73].map(duration) == ["47 hours", "2 days", "3 days 1 hour"]
+expect [some(24.96), some(1e6), none].map(density) == ["25.0 kg/m³", "over 1,000 kg/m³", "no room"]

@@ -27,3 +27,10 @@ pub live outcome = Outcome(@columns, @pen, @stock)
 pub live ranked = squeezes.ranked(@outcome.verdicts)
 
 pub fn set_season(loaded: Season) { @season = loaded }
+
+// Returns what's wrong with the draft, in which case nothing changes.
+pub fn enter(draft: Draft) -> Text? {
+  if draft.problem() is some(problem) { return problem }
+  @saved.set(draft)
+  none
+}

@@ -6,7 +6,7 @@ import ./depth_scale { DepthAxis }
 import ./water_chart { Legend, WaterChart }
 
 pub view SeasonView() {
-  <section class="season" aria-label="The season">
+  <section class="season panel" aria-label="The season">
     <Legend/>
     <div class="charts">
       <DepthAxis/>
