@@ -86,6 +86,50 @@ fn between(upper: Probe, lower: Probe, layer: Layer) -> Estimate? {
   }
 }
 
+// Where the line that `layer` is on ends, at the next probe or at an edge of the probes' reach.
+pub fn end_of_line(profile: Profile, layer: Layer) -> Depth {
+  claim result > layer
+
+  if profile.is_empty() { return layer_count }
+  below = profile.partition_point(probe => probe.depth <= layer)
+  if below == 0 and layer < profile[0].depth - reach { return profile[0].depth - reach }
+  if below < profile.size { return profile[below].depth }
+  end_of_reach = profile[below - 1].depth + reach
+  if layer < end_of_reach { min(end_of_reach, layer_count) } else { layer_count }
+}
+
+// On one line, a layer between two others is known if they are, and on their side of any limit.
+pub proof fn crosses_once(profile: Profile, limit: Reading, a: Layer, b: Layer, c: Layer) {
+  require a <= b <= c < end_of_line(profile, a)
+
+  spec (upper, middle, lower) = (estimate(profile, a), estimate(profile, b), estimate(profile, c))
+  claim (upper is none) == (middle is none) and (middle is none) == (lower is none)
+  claim if upper is some(u) and middle is some(m) and lower is some(l) {
+    (u.is_at_most(limit) != l.is_at_most(limit) or m.is_at_most(limit) == u.is_at_most(limit))
+      and (u.is_at_least(limit) != l.is_at_least(limit)
+        or m.is_at_least(limit) == u.is_at_least(limit))
+  }
+
+  below = profile.partition_point(probe => probe.depth <= a)
+  if 0 < below < profile.size {
+    (above, under) = (profile[below - 1], profile[below])
+    prove upper == between(above, under, a)
+    prove middle == between(above, under, b)
+    prove lower == between(above, under, c)
+    line_is_straight(above, under, a, b, c)
+  }
+}
+
+proof fn line_is_straight(above: Probe, under: Probe, a: Layer, b: Layer, c: Layer) {
+  require above.depth <= a <= b <= c < under.depth
+  claim if between(above, under, a) is some(u)
+      and between(above, under, b) is some(m)
+      and between(above, under, c) is some(l) {
+    u.weight == m.weight == l.weight
+      and (u.total <= m.total <= l.total or u.total >= m.total >= l.total)
+  }
+}
+
 // Whether the layer is anywhere between the neighbours of a dead probe.
 pub spec fn is_uncovered(profile: [Probe], layer: Int) -> Bool {
   any i in 0..profile.size {

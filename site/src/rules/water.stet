@@ -1,5 +1,8 @@
 // Which water is comfortable, in each hour.
-import ./probes { Depth, Estimate, Layer, Profile, Reading, estimate, is_uncovered, layer_count }
+import ./probes {
+  Depth, Estimate, Layer, Profile, Reading, crosses_once, end_of_line, estimate, is_uncovered,
+  layer_count,
+}
 
 pub data Hour { temperature: Profile, oxygen: Profile }
 
@@ -77,22 +80,36 @@ pub fn Column.new(hour: Hour, limits: Limits) -> Column {
     every layer in band.top..band.bottom { band.water == water_at(hour, limits, layer) }
   }
 
-  // Nothing is known below the probes' reach, so those layers needn't be tried one by one.
-  floor = max(end_of_reach(hour.temperature), end_of_reach(hour.oxygen))
   var bands = List<Band>(), top: Depth = 0, water = water_at(hour, limits, 0)
-  for layer in 1..min(floor + 1, layer_count) {
+  var layer = end_of_run(hour, limits, 0, water)
+  while layer < layer_count {
     here = water_at(hour, limits, layer)
-    if here == water { continue }
-    bands.push(Band { top, bottom: layer, water })
-    top = layer
-    water = here
+    if here != water {
+      bands.push(Band { top, bottom: layer, water })
+      top = layer
+      water = here
+    }
+
+    layer = end_of_run(hour, limits, layer, here)
   }
 
   bands.push(Band { top, bottom: layer_count, water })
   Column { bands }
 }
 
-fn end_of_reach(profile: Profile) -> Int {
-  bottom = profile.last() else return 0
-  bottom.depth + probes.reach
+// Skips layers that hold the same water as `top`, so that a slider can redraw a season as it moves.
+// Between probes, each value follows a straight line, and crosses its limit at most once. So if two
+// layers there are alike, so is every layer between them.
+fn end_of_run(hour: Hour, limits: Limits, top: Layer, water: Water) -> Depth {
+  proved require water == water_at(hour, limits, top)
+  claim result > top and every layer in top..result { water_at(hour, limits, layer) == water }
+
+  var end = min(end_of_line(hour.temperature, top), end_of_line(hour.oxygen, top))
+  while water_at(hour, limits, end - 1) != water { end = top + (end - top) / 2 }
+  prove every layer in top..end { water_at(hour, limits, layer) == water } by {
+    crosses_once(hour.temperature, limits.warmest, top, layer, end - 1)
+    crosses_once(hour.oxygen, limits.least_oxygen, top, layer, end - 1)
+  }
+
+  end
 }
