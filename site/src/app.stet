@@ -1,4 +1,5 @@
 import uploads
+import ./state/source
 import ./views/headline { Headline }
 import ./views/season_view { SeasonView }
 import ./views/settings_panel { SettingsPanel }
@@ -6,12 +7,14 @@ import ./views/top_bar { Notices, TopBar }
 
 view Page() {
   <uploads.DropZone class="app" on.files={top_bar.open_first(value)}>
-    <TopBar/>
-    <Notices/>
-    <main>
-      <Headline/>
-      <SeasonView/>
-      <SettingsPanel/>
-    </main>
+    if source.is_ready {
+      <TopBar/>
+      <Notices/>
+      <main>
+        <Headline/>
+        <SeasonView/>
+        <SettingsPanel/>
+      </main>
+    }
   </uploads.DropZone>
 }

@@ -13,6 +13,9 @@ pub var file_name: Text? = none
 pub var warnings: List<Text> = []
 pub var refusal: Text? = none
 
+// Nothing is drawn until storage has answered, or the sample would flash before a kept file.
+pub var is_ready = false
+
 pub type Request = restore | open(File) | use_sample
 
 task restore_last_file { change(:restore) }
@@ -22,7 +25,10 @@ pub action change(request: Request) {
   queue if running
 
   match request {
-    :restore => if await Storage.get_file(storage_key) is :found(file) { _ = await open(file) }
+    :restore => {
+      if await Storage.get_file(storage_key) is :found(file) { _ = await open(file) }
+      @is_ready = true
+    }
     :open(file) => if await open(file) { await keep(file) }
     :use_sample => {
       show(sample.summer(), none, [])
