@@ -65,7 +65,7 @@ main h2 { margin: 0; font-family: var(--font-heading); font-size: 1.2rem }
 
 /* The charts */
 
-.charts { position: relative; padding-inline-start: 44px }
+.charts { position: relative; margin-top: 14px; padding-inline-start: 44px }
 .plots { position: relative; user-select: none }
 .plot { position: relative }
 .plot > svg { display: block; width: 100%; height: 100%; will-change: transform }
@@ -77,6 +77,22 @@ main h2 { margin: 0; font-family: var(--font-heading); font-size: 1.2rem }
 .coat-hatch { fill: url(#water-hatch) }
 .stripe { stroke: var(--stripe); stroke-width: 1 }
 .outside { position: absolute; inset-inline: 0; bottom: 0; background: color-mix(in srgb, var(--background) 52%, transparent) }
+
+.strip { height: 12px; margin-top: 4px }
+path.roomy { fill: var(--comfortable) }
+path.crowded { fill: var(--crowded) }
+
+.caption { display: flex; flex-wrap: wrap; justify-content: space-between; gap: 0 12px; margin: 6px 0 2px; font-size: .8rem; font-weight: 600 }
+.limit-key { color: var(--muted-foreground); font-weight: 400 }
+.limit-key::before { content: ""; display: inline-block; width: 18px; margin-inline-end: 6px; border-top: 1px dashed; vertical-align: middle }
+.curves { border-bottom: 1px solid var(--input) }
+.limit { position: absolute; inset-inline: 0; border-top: 1px dashed var(--foreground); opacity: .6 }
+#volume .known { fill: var(--comfortable) }
+#volume .doubt { fill: url(#volume-hatch) }
+#crowding .known { fill: url(#over-limit) }
+#crowding .doubt { fill: url(#crowding-hatch) }
+.over { stop-color: var(--crowded) }
+.under { stop-color: light-dark(#b4c4cf, #46596a) }
 
 .axis, .time-axis { color: var(--muted-foreground); font-size: .75rem; font-variant-numeric: tabular-nums; white-space: nowrap }
 .axis { position: absolute; top: 0; left: 0; width: 38px }

@@ -5,6 +5,8 @@ import ./water { Band, Column, Water }
 // Litres inside the net. `possible` is unknown water that may have been comfortable.
 pub data Room { comfortable: Int = 0, possible: Int = 0 }
 
+pub fn Room.at_most(self) -> Int { @comfortable + @possible }
+
 pub fn measure(column: Column, pen: Pen) -> Room {
   Room {
     comfortable: column.bands.sum(band => litres_in_band(:comfortable, band, pen)),
@@ -44,7 +46,7 @@ pub fn judge(room: Room, stock: Stock) -> Verdict {
 
   needed = stock.litres_needed()
   if room.comfortable >= needed { return :roomy }
-  if room.comfortable + room.possible < needed { :crowded } else { :undecided }
+  if room.at_most() < needed { :crowded } else { :undecided }
 }
 
 // Kilograms in a cubic metre, or none if there's no water to share.

@@ -2,6 +2,7 @@
 import ../drawing/ticks { ticks }
 import ../state/farm
 import ../state/focus
+import ./curve_charts { CrowdingChart, VerdictStrip, VolumeChart }
 import ./depth_scale { DepthAxis }
 import ./water_chart { Legend, WaterChart }
 
@@ -12,7 +13,15 @@ pub view SeasonView() {
       <DepthAxis/>
       <div class="plots">
         <WaterChart/>
+        <VerdictStrip
+          id="verdicts"
+          verdicts={farm.outcome.verdicts}
+          from={focus.viewport.from}
+          width={focus.viewport.width}
+        />
         <TimeAxis/>
+        <VolumeChart/>
+        <CrowdingChart/>
       </div>
     </div>
   </section>

@@ -14,11 +14,7 @@ pub view WaterChart() {
       role="img"
       aria-label="Water by depth and time"
     >
-      <Hatch
-        id="water-hatch"
-        across={focus.viewport.width / 800.0}
-        down={1.0 / depth_scale.pixels_per_layer}
-      />
+      <Hatch id="water-hatch" down={1.0 / depth_scale.pixels_per_layer}/>
       for coat in Coat.all { <CoatOfPaint coat={coat}/> }
     </svg>
     <div class="outside" style.top="{depth_scale.pixels(farm.shape.depth())}px"></div>
@@ -31,15 +27,18 @@ view CoatOfPaint(coat: Coat) {
   <path class="coat-{coat.name}" d={@path}/>
 }
 
-// Stripes that stay the same size on the screen, where a pixel is `across` by `down` units.
-pub view Hatch(id: HtmlName, across: F64, down: F64) {
+// Stripes that keep their size at any zoom, in a chart where a pixel is `down` units high.
+pub view Hatch(id: HtmlName, down: F64) {
+  // They only lean a little more or less in a chart that isn't this wide.
+  live across = focus.viewport.width / 700.0
+
   <defs>
     <pattern
       id={id}
       width="7"
       height="7"
       patternUnits="userSpaceOnUse"
-      patternTransform="scale({across} {down})"
+      patternTransform="scale({@across} {down})"
     >
       <path class="stripe" d="M0 7L7 0M-1 1L1 -1M6 8L8 6"/>
     </pattern>

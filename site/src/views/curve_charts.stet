@@ -1,0 +1,74 @@
+// Volume, crowding and the verdict, hour by hour. Hatching is what unknown water leaves in doubt.
+import ../drawing/curves { crowding_height, crowding_range, full_height, staircase, volume_height }
+import ../rules/room { Verdict }
+import ../state/farm
+import ../state/focus
+import ../words
+import ./water_chart { Hatch }
+
+const chart_pixels = 68.0
+
+pub view VolumeChart() {
+  live most = max(farm.pen.litres(), farm.stock.litres_needed()) * 5 / 4
+  live known = staircase(farm.outcome.rooms, room => volume_height(room.comfortable, @most))
+  live at_most = staircase(farm.outcome.rooms, room => volume_height(room.at_most(), @most))
+
+  <Curves
+    id="volume"
+    title="Comfortable water in the net"
+    limit={volume_height(farm.stock.litres_needed(), @most)}
+    limit_label="needs {words.cubic_metres(farm.stock.litres_needed())}"
+  >
+    <path class="doubt" d={@at_most}/>
+    <path class="known" d={@known}/>
+  </Curves>
+}
+
+pub view CrowdingChart() {
+  live at_least = staircase(farm.outcome.rooms, room => crowding_height(room.at_most(), farm.stock))
+  live at_most =
+    staircase(farm.outcome.rooms, room => crowding_height(room.comfortable, farm.stock))
+
+  <Curves
+    id="crowding"
+    title="Crowding, shown up to {farm.stock.most_per_litre * crowding_range} kg/m³"
+    limit={full_height / crowding_range}
+    limit_label="limit {farm.stock.most_per_litre} kg/m³"
+  >
+    <linearGradient id="over-limit" gradientUnits="userSpaceOnUse" x2="0" y2={full_height}>
+      <stop class="over" offset={1.0 - 1.0 / F64(crowding_range)}/>
+      <stop class="under" offset={1.0 - 1.0 / F64(crowding_range)}/>
+    </linearGradient>
+    <path class="doubt" d={@at_most}/>
+    <path class="known" d={@at_least}/>
+  </Curves>
+}
+
+view Curves(id: HtmlName, title: Str, limit: Int, limit_label: Str, children: view()) {
+  <p class="caption">{title} <span class="limit-key">{limit_label}</span></p>
+  <div class="plot curves" id={id} style.height="{chart_pixels}px">
+    <svg
+      viewBox="{focus.viewport.from} 0 {focus.viewport.width} {full_height}"
+      preserveAspectRatio="none"
+      role="img"
+      aria-label={title}
+    >
+      <Hatch id="{id}-hatch" down={F64(full_height) / chart_pixels}/>
+      children()
+    </svg>
+    <div class="limit" style.bottom="{F64(100 * limit) / F64(full_height)}%"></div>
+  </div>
+}
+
+// The strip is hatched underneath, which shows wherever an hour is undecided.
+pub view VerdictStrip(verdicts: [Verdict], from: F64, width: F64, ...div) {
+  live roomy = curves.verdict_path(verdicts, :roomy)
+  live crowded = curves.verdict_path(verdicts, :crowded)
+
+  <div class="plot strip undecided" ...>
+    <svg viewBox="{from} 0 {width} 1" preserveAspectRatio="none" aria-hidden="true">
+      <path class="roomy" d={@roomy}/>
+      <path class="crowded" d={@crowded}/>
+    </svg>
+  </div>
+}
