@@ -66,7 +66,7 @@ main h2 { margin: 0; font-family: var(--font-heading); font-size: 1.2rem }
 /* The charts */
 
 .charts { position: relative; margin-top: 14px; padding-inline-start: 44px }
-.plots { position: relative; user-select: none }
+.plots { position: relative; user-select: none; touch-action: pan-y }
 .plot { position: relative }
 .plot > svg { display: block; width: 100%; height: 100%; will-change: transform }
 .water { background: var(--comfortable) }
@@ -93,6 +93,13 @@ path.crowded { fill: var(--crowded) }
 #crowding .doubt { fill: url(#crowding-hatch) }
 .over { stop-color: var(--crowded) }
 .under { stop-color: light-dark(#b4c4cf, #46596a) }
+
+.navigator { display: flex; align-items: center; gap: 8px; margin-top: 12px }
+.navigator > :last-child { position: static; display: flex; flex-direction: row }
+.overview { flex: 1; min-width: 0 }
+.minimap { position: relative; margin-inline: 16px; cursor: grab; touch-action: none }
+.minimap .strip { height: 14px; margin: 0 }
+.frame { position: absolute; inset-block: -2px; min-width: 4px; border: 2px solid var(--foreground); border-radius: 3px }
 
 .axis, .time-axis { color: var(--muted-foreground); font-size: .75rem; font-variant-numeric: tabular-nums; white-space: nowrap }
 .axis { position: absolute; top: 0; left: 0; width: 38px }

@@ -65,3 +65,15 @@ pub fn fill_in(tab: BrowserTab, label: Str, text: Str) {
   tab.type(label, text)
   tab.press_in(label, "enter")
 }
+
+// The first hour in view, and how many hours are.
+pub fn in_view(tab: BrowserTab) -> (Int, Int) {
+  view_box = tab.attribute(css(".water > svg"), "viewBox") else panic("the chart has a viewBox")
+  numbers = view_box.split(' ').list().filter_map(word => word.to_float()?.round()).filter_map(number => number.to_int())
+  (numbers[0], numbers[2])
+}
+
+// How far across the timeline the middle of an hour is, while all of `two_days` is in view.
+pub fn x_of(tab: BrowserTab, hour: Int) -> F64 {
+  tab.bounding_box(css("#timeline")).width * (F64(hour) + 0.5) / 48.0
+}

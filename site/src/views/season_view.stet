@@ -1,9 +1,12 @@
 // The season's charts, one above another on the same time axis.
+import extra/zoomable/buttons
 import ../drawing/ticks { ticks }
 import ../state/farm
 import ../state/focus
 import ./curve_charts { CrowdingChart, VerdictStrip, VolumeChart }
 import ./depth_scale { DepthAxis }
+import ./overview { Overview }
+import ./timeline { Timeline }
 import ./water_chart { Legend, WaterChart }
 
 pub view SeasonView() {
@@ -11,7 +14,7 @@ pub view SeasonView() {
     <Legend/>
     <div class="charts">
       <DepthAxis/>
-      <div class="plots">
+      <Timeline>
         <WaterChart/>
         <VerdictStrip
           id="verdicts"
@@ -22,6 +25,10 @@ pub view SeasonView() {
         <TimeAxis/>
         <VolumeChart/>
         <CrowdingChart/>
+      </Timeline>
+      <div class="navigator">
+        <Overview/>
+        <buttons.Buttons can_zoom_in={focus.viewport.can_zoom_in()} can_zoom_out={focus.viewport.can_zoom_out()} on.zoom={focus.zoom(value)}/>
       </div>
     </div>
   </section>

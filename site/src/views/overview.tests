@@ -1,0 +1,48 @@
+import test_tabs { css }
+import ../helpers { drop_file, in_view, logger_file, open_small_farm, text_of, x_of }
+
+with test_tabs
+
+test "the buttons, the keys and the slider zoom, and the axis follows" {
+  tab = open_small_farm()
+  tab.click("Zoom in")
+  expect in_view(tab) == (12, 24)
+  expect text_of(tab, ".time-axis span")
+    == "12:00 | 15:00 | 18:00 | 21:00 | 2 Jul | 03:00 | 06:00 | 09:00"
+  expect tab.value("Start of the view") == "12" and tab.value("End of the view") == "36"
+  tab.type("Start of the view", "3")
+  expect in_view(tab) == (3, 33)
+  tab.press_in("Timeline", "0")
+  expect in_view(tab) == (0, 48)
+  tab.press_in("Timeline", "+")
+  tab.click("Show all")
+  expect in_view(tab) == (0, 48)
+}
+
+test "the overview and a sideways wheel move the view, and a new file starts it over" {
+  tab = open_small_farm()
+  tab.click("Zoom in")
+  tab.point_at(css(".minimap"), 2.0, 5.0)
+  tab.pointer_down()
+  tab.pointer_up()
+  tab.point_at(css(".minimap"), 400.0, 5.0)
+  expect in_view(tab) == (0, 24)
+  tab.scroll_by(css(".water"), tab.bounding_box(css("#timeline")).width / 4.0, 0.0)
+  expect in_view(tab) == (6, 24)
+  drop_file(tab, "short.csv", logger_file("..w"))
+  expect in_view(tab) == (0, 3)
+}
+
+test "a pinch zooms about the fingers" {
+  tab = open_small_farm()
+  timeline = css("#timeline")
+  tab.finger_down(timeline, x_of(tab, 18), 50.0)
+  tab.finger_down(timeline, x_of(tab, 29), 50.0, finger: 2)
+  tab.finger_move(timeline, x_of(tab, 15), 50.0)
+  tab.finger_move(timeline, x_of(tab, 32), 50.0, finger: 2)
+  tab.finger_up()
+  tab.finger_up(finger: 2)
+
+  // The fingers went from 11 hours apart to 17, and 48 × 11 / 17 is 31.06.
+  expect in_view(tab) == (8, 31)
+}
