@@ -66,7 +66,7 @@ main h2 { margin: 0; font-family: var(--font-heading); font-size: 1.2rem }
 /* The charts */
 
 .charts { position: relative; margin-top: 14px; padding-inline-start: 44px }
-.plots { position: relative; user-select: none; touch-action: pan-y }
+.plots { position: relative; user-select: none; touch-action: pan-y; cursor: crosshair }
 .plot { position: relative }
 .plot > svg { display: block; width: 100%; height: 100%; will-change: transform }
 .water { background: var(--comfortable) }
@@ -94,6 +94,12 @@ path.crowded { fill: var(--crowded) }
 .over { stop-color: var(--crowded) }
 .under { stop-color: light-dark(#b4c4cf, #46596a) }
 
+.marks { position: absolute; inset: 0; overflow: hidden; pointer-events: none }
+.marks div { position: absolute; inset-block: 0 }
+.marks .selected { background: light-dark(#0b2a3a1c, #ffffff24); box-shadow: 0 0 0 1px var(--primary-text) }
+.marks .cursor { background: #fff4; box-shadow: 0 0 0 .75px color-mix(in srgb, var(--foreground) 70%, transparent) }
+.help { margin: 8px 0 0; color: var(--muted-foreground); font-size: .8rem }
+
 .navigator { display: flex; align-items: center; gap: 8px; margin-top: 12px }
 .navigator > :last-child { position: static; display: flex; flex-direction: row }
 .overview { flex: 1; min-width: 0 }
@@ -106,6 +112,17 @@ path.crowded { fill: var(--crowded) }
 .axis span { position: absolute; right: 0; translate: 0 -50% }
 .time-axis { position: relative; height: 24px; overflow: hidden }
 .time-axis span { position: absolute; padding: 4px 0 0 4px; line-height: 1.2; border-left: 1px solid var(--input) }
+
+/* The count of hours */
+
+.panel > header { display: flex; flex-wrap: wrap; align-items: center; gap: 4px 12px; min-height: 32px }
+.panel > header p { flex: 1; margin: 0; color: var(--muted-foreground); min-width: 14em }
+.count { display: grid; gap: 6px; margin-top: 10px }
+.count dl { display: flex; flex-wrap: wrap; gap: 2px 28px; margin: 0 }
+.count dl div { display: flex; align-items: baseline; gap: 8px }
+.count dt { display: flex; align-items: center; gap: 6px; font-weight: 400 }
+.count dd { margin: 0; font-size: 1.15rem; font-weight: 600; font-variant-numeric: tabular-nums }
+.bar { display: flex; height: 14px; border-radius: 4px; overflow: hidden }
 
 @media (max-width: 1140px) {
   main { grid-template-columns: minmax(0, 1fr) }

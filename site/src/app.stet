@@ -2,6 +2,7 @@ import uploads
 import ./state/source
 import ./views/headline { Headline }
 import ./views/season_view { SeasonView }
+import ./views/selection_panel { SelectionPanel }
 import ./views/settings_panel { SettingsPanel }
 import ./views/top_bar { Notices, TopBar }
 
@@ -13,6 +14,7 @@ view Page() {
       <main>
         <Headline/>
         <SeasonView/>
+        <SelectionPanel/>
         <SettingsPanel/>
       </main>
     }

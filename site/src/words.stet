@@ -1,6 +1,7 @@
 // How amounts and times are written on the page.
 import ./readings/season { Season }
 import ./rules/probes { layers_per_metre }
+import ./rules/tally { Span }
 
 pub fn metres(depth: Int) -> Text {
   (whole, tenths) = (depth / layers_per_metre, depth % layers_per_metre)
@@ -25,6 +26,11 @@ pub fn density(kilograms: F64?) -> Text {
 }
 
 pub fn moment(season: Season, hour: Int) -> Text { season.format("%-d %b %H:%M", hour) }
+
+// It ends when the span's last hour does.
+pub fn period(season: Season, span: Span) -> Text {
+  "{moment(season, span.from)} – {moment(season, span.to)}"
+}
 
 pub fn dates(season: Season) -> Text {
   last = season.hours.size - 1

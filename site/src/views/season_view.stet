@@ -31,6 +31,10 @@ pub view SeasonView() {
         <buttons.Buttons can_zoom_in={focus.viewport.can_zoom_in()} can_zoom_out={focus.viewport.can_zoom_out()} on.zoom={focus.zoom(value)}/>
       </div>
     </div>
+    <p class="help" id="timeline-help">
+      "Drag across the chart to select hours, or use Shift and the arrow keys. "
+      "Pinch or Ctrl-scroll to zoom."
+    </p>
   </section>
 }
 
