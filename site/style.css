@@ -14,6 +14,7 @@
   --blank: light-dark(#dde2e6, #48525a);
   --stripe: light-dark(#5d6b76a0, #c3ced690);
   --crowded: light-dark(#d12f45, #f0596c);
+  --veil: color-mix(in srgb, var(--card) 52%, transparent);
   --hatching: repeating-linear-gradient(135deg, var(--stripe) 0 1px, var(--blank) 1px 5px);
 }
 
@@ -65,7 +66,9 @@ main h2 { margin: 0; font-family: var(--font-heading); font-size: 1.2rem }
 
 /* The charts */
 
-.charts { position: relative; margin-top: 14px; padding-inline-start: 44px }
+.season { display: grid; grid-template-columns: minmax(0, 1fr) 268px; gap: 20px }
+.season .legend, .hour header { min-height: 30px }
+.charts { position: relative; margin-top: 8px; padding-inline-start: 44px }
 .plots { position: relative; user-select: none; touch-action: pan-y; cursor: crosshair }
 .plot { position: relative }
 .plot > svg { display: block; width: 100%; height: 100%; will-change: transform }
@@ -76,7 +79,7 @@ main h2 { margin: 0; font-family: var(--font-heading); font-size: 1.2rem }
 .coat-blank { fill: var(--blank) }
 .coat-hatch { fill: url(#water-hatch) }
 .stripe { stroke: var(--stripe); stroke-width: 1 }
-.outside { position: absolute; inset-inline: 0; bottom: 0; background: color-mix(in srgb, var(--background) 52%, transparent) }
+.outside { position: absolute; inset-inline: 0; bottom: 0; background: var(--veil) }
 
 .strip { height: 12px; margin-top: 4px }
 path.roomy { fill: var(--comfortable) }
@@ -97,7 +100,7 @@ path.crowded { fill: var(--crowded) }
 .marks { position: absolute; inset: 0; overflow: hidden; pointer-events: none }
 .marks div { position: absolute; inset-block: 0 }
 .marks .selected { background: light-dark(#0b2a3a1c, #ffffff24); box-shadow: 0 0 0 1px var(--primary-text) }
-.marks .cursor { background: #fff4; box-shadow: 0 0 0 .75px color-mix(in srgb, var(--foreground) 70%, transparent) }
+.marks .cursor { background: color-mix(in srgb, var(--foreground) 14%, transparent); border-left: 1px solid var(--foreground) }
 .help { margin: 8px 0 0; color: var(--muted-foreground); font-size: .8rem }
 
 .navigator { display: flex; align-items: center; gap: 8px; margin-top: 12px }
@@ -112,6 +115,34 @@ path.crowded { fill: var(--crowded) }
 .axis span { position: absolute; right: 0; translate: 0 -50% }
 .time-axis { position: relative; height: 24px; overflow: hidden }
 .time-axis span { position: absolute; padding: 4px 0 0 4px; line-height: 1.2; border-left: 1px solid var(--input) }
+
+/* One hour */
+
+.hour header { display: flex; align-items: center; justify-content: space-between }
+.hour header h2 { font-variant-numeric: tabular-nums }
+.pen { display: block; margin-top: 8px; overflow: visible }
+.pen .sea { fill: var(--comfortable) }
+.pen .coat-hatch { fill: url(#pen-hatch) }
+.pen .veil { fill: var(--veil); fill-rule: evenodd }
+.pen .net { fill: none; stroke: var(--foreground); stroke-width: 1.5; stroke-linejoin: round }
+.pen .collar { stroke: var(--foreground); stroke-width: 5; stroke-linecap: round }
+.pen .string { stroke: var(--input) }
+.pen .sensor { fill: var(--foreground) }
+.pen text { fill: var(--muted-foreground); font-size: 11px; font-variant-numeric: tabular-nums; text-anchor: end; dominant-baseline: central }
+.pen .too-warm { fill: light-dark(#a84f00, var(--warm)); font-weight: 700 }
+.pen .too-low { fill: light-dark(var(--low), #aeadf7); font-weight: 700 }
+.pen .dead { font-style: italic }
+.fish { fill: #0c2f3d; stroke: #e9fffc; stroke-width: .5 }
+.fish.faint { opacity: .45 }
+.verdict { display: flex; align-items: center; gap: 8px; margin: 14px 0 4px; font-size: 1.15rem; font-weight: 600 }
+.figures dl { display: grid; grid-template-columns: auto 1fr; gap: 0; margin: 0; font-size: .88rem }
+.figures dl > * { margin: 0; padding-block: 6px; border-top: 1px solid var(--border) }
+.figures dt { color: var(--muted-foreground); font-weight: 400 }
+.figures dd { padding-inline-start: 8px; font-variant-numeric: tabular-nums; text-align: end }
+
+@media (prefers-reduced-motion: no-preference) {
+  .fish { transition: translate .25s ease-out }
+}
 
 /* The count of hours */
 
@@ -128,4 +159,17 @@ path.crowded { fill: var(--crowded) }
   main { grid-template-columns: minmax(0, 1fr) }
   main > * { grid-column: 1 }
   .settings { grid-row: auto; grid-template-columns: repeat(auto-fit, minmax(220px, 1fr)) }
+}
+
+@media (max-width: 820px) {
+  .season { grid-template-columns: minmax(0, 1fr) }
+  .hour { width: min(100%, 268px); margin-inline: auto }
+  .charts { padding-inline-start: 36px }
+  .axis { width: 32px }
+  .panel { padding-inline: 10px }
+  .provenance { order: 1; width: 100%; text-align: start }
+}
+
+@media (max-width: 600px) {
+  .time-axis span:nth-child(even) { display: none }
 }

@@ -69,7 +69,10 @@ pub fn fill_in(tab: BrowserTab, label: Str, text: Str) {
 // The first hour in view, and how many hours are.
 pub fn in_view(tab: BrowserTab) -> (Int, Int) {
   view_box = tab.attribute(css(".water > svg"), "viewBox") else panic("the chart has a viewBox")
-  numbers = view_box.split(' ').list().filter_map(word => word.to_float()?.round()).filter_map(number => number.to_int())
+  numbers = view_box.split(' ')
+    .list()
+    .filter_map(word => word.to_float()?.round())
+    .filter_map(number => number.to_int())
   (numbers[0], numbers[2])
 }
 

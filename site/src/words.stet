@@ -3,9 +3,13 @@ import ./readings/season { Season }
 import ./rules/probes { layers_per_metre }
 import ./rules/tally { Span }
 
-pub fn metres(depth: Int) -> Text {
+pub fn metres(depth: Int) -> Text { "{in_metres(depth)} m" }
+
+pub fn depths(top: Int, bottom: Int) -> Text { "{in_metres(top)}–{metres(bottom)}" }
+
+fn in_metres(depth: Int) -> Text {
   (whole, tenths) = (depth / layers_per_metre, depth % layers_per_metre)
-  if tenths == 0 { "{whole} m" } else { "{whole}.{tenths} m" }
+  if tenths == 0 { "{whole}" } else { "{whole}.{tenths}" }
 }
 
 pub fn hours(count: Int) -> Text {

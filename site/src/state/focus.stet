@@ -13,7 +13,9 @@ var hovered: Size? = none
 pub live counted = @selection else farm.season.whole()
 
 // The hour that the cursor rests on. Until one is chosen, it's the worst of the longest squeeze.
-pub live resting_hour: Size = @pinned else farm.outcome.tightest(farm.ranked.first() else farm.season.whole())
+pub live resting_hour: Size =
+  @pinned else farm.outcome.tightest(farm.ranked.first() else farm.season.whole())
+
 pub live hour: Size = @hovered else @resting_hour
 
 // The hours of one season mean nothing in another.
@@ -33,10 +35,16 @@ pub fn select(span: Span?) { @selection = span }
 
 pub fn pin(chosen: Size) { (@pinned, @hovered) = (chosen, none) }
 
-// Moves the cursor, and the view if the cursor would leave it.
+// Moves the resting hour, and the view if that would leave it.
+pub fn advance(hours: Int) {
+  @pinned = (@resting_hour + hours).clamp(0, farm.season.hours.size - 1)
+  @viewport = @viewport.reaching(@resting_hour)
+}
+
+// Moves the cursor on from wherever it's showing, even if the pointer put it there.
 pub fn step(hours: Int) {
-  pin((@hour + hours).clamp(0, farm.season.hours.size - 1))
-  @viewport = @viewport.reaching(@hour)
+  pin(@hour)
+  advance(hours)
 }
 
 // Moves the cursor, and the end of the selection that it's on. Elsewhere it starts a new one.

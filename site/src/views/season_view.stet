@@ -5,36 +5,44 @@ import ../state/farm
 import ../state/focus
 import ./curve_charts { CrowdingChart, VerdictStrip, VolumeChart }
 import ./depth_scale { DepthAxis }
+import ./hour_panel { HourPanel }
 import ./overview { Overview }
 import ./timeline { Timeline }
 import ./water_chart { Legend, WaterChart }
 
 pub view SeasonView() {
   <section class="season panel" aria-label="The season">
-    <Legend/>
-    <div class="charts">
-      <DepthAxis/>
-      <Timeline>
-        <WaterChart/>
-        <VerdictStrip
-          id="verdicts"
-          verdicts={farm.outcome.verdicts}
-          from={focus.viewport.from}
-          width={focus.viewport.width}
-        />
-        <TimeAxis/>
-        <VolumeChart/>
-        <CrowdingChart/>
-      </Timeline>
-      <div class="navigator">
-        <Overview/>
-        <buttons.Buttons can_zoom_in={focus.viewport.can_zoom_in()} can_zoom_out={focus.viewport.can_zoom_out()} on.zoom={focus.zoom(value)}/>
+    <div class="over-time">
+      <Legend/>
+      <div class="charts">
+        <DepthAxis/>
+        <Timeline>
+          <WaterChart/>
+          <VerdictStrip
+            id="verdicts"
+            verdicts={farm.outcome.verdicts}
+            from={focus.viewport.from}
+            width={focus.viewport.width}
+          />
+          <TimeAxis/>
+          <VolumeChart/>
+          <CrowdingChart/>
+        </Timeline>
+        <div class="navigator">
+          <Overview/>
+          <buttons.Buttons
+            can_zoom_in={focus.viewport.can_zoom_in()}
+            can_zoom_out={focus.viewport.can_zoom_out()}
+            on.zoom={focus.zoom(value)}
+          />
+        </div>
       </div>
+      <p class="help" id="timeline-help">
+        "Drag across the chart to select hours, or use Shift and the arrow keys. "
+        "Pinch or Ctrl-scroll to zoom."
+      </p>
     </div>
-    <p class="help" id="timeline-help">
-      "Drag across the chart to select hours, or use Shift and the arrow keys. "
-      "Pinch or Ctrl-scroll to zoom."
-    </p>
+    <HourPanel/>
   </section>
 }
 

@@ -8,10 +8,14 @@ import ../words
 pub view SelectionPanel() {
   <section class="panel" id="selection">
     <header>
-      <h2>if focus.selection is none { "The whole season" } else { "Your selection" }</h2>
+      <h2>
+        if focus.selection is none { "The whole season" } else { "Your selection" }
+      </h2>
       <p>"{words.period(farm.season, focus.counted)} · {words.hours(focus.counted.hours())}"</p>
       if focus.selection is some(span) {
-        <button class="ghost small" on.click={focus.look(focus.viewport.framing(span))}>"Zoom to it"</button>
+        <button class="ghost small" on.click={focus.look(focus.viewport.framing(span))}>
+          "Zoom to it"
+        </button>
         <button class="ghost small" on.click={focus.select(none)}>"Clear"</button>
       }
     </header>

@@ -8,8 +8,8 @@ test "the limits move the edges of the comfortable water, and are remembered" {
   fill_in(tab, "Warmest °C", "17.5")
   tab.type("Slide the oxygen limit", "65")
   tab.reload()
-  expect path_of(tab, ".coat-warm") == "M0 0h1v45h-1z"
-  expect path_of(tab, ".coat-low") == "M1 30h1v140h-1z"
+  expect path_of(tab, ".water .coat-warm") == "M0 0h1v45h-1z"
+  expect path_of(tab, ".water .coat-low") == "M1 30h1v140h-1z"
   expect tab.value("Least oxygen % sat.") == "65"
   expect tab.is_visible("Above 17.5 °C") and tab.is_visible("Oxygen below 65%")
 }
@@ -57,5 +57,5 @@ test "saved settings that aren't a net are ignored, and another tab's changes ar
 test "the sample follows the temperature slider" {
   tab = open_tab("/")
   tab.type("Slide the temperature limit", "25")
-  expect path_of(tab, ".coat-warm") == ""
+  expect path_of(tab, ".water .coat-warm") == ""
 }

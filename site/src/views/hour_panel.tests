@@ -1,0 +1,65 @@
+import test_tabs { BrowserTab, css, wait }
+import ../helpers { fill_in, open_small_farm, path_of, text_of, x_of }
+
+with test_tabs
+
+fn figures(tab: BrowserTab) -> Text { text_of(tab, ".hour h2, .verdict, .figures dd") }
+
+test "the page opens on the worst hour of the longest squeeze" {
+  expect figures(open_small_farm(".X.wWw."))
+    == "1 Jul 04:00 | Crowded | 7–10 m | 2,387 m³ | 0 m³ | 41.9 kg/m³"
+}
+
+test "each hour shows its own figures and readings" {
+  tab = open_small_farm(".?bX")
+  tab.press_in("Timeline", "home")
+  expect figures(tab) == "1 Jul 00:00 | Roomy | 0–10 m | 7,958 m³ | 0 m³ | 12.6 kg/m³"
+  tab.press("right")
+  expect figures(tab)
+    == "1 Jul 01:00 | Undecided | 8–10 m | 1,592 m³ | 6,366 m³ | 12.6 to 62.8 kg/m³"
+  expect text_of(tab, ".pen .dead") == "dead | dead"
+  tab.press("right")
+  expect figures(tab) == "1 Jul 02:00 | Crowded | no known depth | 0 m³ | 0 m³ | no room"
+  expect text_of(tab, ".reading text")
+    == "19.0° | 90% | 18.0° | 75% | 14.0° | 55% | 12.0° | 55% | 12.0° | 55%"
+  expect text_of(tab, ".too-warm") == "19.0° | 18.0°"
+  expect text_of(tab, ".too-low") == "55% | 55% | 55%"
+  expect tab.count(css(".fish.faint")) == tab.count(css(".fish"))
+}
+
+test "the picture has the net's shape, and the hour's water, to the depth scale" {
+  // A net of 12.5 m gives a scale of 34 m, which is a pixel for each layer.
+  tab = open_small_farm("w")
+  fill_in(tab, "Taper below it m down", "2.5")
+  fill_in(tab, "Bottom ring m round", "25")
+  expect path_of(tab, ".pen .net") == "M8 0V100L68 125H108L168 100V0"
+  expect tab.attribute(css(".pen .coat-warm"), "height") == "60"
+  expect tab.attribute(css(".pen .coat-blank"), "y") == "170"
+}
+
+test "the pointer previews an hour, and a click keeps it" {
+  tab = open_small_farm()
+  tab.point_at(css("#timeline"), x_of(tab, 30), 30.0)
+  expect text_of(tab, ".hour h2") == "2 Jul 06:00"
+  tab.hover(css("h1"))
+  expect text_of(tab, ".hour h2") == "1 Jul 08:00"
+  tab.point_at(css("#timeline"), x_of(tab, 20), 30.0)
+  tab.pointer_down()
+  tab.pointer_up()
+  tab.hover(css("h1"))
+  expect text_of(tab, ".hour h2") == "1 Jul 20:00"
+}
+
+test "playing pauses, stops at the end, and starts again from the beginning" {
+  tab = open_small_farm("w.......")
+  tab.click("Play")
+  wait(900ms)
+  tab.click("Pause")
+  wait(1s)
+  expect text_of(tab, ".hour h2") == "1 Jul 03:00"
+  tab.click("Play")
+  wait(3s)
+  expect text_of(tab, ".hour h2") == "1 Jul 07:00"
+  tab.click("Play")
+  expect text_of(tab, ".hour h2") == "1 Jul 00:00"
+}
