@@ -28,7 +28,7 @@
 .provenance span { color: var(--muted-foreground) }
 .notice { display: flex; align-items: center; justify-content: space-between; margin-block: 0 12px; overflow-wrap: anywhere }
 
-main { display: grid; grid-template-columns: 232px minmax(0, 1fr); gap: 16px 24px; align-items: start }
+main { display: grid; grid-template-columns: 232px minmax(0, 1fr); gap: 12px 24px; align-items: start }
 main > * { grid-column: 2 }
 main h2 { margin: 0; font-family: var(--font-heading); font-size: 1.2rem }
 
@@ -146,14 +146,25 @@ path.crowded { fill: var(--crowded) }
 
 /* The count of hours */
 
-.panel > header { display: flex; flex-wrap: wrap; align-items: center; gap: 4px 12px; min-height: 32px }
-.panel > header p { flex: 1; margin: 0; color: var(--muted-foreground); min-width: 14em }
-.count { display: grid; gap: 6px; margin-top: 10px }
-.count dl { display: flex; flex-wrap: wrap; gap: 2px 28px; margin: 0 }
-.count dl div { display: flex; align-items: baseline; gap: 8px }
-.count dt { display: flex; align-items: center; gap: 6px; font-weight: 400 }
-.count dd { margin: 0; font-size: 1.15rem; font-weight: 600; font-variant-numeric: tabular-nums }
-.bar { display: flex; height: 14px; border-radius: 4px; overflow: hidden }
+.selection { display: grid; grid-template-columns: minmax(0, 1fr) auto; gap: 6px 16px; padding: 8px 16px 0; overflow: hidden; scroll-margin-top: 12px }
+.selection header { display: flex; flex-wrap: wrap; align-items: baseline; gap: 0 14px; font-size: .85rem }
+.selection header p { width: 100%; margin: 0; overflow: hidden; color: var(--muted-foreground); text-overflow: ellipsis; white-space: nowrap }
+.selection dl { display: grid; grid-template-columns: repeat(3, minmax(0, 160px)); gap: 0; margin: 0 }
+.selection dt { display: flex; align-items: center; gap: 6px; width: fit-content; margin: 0; color: var(--muted-foreground); font-size: .85rem; font-weight: 400; cursor: help }
+.selection dd { margin: 0; font-size: 1.2rem; font-weight: 600; font-variant-numeric: tabular-nums; line-height: 1.3; white-space: nowrap }
+.bar { grid-column: 1 / -1; display: flex; height: 6px; margin-inline: -16px }
+
+/* The squeezes */
+
+.squeezes > header { display: flex; flex-wrap: wrap; align-items: baseline; gap: 0 12px; margin-bottom: 10px }
+.squeezes > header p { margin: 0; color: var(--muted-foreground); font-size: .85rem }
+.length { display: inline-block; min-width: 9em }
+.length i { display: block; min-width: 2px; height: 4px; margin-inline-start: auto; border-radius: 2px }
+.cause { display: inline-flex; align-items: center; gap: 6px }
+.cause-warmth { background: var(--warm) }
+.cause-oxygen { background: var(--low) }
+.cause-both { background: linear-gradient(var(--warm) 50%, var(--low) 50%) }
+.cause-overstocking { background: var(--crowded) }
 
 @media (max-width: 1140px) {
   main { grid-template-columns: minmax(0, 1fr) }
@@ -167,6 +178,7 @@ path.crowded { fill: var(--crowded) }
   .charts { padding-inline-start: 36px }
   .axis { width: 32px }
   .panel { padding-inline: 10px }
+  .selection { grid-template-columns: minmax(0, 1fr) }
   .provenance { order: 1; width: 100%; text-align: start }
 }
 

@@ -1,9 +1,11 @@
 import uploads
+import widgets/tooltips
 import ./state/source
 import ./views/headline { Headline }
 import ./views/season_view { SeasonView }
 import ./views/selection_panel { SelectionPanel }
 import ./views/settings_panel { SettingsPanel }
+import ./views/squeeze_table { SqueezeTable }
 import ./views/top_bar { Notices, TopBar }
 
 view Page() {
@@ -13,10 +15,12 @@ view Page() {
       <Notices/>
       <main>
         <Headline/>
-        <SeasonView/>
         <SelectionPanel/>
+        <SeasonView/>
         <SettingsPanel/>
+        <SqueezeTable/>
       </main>
     }
+    <tooltips.Tooltips/>
   </uploads.DropZone>
 }

@@ -1,4 +1,5 @@
-// The count of roomy, crowded and undecided hours.
+// The count of roomy, crowded and undecided hours. It keeps one height whatever it says, so that
+// the chart below it holds still during a drag.
 import ../rules/room { Verdict }
 import ../rules/tally { tally }
 import ../state/farm
@@ -6,34 +7,21 @@ import ../state/focus
 import ../words
 
 pub view SelectionPanel() {
-  <section class="panel" id="selection">
+  live counts = tally(farm.outcome.verdicts, focus.counted)
+
+  <section class="panel selection" id="selection">
     <header>
-      <h2>
-        if focus.selection is none { "The whole season" } else { "Your selection" }
-      </h2>
-      <p>"{words.period(farm.season, focus.counted)} · {words.hours(focus.counted.hours())}"</p>
+      <h2>if focus.selection is none { "The whole season" } else { "Your selection" }</h2>
       if focus.selection is some(span) {
-        <button class="ghost small" on.click={focus.look(focus.viewport.framing(span))}>
-          "Zoom to it"
-        </button>
-        <button class="ghost small" on.click={focus.select(none)}>"Clear"</button>
+        <button class="link" on.click={focus.look(focus.viewport.framing(span))}>"Zoom to it"</button>
+        <button class="link" on.click={focus.select(none)}>"Clear"</button>
       }
+      <p>"{words.period(farm.season, focus.counted)} · {words.hours(focus.counted.hours())}"</p>
     </header>
-    <Count id="count" verdicts={farm.outcome.verdicts}/>
-    <p class="help">
-      "An hour is undecided when unknown water inside the net could tip it either way."
-    </p>
-  </section>
-}
-
-view Count(verdicts: [Verdict], ...div) {
-  live counts = tally(verdicts, focus.counted)
-
-  <div class="count" ...>
-    <dl>
+    <dl id="count">
       for verdict in Verdict.all {
         <div>
-          <dt><i class="swatch {verdict.name}"></i>{verdict.label}</dt>
+          <dt tabindex="0" data-tip={meaning(verdict)}><i class="swatch {verdict.name}"></i>{verdict.label}</dt>
           <dd>"{@counts.of(verdict).with_commas()} h"</dd>
         </div>
       }
@@ -43,5 +31,11 @@ view Count(verdicts: [Verdict], ...div) {
         <i class={verdict.name} style.flex-grow={@counts.of(verdict)}></i>
       }
     </div>
-  </div>
+  </section>
+}
+
+table meaning(verdict: Verdict) -> Str {
+  :roomy     => "The water that is known to be comfortable was enough."
+  :crowded   => "There was too little, even if all the unknown water was comfortable."
+  :undecided => "Unknown water inside the net could tip the hour either way."
 }

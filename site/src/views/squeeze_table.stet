@@ -1,0 +1,103 @@
+// The squeezes, longest first.
+import fields
+import extra/data_table
+import ../report { Cause }
+import ../rules/squeezes { may_be_longer }
+import ../rules/tally { Span }
+import ../state/farm
+import ../state/focus
+import ../words
+
+// The table sorts by these fields, so each is a number that rises with what its cell shows.
+data Row { rank: Int, start: Size, hours: Size, tightness: Int, cause: Cause }
+
+Row is fields.Fields
+
+fn Row.span(self) -> Span { Span { from: @start, to: @start + @hours } }
+
+live rows = List.filled_by(farm.ranked.size, i => row_for(farm.ranked[i], i + 1))
+
+fn row_for(span: Span, rank: Int) -> Row {
+  Row {
+    rank,
+    start: span.from,
+    hours: span.hours(),
+    tightness: -report.worst(farm.outcome, span).litres,
+    cause: report.cause(farm.columns[span.from..span.to], farm.pen, farm.stock),
+  }
+}
+
+pub view SqueezeTable() {
+  live columns = [
+    data_table.column("rank", "Rank"),
+    data_table.column("start", "When"),
+    data_table.column("hours", "Length"),
+    data_table.column("tightness", "At its worst"),
+    data_table.column("cause", "Cause"),
+  ]
+  live table = data_table.table(@rows, row => "{row.start}", @columns, default_sort: "rank")
+
+  <section class="panel squeezes">
+    <header>
+      <h2>"The squeezes"</h2>
+      <p>"Unbroken runs of crowded hours, longest first. Choose one to see it."</p>
+    </header>
+    <data_table.Table
+      table={@table}
+      label="Squeezes"
+      class="in-pane"
+      empty="No hour is known to be crowded. Try stricter limits or heavier fish."
+    >
+      view cell(row, field) { <Cell row={row} field={field}/> }
+    </data_table.Table>
+    if @table.page_count > 1 { <data_table.Footer table={@table}/> }
+    if farm.ranked.any(span => may_be_longer(farm.outcome.verdicts, span)) {
+      <p class="help">
+        "“At least” marks a squeeze that meets an undecided hour or an end of the readings."
+      </p>
+    }
+  </section>
+}
+
+view Cell(row: Row, field: Str) {
+  live span = row.span()
+
+  match field {
+    "rank" => "{row.rank}"
+    "start" => <button
+      class="link row-link"
+      aria-current={focus.selection == @span}
+      on.click={go_to(@span)}
+    >
+      {words.period(farm.season, @span)}
+    </button>
+    "hours" => <Length span={@span}/>
+    "tightness" => "{at_its_worst(@span)}"
+    else => <span class="cause">
+      <i class="swatch cause-{row.cause.name}"></i>{row.cause.label}
+    </span>
+  }
+}
+
+view Length(span: Span) {
+  live longest = farm.ranked.first()?.hours() else span.hours()
+
+  <span class="length">
+    if may_be_longer(farm.outcome.verdicts, span) { "at least " }
+    {words.duration(span.hours())}
+    <i class="crowded" style.width="{100 * span.hours() / @longest}%"></i>
+  </span>
+}
+
+fn at_its_worst(span: Span) -> Text {
+  worst = report.worst(farm.outcome, span)
+  density = words.density(farm.stock.density_in(worst.litres))
+  if worst.is_exact { density } else { "{density} or more" }
+}
+
+fn go_to(span: Span) {
+  focus.select(span)
+  focus.look(focus.viewport.framing(span))
+  focus.pin(farm.outcome.tightest(span))
+  Window.scroll_into_view("selection")
+}

@@ -1,0 +1,47 @@
+import test_tabs { BrowserTab, css }
+import ../helpers { drop_file, fill_in, in_view, logger_file, open_small_farm, text_of }
+
+with test_tabs
+
+fn listed(tab: BrowserTab) -> List<Text> {
+  width = tab.count(css(".squeezes th"))
+  tab.texts(css(".squeezes tbody td")).chunks(width).map(cells => cells[..5].join(" | "))
+}
+
+test "the squeezes are ranked by length, with their worst hour and their cause" {
+  expect listed(open_small_farm()) == [
+    "1 | 1 Jul 08:00 – 1 Jul 13:00 | at least 5 hours | 62.8 kg/m³ | Low oxygen",
+    "2 | 1 Jul 02:00 – 1 Jul 05:00 | 3 hours | 41.9 kg/m³ | Warm water",
+    "3 | 2 Jul 04:00 – 2 Jul 06:00 | at least 2 hours | no room | Both",
+    "4 | 1 Jul 20:00 – 1 Jul 21:00 | 1 hour | no room | Warm water",
+  ]
+}
+
+test "choosing a squeeze selects it, zooms to it and shows its worst hour" {
+  tab = open_small_farm()
+  tab.click("1 Jul 02:00 – 1 Jul 05:00")
+  expect text_of(tab, "#count dd, .hour h2") == "0 h | 3 h | 0 h | 1 Jul 04:00"
+  expect in_view(tab) == (0, 41)
+}
+
+test "the table can be put in time order, and keeps its ranks" {
+  tab = open_small_farm()
+  tab.click("When")
+  expect listed(tab).map(row => Text(row.first_bytes(1))) == ["2", "1", "4", "3"]
+}
+
+test "a season without squeezes says so, and a net that is too small is blamed" {
+  tab = open_small_farm("..?")
+  expect tab.is_visible("No hour is known to be crowded. Try stricter limits or heavier fish.")
+  fill_in(tab, "Mean weight kg", "8")
+
+  // The last hour is crowded even if all of its unknown water was comfortable.
+  expect listed(tab)
+    == ["1 | 1 Jul 00:00 – 1 Jul 03:00 | at least 3 hours | 25.1 kg/m³ or more | Too many fish"]
+}
+
+test "a shorter file replaces the rows" {
+  tab = open_small_farm()
+  drop_file(tab, "short.csv", logger_file(".o."))
+  expect listed(tab) == ["1 | 1 Jul 01:00 – 1 Jul 02:00 | 1 hour | 62.8 kg/m³ | Low oxygen"]
+}
