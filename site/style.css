@@ -14,6 +14,7 @@
   --blank: light-dark(#dde2e6, #48525a);
   --stripe: light-dark(#5d6b76a0, #c3ced690);
   --crowded: light-dark(#d12f45, #f0596c);
+  --trial: light-dark(#1450c4, #8ab8ff);
   --veil: color-mix(in srgb, var(--card) 52%, transparent);
   --hatching: repeating-linear-gradient(135deg, var(--stripe) 0 1px, var(--blank) 1px 5px);
 }
@@ -79,15 +80,21 @@ main h2 { margin: 0; font-family: var(--font-heading); font-size: 1.2rem }
 .coat-blank { fill: var(--blank) }
 .coat-hatch { fill: url(#water-hatch) }
 .stripe { stroke: var(--stripe); stroke-width: 1 }
-.outside { position: absolute; inset-inline: 0; bottom: 0; background: var(--veil) }
+.outside { position: absolute; inset-inline: 0; bottom: 0; border-top: 2px solid var(--foreground); background: var(--veil) }
 
 .strip { height: 12px; margin-top: 4px }
 path.roomy { fill: var(--comfortable) }
 path.crowded { fill: var(--crowded) }
 
-.caption { display: flex; flex-wrap: wrap; justify-content: space-between; gap: 0 12px; margin: 6px 0 2px; font-size: .8rem; font-weight: 600 }
-.limit-key { color: var(--muted-foreground); font-weight: 400 }
-.limit-key::before { content: ""; display: inline-block; width: 18px; margin-inline-end: 6px; border-top: 1px dashed; vertical-align: middle }
+.verdicts { position: relative }
+.verdicts > span { position: absolute; right: calc(100% + 6px); font-size: .7rem; font-weight: 600; line-height: 12px; white-space: nowrap }
+
+.caption strong { margin-inline-end: auto }
+.caption { display: flex; flex-wrap: wrap; gap: 0 12px; margin: 6px 0 2px; font-size: .8rem; font-weight: 600 }
+.limit-key, .deeper-key { color: var(--muted-foreground); font-weight: 400 }
+.limit-key::before, .deeper-key::before { content: ""; display: inline-block; width: 18px; margin-inline-end: 6px; border-top: 1px dashed; vertical-align: middle }
+.caption .deeper-key::before { border-top: 2px solid var(--trial) }
+.curves .deeper { fill: none; stroke: var(--trial); stroke-width: 1; vector-effect: non-scaling-stroke }
 .curves { border-bottom: 1px solid var(--input) }
 .limit { position: absolute; inset-inline: 0; border-top: 1px dashed var(--foreground); opacity: .6 }
 #volume .known { fill: var(--comfortable) }
@@ -120,7 +127,7 @@ path.crowded { fill: var(--crowded) }
 
 .hour header { display: flex; align-items: center; justify-content: space-between }
 .hour header h2 { font-variant-numeric: tabular-nums }
-.pen { display: block; margin-top: 8px; overflow: visible }
+.pen { display: block; overflow: visible }
 .pen .sea { fill: var(--comfortable) }
 .pen .coat-hatch { fill: url(#pen-hatch) }
 .pen .veil { fill: var(--veil); fill-rule: evenodd }
@@ -144,12 +151,29 @@ path.crowded { fill: var(--crowded) }
   .fish { transition: translate .25s ease-out }
 }
 
+/* The deeper net */
+
+.grip { position: absolute; z-index: 1; display: flex; align-items: center; gap: 4px; height: 28px; border-radius: 14px; background: var(--foreground); color: var(--background); font-size: .8rem; font-weight: 600; white-space: nowrap; cursor: ns-resize; touch-action: none; user-select: none }
+.grip:hover, .grip:active { background: var(--trial) }
+#chart-grip { left: 8px; padding-inline: 8px 12px; translate: 0 -50% }
+#pen-grip { left: 74px; justify-content: center; width: 28px; gap: 0; translate: 0 -4px }
+.pen-frame { position: relative; margin-top: 8px }
+.as-built { position: absolute; inset-inline: 0; border-top: 1px dashed #0c2f3d }
+.pen .old-net { fill: none; stroke: #0c2f3d; stroke-dasharray: 3 3 }
+.trial { margin-top: 14px }
+.trial h3 { margin: 0; font-family: var(--font-heading); font-size: 1.05rem }
+.trial input { width: 100%; margin: 0 }
+.trial p { min-height: 3em; margin: 0; font-size: .85rem }
+.trial button { font-size: .85rem }
+.verdict small { color: var(--trial); font-size: .85rem; font-weight: 400 }
+span.deeper { color: var(--trial) }
+
 /* The count of hours */
 
 .selection { display: grid; grid-template-columns: minmax(0, 1fr) auto; gap: 6px 16px; padding: 8px 16px 0; overflow: hidden; scroll-margin-top: 12px }
 .selection header { display: flex; flex-wrap: wrap; align-items: baseline; gap: 0 14px; font-size: .85rem }
 .selection header p { width: 100%; margin: 0; overflow: hidden; color: var(--muted-foreground); text-overflow: ellipsis; white-space: nowrap }
-.selection dl { display: grid; grid-template-columns: repeat(3, minmax(0, 160px)); gap: 0; margin: 0 }
+.selection dl { display: grid; grid-template-columns: repeat(3, minmax(0, 180px)); gap: 0; margin: 0 }
 .selection dt { display: flex; align-items: center; gap: 6px; width: fit-content; margin: 0; color: var(--muted-foreground); font-size: .85rem; font-weight: 400; cursor: help }
 .selection dd { margin: 0; font-size: 1.2rem; font-weight: 600; font-variant-numeric: tabular-nums; line-height: 1.3; white-space: nowrap }
 .bar { grid-column: 1 / -1; display: flex; height: 6px; margin-inline: -16px }

@@ -65,7 +65,7 @@ pub fn may_be_longer(verdicts: [Verdict], span: Span) -> Bool {
 pub table Relief | label: Str {
   lifted         | "Gone"
   shortened      | "Shorter"
-  uncertain      | "Can't tell"
+  uncertain      | "Uncertain"
   unchanged      | "No shorter"
 }
 

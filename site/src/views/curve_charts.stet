@@ -3,13 +3,14 @@ import ../drawing/curves { crowding_height, crowding_range, full_height, stairca
 import ../rules/room { Verdict }
 import ../state/farm
 import ../state/focus
+import ../state/trial
 import ../words
 import ./water_chart { Hatch }
 
 const chart_pixels = 68.0
 
 pub view VolumeChart() {
-  live most = max(farm.pen.litres(), farm.stock.litres_needed()) * 5 / 4
+  live most = max(trial.pen.litres(), farm.stock.litres_needed()) * 5 / 4
   live known = staircase(farm.outcome.rooms, room => volume_height(room.comfortable, @most))
   live at_most = staircase(farm.outcome.rooms, room => volume_height(room.at_most(), @most))
 
@@ -21,6 +22,9 @@ pub view VolumeChart() {
   >
     <path class="doubt" d={@at_most}/>
     <path class="known" d={@known}/>
+    if trial.is_on {
+      <path class="deeper" d={staircase(trial.outcome.rooms, room => volume_height(room.comfortable, @most))}/>
+    }
   </Curves>
 }
 
@@ -41,11 +45,18 @@ pub view CrowdingChart() {
     </linearGradient>
     <path class="doubt" d={@at_most}/>
     <path class="known" d={@at_least}/>
+    if trial.is_on {
+      <path class="deeper" d={staircase(trial.outcome.rooms, room => crowding_height(room.comfortable, farm.stock))}/>
+    }
   </Curves>
 }
 
 view Curves(id: HtmlName, title: Str, limit: Int, limit_label: Str, children: view()) {
-  <p class="caption">{title} <span class="limit-key">{limit_label}</span></p>
+  <p class="caption">
+    <strong>{title}</strong>
+    if trial.is_on { <span class="deeper-key">"deeper net"</span> }
+    <span class="limit-key">{limit_label}</span>
+  </p>
   <div class="plot curves" id={id} style.height="{chart_pixels}px">
     <svg
       viewBox="{focus.viewport.from} 0 {focus.viewport.width} {full_height}"
@@ -61,11 +72,11 @@ view Curves(id: HtmlName, title: Str, limit: Int, limit_label: Str, children: vi
 }
 
 // The strip is hatched underneath, which shows wherever an hour is undecided.
-pub view VerdictStrip(verdicts: [Verdict], from: F64, width: F64, ...div) {
+pub view VerdictStrip(verdicts: [Verdict], from: F64, width: F64) {
   live roomy = curves.verdict_path(verdicts, :roomy)
   live crowded = curves.verdict_path(verdicts, :crowded)
 
-  <div class="plot strip undecided" ...>
+  <div class="plot strip undecided">
     <svg viewBox="{from} 0 {width} 1" preserveAspectRatio="none" aria-hidden="true">
       <path class="roomy" d={@roomy}/>
       <path class="crowded" d={@crowded}/>

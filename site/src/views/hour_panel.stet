@@ -3,7 +3,9 @@ import icons { Icon }
 import ../rules/room { Room }
 import ../state/farm
 import ../state/focus
+import ../state/trial
 import ../words
+import ./net_trial { Grip, TrialControls }
 import ./pen_picture { PenPicture }
 
 // Playing crosses whatever is in view in about this long, but never skips along too slowly to see.
@@ -38,8 +40,8 @@ fn toggle_play() {
 }
 
 pub view HourPanel() {
-  live room = farm.outcome.rooms[focus.hour]
-  live verdict = farm.outcome.verdicts[focus.hour]
+  live room = trial.outcome.rooms[focus.hour]
+  live verdict = trial.outcome.verdicts[focus.hour]
 
   <div class="hour">
     <header>
@@ -52,9 +54,12 @@ pub view HourPanel() {
         }
       </button>
     </header>
-    <PenPicture/>
+    <div class="pen-frame"><PenPicture/><Grip id="pen-grip">""</Grip></div>
     <div class="figures">
-      <p class="verdict"><i class="swatch {@verdict.name}"></i>{@verdict.label}</p>
+      <p class="verdict">
+        <i class="swatch {@verdict.name}"></i>{@verdict.label}
+        if trial.is_on { <small>"with the deeper net"</small> }
+      </p>
       <dl>
         <dt>"Comfortable at"</dt><dd>{comfortable_depths()}</dd>
         <dt>"Volume"</dt><dd>{words.cubic_metres(@room.comfortable)}</dd>
@@ -62,11 +67,12 @@ pub view HourPanel() {
         <dt>"Crowding"</dt><dd>{crowding(@room)}</dd>
       </dl>
     </div>
+    <TrialControls/>
   </div>
 }
 
 fn comfortable_depths() -> Text {
-  bottom = farm.shape.depth()
+  bottom = trial.shape.depth()
   bands =
     farm.columns[focus.hour].bands.filter(band => band.water == :comfortable and band.top < bottom)
   if bands.is_empty() { return "no known depth" }

@@ -1,10 +1,11 @@
 // The pen from the side in one hour, with the fish and the sensors' readings.
 import ../drawing/shoal { shoal }
-import ../drawing/water_paths { Coat, coat_path }
+import ../drawing/water_paths { Coat }
 import ../rules/net { Net }
 import ../rules/probes { Depth, Profile, Reading }
 import ../state/farm
 import ../state/focus
+import ../state/trial
 import ./depth_scale { height, pixels }
 
 const water_width = 176.0
@@ -33,8 +34,8 @@ pub view PenPicture() {
         />
       }
     }
-    <path class="veil" d="M0 0H{water_width}V{height}H0z{outline(farm.shape)}z"/>
-    for i, fish in shoal(@column, farm.pen, fish_drawn) key i {
+    <path class="veil" d="M0 0H{water_width}V{height}H0z{outline(trial.shape)}z"/>
+    for i, fish in shoal(@column, trial.pen, fish_drawn) key i {
       <path
         class="fish"
         class.faint={fish.is_faint}
@@ -42,7 +43,8 @@ pub view PenPicture() {
         style.translate="{(middle + (radius - 8.0) * fish.across).round_to(1)}px {pixels(fish.layer).round_to(1)}px"
       />
     }
-    <path class="net" d={outline(farm.shape)}/>
+    if trial.is_on { <path class="old-net" d={outline(farm.shape)}/> }
+    <path class="net" d={outline(trial.shape)}/>
     <path class="collar" d="M{middle - radius - 3.0} 0h{2.0 * radius + 6.0}"/>
     <SensorString/>
   </svg>

@@ -1,8 +1,11 @@
 // The season's charts, one above another on the same time axis.
 import extra/zoomable/buttons
 import ../drawing/ticks { ticks }
+import ../rules/room { Verdict }
 import ../state/farm
 import ../state/focus
+import ../state/trial
+import ../words
 import ./curve_charts { CrowdingChart, VerdictStrip, VolumeChart }
 import ./depth_scale { DepthAxis }
 import ./hour_panel { HourPanel }
@@ -18,12 +21,8 @@ pub view SeasonView() {
         <DepthAxis/>
         <Timeline>
           <WaterChart/>
-          <VerdictStrip
-            id="verdicts"
-            verdicts={farm.outcome.verdicts}
-            from={focus.viewport.from}
-            width={focus.viewport.width}
-          />
+          <Verdicts id="verdicts" verdicts={farm.outcome.verdicts} depth={farm.shape.depth()}/>
+          if trial.is_on { <Verdicts id="trial-verdicts" verdicts={trial.outcome.verdicts} depth={trial.shape.depth()}/> }
           <TimeAxis/>
           <VolumeChart/>
           <CrowdingChart/>
@@ -44,6 +43,14 @@ pub view SeasonView() {
     </div>
     <HourPanel/>
   </section>
+}
+
+// The verdicts in one net, which is named by its depth while there are two to tell apart.
+view Verdicts(verdicts: [Verdict], depth: Int, ...div) {
+  <div class="verdicts" ...>
+    if trial.is_on { <span>{words.metres(depth)}</span> }
+    <VerdictStrip verdicts={verdicts} from={focus.viewport.from} width={focus.viewport.width}/>
+  </div>
 }
 
 view TimeAxis() {

@@ -4,10 +4,12 @@ import ../rules/room { Verdict }
 import ../rules/tally { tally }
 import ../state/farm
 import ../state/focus
+import ../state/trial
 import ../words
 
 pub view SelectionPanel() {
   live counts = tally(farm.outcome.verdicts, focus.counted)
+  live deeper = tally(trial.outcome.verdicts, focus.counted)
 
   <section class="panel selection" id="selection">
     <header>
@@ -22,7 +24,10 @@ pub view SelectionPanel() {
       for verdict in Verdict.all {
         <div>
           <dt tabindex="0" data-tip={meaning(verdict)}><i class="swatch {verdict.name}"></i>{verdict.label}</dt>
-          <dd>"{@counts.of(verdict).with_commas()} h"</dd>
+          <dd>
+            "{@counts.of(verdict).with_commas()} h"
+            if trial.is_on { <span class="deeper" data-tip="With the deeper net">" → {@deeper.of(verdict).with_commas()} h"</span> }
+          </dd>
         </div>
       }
     </dl>

@@ -3,6 +3,7 @@ import ../drawing/water_paths { Coat, coat_path }
 import ../state/farm
 import ../state/focus
 import ./depth_scale
+import ./net_trial { NetLine }
 
 pub view WaterChart() {
   live view_box = "{focus.viewport.from} 0 {focus.viewport.width} {depth_scale.floor}"
@@ -17,7 +18,7 @@ pub view WaterChart() {
       <Hatch id="water-hatch" down={1.0 / depth_scale.pixels_per_layer}/>
       for coat in Coat.all { <CoatOfPaint coat={coat}/> }
     </svg>
-    <div class="outside" style.top="{depth_scale.pixels(farm.shape.depth())}px"></div>
+    <NetLine/>
   </div>
 }
 

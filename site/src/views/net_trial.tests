@@ -1,0 +1,78 @@
+import test_tabs { BrowserTab, css }
+import ../helpers { fill_in, open_small_farm, path_of, text_of }
+
+with test_tabs
+
+// The small farm's scale has 31.5 m in 340 pixels.
+const metre = 340.0 / 31.5
+
+// Holds a grip, and moves it down by some metres.
+fn pull(tab: BrowserTab, grip: Str, metres: F64) {
+  (box, page) = (tab.bounding_box(css(grip)), tab.bounding_box(css(".season")))
+  (x, y) = (box.x - page.x + 14.0, box.y - page.y + 14.0)
+  tab.point_at(css(".season"), x, y)
+  tab.pointer_down()
+  tab.point_at(css(".season"), x, y + metres * metre)
+}
+
+test "dragging the net deeper recounts the hours, and leaves the net as built alone" {
+  tab = open_small_farm()
+  pull(tab, each("#chart-grip", "#pen-grip"), 1.6)
+  tab.pointer_up()
+  tab.hover(css("h1"))
+  expect text_of(tab, "#chart-grip") == "Net to 11.5 m"
+
+  // The two hours that were warm to 6 m now have 5.5 m, and the one warm to 7 m has 4.5 m.
+  expect text_of(tab, "#count dd") == "34 h → 36 h | 11 h → 9 h | 3 h → 3 h"
+  expect text_of(tab, ".trial p") == "With 1.5 m more wall, of 4 squeezes: 1 shorter, 3 no shorter."
+  expect text_of(tab, "#selection h2") == "The whole season"
+  expect tab.value("Straight wall m down") == "10.0"
+  tab.click("Put it back")
+  expect text_of(tab, "#count dd") == "34 h | 11 h | 3 h"
+}
+
+test "the net can't be dragged shallower than it was built, and Escape puts it back" {
+  tab = open_small_farm()
+  pull(tab, "#chart-grip", -4.0)
+  tab.pointer_up()
+  expect tab.value("Extra depth") == "0"
+  tab.type("Extra depth", "20")
+  pull(tab, "#chart-grip", 5.0)
+  expect tab.value("Extra depth") == "70"
+  tab.press("escape")
+  tab.point_at(css(".season"), 100.0, 300.0)
+  tab.pointer_up()
+  expect tab.value("Extra depth") == "20"
+}
+
+test "a touch that is cancelled puts the net back" {
+  tab = open_small_farm()
+  tab.finger_down(css("#pen-grip"), 14.0, 14.0)
+  tab.finger_move(css("#pen-grip"), 14.0, 14.0 + 3.0 * metre)
+  expect tab.value("Extra depth") == "30"
+  tab.cancel_touch()
+  expect tab.value("Extra depth") == "0"
+}
+
+test "the strip, the curves and the pen all show the deeper net" {
+  tab = open_small_farm("wWo")
+  tab.type("Extra depth", "20")
+  expect text_of(tab, ".verdicts > span") == "10 m | 12 m"
+  expect path_of(tab, "#verdicts .crowded") == "M0 0h3v1h-3z"
+  expect path_of(tab, "#trial-verdicts .crowded") == "M1 0h2v1h-2z"
+
+  // The hours have 6, 5 and 2 m, on a scale of 15 m. That's 20.9, 25.1 and 62.8 kg/m³.
+  expect path_of(tab, "#volume .deeper") == "M0 1000H0V600H1V667H2V867H3V1000"
+  expect path_of(tab, "#crowding .deeper") == "M0 1000H0V721H1V665H2V163H3V1000"
+  tab.press_in("Timeline", "home")
+  expect text_of(tab, ".figures dd") == "6–12 m | 4,775 m³ | 0 m³ | 20.9 kg/m³"
+  expect path_of(tab, ".pen .net") == "M8 0V129.5H168V0"
+}
+
+test "the deepest net can still be tried deeper" {
+  tab = open_small_farm("w")
+  tab.type("Extra depth", "200")
+  fill_in(tab, "Straight wall m down", "80")
+  expect text_of(tab, "#chart-grip") == "Net to 100 m"
+  expect text_of(tab, ".trial p") == "With 20 m more wall, there are still no squeezes."
+}
