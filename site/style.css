@@ -42,7 +42,7 @@ main h2 { margin: 0; font-family: var(--font-heading); font-size: 1.2rem }
 
 /* The settings */
 
-.settings { grid-column: 1; grid-row: 2 / span 3; display: grid; gap: 20px }
+.settings { grid-column: 1; grid-row: 2 / span 2; display: grid; gap: 20px }
 .settings section { display: grid; gap: 8px; align-content: start }
 .settings h2 { padding-bottom: 4px; border-bottom: 1px solid var(--border); font-size: 1.05rem }
 .settings label > .input { grid-area: 1 / 2 }
@@ -180,6 +180,9 @@ span.deeper { color: var(--trial) }
 
 /* The squeezes */
 
+.squeezes { grid-column: 1 / -1; --background: var(--card) }
+.squeezes :is(th, td):nth-child(2) { text-align: start }
+.squeezes .row-link { white-space: nowrap }
 .squeezes > header { display: flex; flex-wrap: wrap; align-items: baseline; gap: 0 12px; margin-bottom: 10px }
 .squeezes > header p { margin: 0; color: var(--muted-foreground); font-size: .85rem }
 .length { display: inline-block; min-width: 9em }

@@ -22,7 +22,9 @@ pub fn cause(columns: [Column], pen: Pen, stock: Stock) -> Cause {
 }
 
 fn litres_of(kinds: [Water], columns: [Column], pen: Pen) -> Int {
-  columns.sum(column => column.bands.sum(band => kinds.sum(kind => litres_in_band(kind, band, pen))))
+  columns.sum(
+    column => column.bands.sum(band => kinds.sum(kind => litres_in_band(kind, band, pen)))
+  )
 }
 
 // The room in the tightest hour. If it isn't exact, unknown water may have made some hour tighter.
@@ -30,5 +32,8 @@ pub data Worst { litres: Int, is_exact: Bool }
 
 pub fn worst(outcome: Outcome, span: Span) -> Worst {
   litres = outcome.rooms[outcome.tightest(span)].at_most()
-  Worst { litres, is_exact: outcome.rooms[span.from..span.to].all(room => room.comfortable >= litres) }
+  Worst {
+    litres,
+    is_exact: outcome.rooms[span.from..span.to].all(room => room.comfortable >= litres),
+  }
 }

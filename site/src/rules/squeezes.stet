@@ -87,5 +87,14 @@ pub fn relief(deeper: [Verdict], span: Span) -> Relief {
 
 // The position of the first pen in which all of these hours would have been roomy.
 pub fn first_to_lift(pens: [Pen], columns: [Column], stock: Stock) -> Size? {
+  claim if result is some(first) { lifts(pens[first], columns, stock) }
+  claim every i in 0..(result else pens.size) { not lifts(pens[i], columns, stock) }
+
   pens.find_where(pen => columns.all(column => judge(measure(column, pen), stock) == :roomy))
+}
+
+spec fn lifts(pen: Pen, columns: [Column], stock: Stock) -> Bool {
+  every column in columns {
+    stock.grams <= stock.most_per_litre * measure(column, pen).comfortable
+  }
 }

@@ -11,9 +11,8 @@ pub live pen = Pen(@shape)
 pub live outcome = Outcome(farm.columns, @pen, farm.stock)
 
 // Every net that can be tried, from the shallowest.
-pub live all_pens = List.filled_by(most_extra / extra_step, i => {
-  Pen(farm.shape.deepened((i + 1) * extra_step))
-})
+pub live all_pens =
+  List.filled_by(most_extra / extra_step, i => { Pen(farm.shape.deepened((i + 1) * extra_step)) })
 
 // Takes the nearest step to this many layers.
 pub fn deepen_by(layers: F64) {

@@ -23,7 +23,10 @@ pub view VolumeChart() {
     <path class="doubt" d={@at_most}/>
     <path class="known" d={@known}/>
     if trial.is_on {
-      <path class="deeper" d={staircase(trial.outcome.rooms, room => volume_height(room.comfortable, @most))}/>
+      <path
+        class="deeper"
+        d={staircase(trial.outcome.rooms, room => volume_height(room.comfortable, @most))}
+      />
     }
   </Curves>
 }
@@ -46,7 +49,10 @@ pub view CrowdingChart() {
     <path class="doubt" d={@at_most}/>
     <path class="known" d={@at_least}/>
     if trial.is_on {
-      <path class="deeper" d={staircase(trial.outcome.rooms, room => crowding_height(room.comfortable, farm.stock))}/>
+      <path
+        class="deeper"
+        d={staircase(trial.outcome.rooms, room => crowding_height(room.comfortable, farm.stock))}
+      />
     }
   </Curves>
 }

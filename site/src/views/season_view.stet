@@ -22,7 +22,13 @@ pub view SeasonView() {
         <Timeline>
           <WaterChart/>
           <Verdicts id="verdicts" verdicts={farm.outcome.verdicts} depth={farm.shape.depth()}/>
-          if trial.is_on { <Verdicts id="trial-verdicts" verdicts={trial.outcome.verdicts} depth={trial.shape.depth()}/> }
+          if trial.is_on {
+            <Verdicts
+              id="trial-verdicts"
+              verdicts={trial.outcome.verdicts}
+              depth={trial.shape.depth()}
+            />
+          }
           <TimeAxis/>
           <VolumeChart/>
           <CrowdingChart/>

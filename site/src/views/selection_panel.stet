@@ -13,9 +13,13 @@ pub view SelectionPanel() {
 
   <section class="panel selection" id="selection">
     <header>
-      <h2>if focus.selection is none { "The whole season" } else { "Your selection" }</h2>
+      <h2>
+        if focus.selection is none { "The whole season" } else { "Your selection" }
+      </h2>
       if focus.selection is some(span) {
-        <button class="link" on.click={focus.look(focus.viewport.framing(span))}>"Zoom to it"</button>
+        <button class="link" on.click={focus.look(focus.viewport.framing(span))}>
+          "Zoom to it"
+        </button>
         <button class="link" on.click={focus.select(none)}>"Clear"</button>
       }
       <p>"{words.period(farm.season, focus.counted)} · {words.hours(focus.counted.hours())}"</p>
@@ -23,10 +27,16 @@ pub view SelectionPanel() {
     <dl id="count">
       for verdict in Verdict.all {
         <div>
-          <dt tabindex="0" data-tip={meaning(verdict)}><i class="swatch {verdict.name}"></i>{verdict.label}</dt>
+          <dt tabindex="0" data-tip={meaning(verdict)}>
+            <i class="swatch {verdict.name}"></i>{verdict.label}
+          </dt>
           <dd>
             "{@counts.of(verdict).with_commas()} h"
-            if trial.is_on { <span class="deeper" data-tip="With the deeper net">" → {@deeper.of(verdict).with_commas()} h"</span> }
+            if trial.is_on {
+              <span class="deeper" data-tip="With the deeper net">
+                " → {@deeper.of(verdict).with_commas()} h"
+              </span>
+            }
           </dd>
         </div>
       }

@@ -2,14 +2,17 @@
 import fields
 import extra/data_table
 import ../report { Cause }
-import ../rules/squeezes { may_be_longer }
-import ../rules/tally { Span }
+import ../rules/net { most_extra }
+import ../rules/probes { Depth }
+import ../rules/squeezes { first_to_lift, may_be_longer, relief }
+import ../rules/tally { Span, tally }
 import ../state/farm
 import ../state/focus
+import ../state/trial
 import ../words
 
 // The table sorts by these fields, so each is a number that rises with what its cell shows.
-data Row { rank: Int, start: Size, hours: Size, tightness: Int, cause: Cause }
+data Row { rank: Int, start: Size, hours: Size, tightness: Int, cause: Cause, gone_at: Depth? }
 
 Row is fields.Fields
 
@@ -18,22 +21,33 @@ fn Row.span(self) -> Span { Span { from: @start, to: @start + @hours } }
 live rows = List.filled_by(farm.ranked.size, i => row_for(farm.ranked[i], i + 1))
 
 fn row_for(span: Span, rank: Int) -> Row {
+  columns = farm.columns[span.from..span.to]
   Row {
     rank,
     start: span.from,
     hours: span.hours(),
     tightness: -report.worst(farm.outcome, span).litres,
-    cause: report.cause(farm.columns[span.from..span.to], farm.pen, farm.stock),
+    cause: report.cause(columns, farm.pen, farm.stock),
+    gone_at: first_to_lift(trial.all_pens, columns, farm.stock)
+      .map(i => trial.all_pens[i].net.depth()),
   }
 }
 
 pub view SqueezeTable() {
+  live trial_heading = if trial.is_on {
+    "With a net of {words.metres(trial.shape.depth())}"
+  } else {
+    "With a deeper net"
+  }
+
   live columns = [
     data_table.column("rank", "Rank"),
     data_table.column("start", "When"),
     data_table.column("hours", "Length"),
     data_table.column("tightness", "At its worst"),
     data_table.column("cause", "Cause"),
+    data_table.column("gone_at", "Gone with a net of"),
+    data_table.column("trial", @trial_heading, has_data: false),
   ]
   live table = data_table.table(@rows, row => "{row.start}", @columns, default_sort: "rank")
 
@@ -73,6 +87,8 @@ view Cell(row: Row, field: Str) {
     </button>
     "hours" => <Length span={@span}/>
     "tightness" => "{at_its_worst(@span)}"
+    "gone_at" => <GoneAt depth={row.gone_at}/>
+    "trial" => <Eased span={@span}/>
     else => <span class="cause">
       <i class="swatch cause-{row.cause.name}"></i>{row.cause.label}
     </span>
@@ -87,6 +103,37 @@ view Length(span: Span) {
     {words.duration(span.hours())}
     <i class="crowded" style.width="{100 * span.hours() / @longest}%"></i>
   </span>
+}
+
+view GoneAt(depth: Depth?) {
+  if depth is some(needed) {
+    "{words.metres(needed)}"
+  } else {
+    <span class="muted">"none up to {words.metres(farm.shape.depth() + most_extra)}"</span>
+  }
+}
+
+view Eased(span: Span) {
+  if not trial.is_on {
+    <span class="muted">"Drag the net to see"</span>
+    return
+  }
+
+  eased = relief(trial.outcome.verdicts, span)
+  after = tally(trial.outcome.verdicts, span)
+
+  <span
+    class="badge"
+    class.success={eased == :lifted}
+    class.primary={eased == :shortened}
+    class.danger={eased == :unchanged}
+  >
+    {eased.label}
+  </span>
+  <small class="muted">
+    if after.crowded > 0 { " {after.crowded} h crowded" }
+    if after.undecided > 0 { " {after.undecided} h undecided" }
+  </small>
 }
 
 fn at_its_worst(span: Span) -> Text {

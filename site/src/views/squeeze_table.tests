@@ -3,9 +3,9 @@ import ../helpers { drop_file, fill_in, in_view, logger_file, open_small_farm, t
 
 with test_tabs
 
-fn listed(tab: BrowserTab) -> List<Text> {
+fn listed(tab: BrowserTab, from: Size = 0, to: Size = 5) -> List<Text> {
   width = tab.count(css(".squeezes th"))
-  tab.texts(css(".squeezes tbody td")).chunks(width).map(cells => cells[..5].join(" | "))
+  tab.texts(css(".squeezes tbody td")).chunks(width).map(cells => cells[from..to].join(" | "))
 }
 
 test "the squeezes are ranked by length, with their worst hour and their cause" {
@@ -44,4 +44,23 @@ test "a shorter file replaces the rows" {
   tab = open_small_farm()
   drop_file(tab, "short.csv", logger_file(".o."))
   expect listed(tab) == ["1 | 1 Jul 01:00 – 1 Jul 02:00 | 1 hour | 62.8 kg/m³ | Low oxygen"]
+}
+
+test "each squeeze says what the deeper net does to it, and how deep a net would end it" {
+  // Under the last squeeze's warm water, only 14 to 17 m is known to be comfortable.
+  tab = open_small_farm("oooo.wWw.ww.X")
+  expect listed(tab, from: 5, to: 7)[0] == "none up to 30 m | Drag the net to see"
+  tab.type("Extra depth", "15")
+  expect listed(tab, from: 5, to: 7) == [
+    "none up to 30 m | No shorter 4 h crowded",
+    "12.5 m | Shorter 1 h crowded",
+    "11.5 m | Gone",
+    "none up to 30 m | No shorter 1 h crowded",
+  ]
+
+  // Below 17 m no sensor reaches, so a net that goes there earns doubt and not credit.
+  tab.type("Extra depth", "110")
+  expect listed(tab, from: 6, to: 7)
+    == ["Uncertain 4 h undecided", "Gone", "Gone", "Uncertain 1 h undecided"]
+  expect text_of(tab, ".trial p") == "With 11 m more wall, of 4 squeezes: 2 gone, 2 uncertain."
 }
