@@ -193,6 +193,13 @@ span.deeper { color: var(--trial) }
 .cause-both { background: linear-gradient(var(--warm) 50%, var(--low) 50%) }
 .cause-overstocking { background: var(--crowded) }
 
+/* The guide */
+
+.guide { width: min(42rem, 100vw - 2rem); max-width: none }
+.guide h2 { font-family: var(--font-heading); font-size: 1.25rem; outline: none }
+.guide ul { margin: 0; padding-inline-start: 1.2em; list-style: disc }
+.guide pre { flex: none }
+
 @media (max-width: 1140px) {
   main { grid-template-columns: minmax(0, 1fr) }
   main > * { grid-column: 1 }

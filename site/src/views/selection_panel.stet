@@ -1,5 +1,7 @@
 // The count of roomy, crowded and undecided hours. It keeps one height whatever it says, so that
 // the chart below it holds still during a drag.
+import browser
+import ../downloads
 import ../rules/room { Verdict }
 import ../rules/tally { tally }
 import ../state/farm
@@ -22,6 +24,9 @@ pub view SelectionPanel() {
         </button>
         <button class="link" on.click={focus.select(none)}>"Clear"</button>
       }
+      <button class="link" data-tip="These hours as CSV, in the net as built" on.click={download()}>
+        "Download"
+      </button>
       <p>"{words.period(farm.season, focus.counted)} · {words.hours(focus.counted.hours())}"</p>
     </header>
     <dl id="count">
@@ -47,6 +52,11 @@ pub view SelectionPanel() {
       }
     </div>
   </section>
+}
+
+fn download() {
+  text = downloads.hours_csv(farm.season, farm.outcome, farm.stock, focus.counted)
+  Files.download(File([text], "room-by-hour.csv"))
 }
 
 table meaning(verdict: Verdict) -> Str {

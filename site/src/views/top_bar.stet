@@ -4,8 +4,11 @@ import uploads
 import ../state/farm
 import ../state/source
 import ../words
+import ./guide { Guide }
 
 pub view TopBar() {
+  var is_guide_open = false
+
   <header class="top">
     <h1><Icon name={icons.fish}/>"Room in the Pen"</h1>
     <Provenance/>
@@ -13,6 +16,7 @@ pub view TopBar() {
       if source.file_name is not none {
         <button class="ghost" on.click={source.change(:use_sample)}>"Back to the sample"</button>
       }
+      <button class="ghost" on.click={@is_guide_open = true}>"How it works"</button>
       <uploads.FileButton
         class="primary"
         accept=".csv,.tsv,.txt,text/csv"
@@ -23,6 +27,7 @@ pub view TopBar() {
       </uploads.FileButton>
     </div>
   </header>
+  if @is_guide_open { <Guide on.close={@is_guide_open = false}/> }
 }
 
 pub fn open_first(files: [File]) {

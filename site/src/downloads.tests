@@ -1,0 +1,14 @@
+import ./readings/load { load }
+import ./readings/sample
+
+test "the sample reads back from its own file, dead sensors and all" {
+  summer = sample.summer()
+  expect load(readings_csv(summer)) == load.Loaded { season: summer }
+}
+
+test "so does a season that runs through a change of the clocks" {
+  // These are the 48 hours from midnight on 24 October 2026.
+  autumn = Season { first_hour: 497_998, hours: sample.summer().hours[..48] }
+  expect autumn.format("%F %H:%M", 47) == "2026-10-25 22:00"
+  expect load(readings_csv(autumn)).season == autumn
+}

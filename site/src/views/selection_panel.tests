@@ -1,0 +1,17 @@
+import test_tabs
+import ../helpers { open_small_farm }
+
+with test_tabs
+
+test "the selected hours are downloaded as they were in the net as built" {
+  tab = open_small_farm(".w?X.")
+  tab.type("Extra depth", "50")
+  for key in ["home", "right", "shift+right", "shift+right"] { tab.press_in("Timeline", key) }
+  tab.click("Download")
+  expect tab.downloads()[0].text().lines() == [
+    "time,verdict,comfortable_m3,in_doubt_m3,least_kg_m3,most_kg_m3",
+    "2026-07-01T01:00+02:00,crowded,3183,0,31.4,31.4",
+    "2026-07-01T02:00+02:00,undecided,1592,6366,12.6,62.8",
+    "2026-07-01T03:00+02:00,crowded,0,0,,",
+  ]
+}
