@@ -87,7 +87,7 @@ path.roomy { fill: var(--comfortable) }
 path.crowded { fill: var(--crowded) }
 
 .verdicts { position: relative }
-.verdicts > span { position: absolute; right: calc(100% + 6px); font-size: .7rem; font-weight: 600; line-height: 12px; white-space: nowrap }
+.verdicts > span { position: absolute; right: calc(100% + 4px); color: var(--muted-foreground); font-size: .7rem; line-height: 12px; white-space: nowrap }
 
 .caption strong { margin-inline-end: auto }
 .caption { display: flex; flex-wrap: wrap; gap: 0 12px; margin: 6px 0 2px; font-size: .8rem; font-weight: 600 }
@@ -158,30 +158,31 @@ path.crowded { fill: var(--crowded) }
 #chart-grip { left: 8px; padding-inline: 8px 12px; translate: 0 -50% }
 #pen-grip { left: 74px; justify-content: center; width: 28px; gap: 0; translate: 0 -4px }
 .pen-frame { position: relative; margin-top: 8px }
-.as-built { position: absolute; inset-inline: 0; border-top: 1px dashed #0c2f3d }
-.pen .old-net { fill: none; stroke: #0c2f3d; stroke-dasharray: 3 3 }
+.as-built { position: absolute; inset-inline: 0; border-top: 1px dashed #fff }
+.pen .old-net { fill: none; stroke: #fff; stroke-dasharray: 3 3 }
 .trial { margin-top: 14px }
 .trial h3 { margin: 0; font-family: var(--font-heading); font-size: 1.05rem }
 .trial input { width: 100%; margin: 0 }
 .trial p { min-height: 3em; margin: 0; font-size: .85rem }
 .trial button { font-size: .85rem }
 .verdict small { color: var(--trial); font-size: .85rem; font-weight: 400 }
-span.deeper { color: var(--trial) }
+span.deeper { color: var(--trial); font-size: .85em; line-height: 1 }
 
 /* The count of hours */
 
-.selection { display: grid; grid-template-columns: minmax(0, 1fr) auto; gap: 6px 16px; padding: 8px 16px 0; overflow: hidden; scroll-margin-top: 12px }
+.selection { display: grid; grid-template-columns: minmax(330px, 1fr) minmax(0, 540px); gap: 6px 16px; padding: 8px 16px 0; overflow: hidden; scroll-margin-top: 12px }
 .selection header { display: flex; flex-wrap: wrap; align-items: baseline; gap: 0 14px; font-size: .85rem }
 .selection header p { width: 100%; margin: 0; overflow: hidden; color: var(--muted-foreground); text-overflow: ellipsis; white-space: nowrap }
-.selection dl { display: grid; grid-template-columns: repeat(3, minmax(0, 180px)); gap: 0; margin: 0 }
+.selection dl { display: grid; grid-template-columns: repeat(3, 1fr); gap: 0 8px; margin: 0 }
 .selection dt { display: flex; align-items: center; gap: 6px; width: fit-content; margin: 0; color: var(--muted-foreground); font-size: .85rem; font-weight: 400; cursor: help }
 .selection dd { margin: 0; font-size: 1.2rem; font-weight: 600; font-variant-numeric: tabular-nums; line-height: 1.3; white-space: nowrap }
 .bar { grid-column: 1 / -1; display: flex; height: 6px; margin-inline: -16px }
 
 /* The squeezes */
 
-.squeezes { grid-column: 1 / -1; --background: var(--card) }
+.squeezes { grid-column: 1 / -1; min-width: 0; margin-top: 12px }
 .squeezes :is(th, td):nth-child(2) { text-align: start }
+.squeezes th:nth-child(2) button { flex-direction: row }
 .squeezes .row-link { white-space: nowrap }
 .squeezes > header { display: flex; flex-wrap: wrap; align-items: baseline; gap: 0 12px; margin-bottom: 10px }
 .squeezes > header p { margin: 0; color: var(--muted-foreground); font-size: .85rem }
@@ -197,13 +198,19 @@ span.deeper { color: var(--trial) }
 
 .guide { width: min(42rem, 100vw - 2rem); max-width: none }
 .guide h2 { font-family: var(--font-heading); font-size: 1.25rem; outline: none }
-.guide ul { margin: 0; padding-inline-start: 1.2em; list-style: disc }
+.guide ul { display: grid; gap: 4px; margin: 0 0 16px; padding-inline-start: 1.2em; list-style: disc }
 .guide pre { flex: none }
+
+@media (max-width: 1280px) {
+  .squeezes table { font-size: .88rem }
+  .squeezes :is(th, td) { padding-inline: 6px }
+  .squeezes td small { display: block }
+}
 
 @media (max-width: 1140px) {
   main { grid-template-columns: minmax(0, 1fr) }
   main > * { grid-column: 1 }
-  .settings { grid-row: auto; grid-template-columns: repeat(auto-fit, minmax(220px, 1fr)) }
+  .settings { grid-row: auto; margin-top: 12px; grid-template-columns: repeat(auto-fit, minmax(220px, 1fr)) }
 }
 
 @media (max-width: 820px) {
@@ -212,10 +219,15 @@ span.deeper { color: var(--trial) }
   .charts { padding-inline-start: 36px }
   .axis { width: 32px }
   .panel { padding-inline: 10px }
+  .bar { margin-inline: -10px }
   .selection { grid-template-columns: minmax(0, 1fr) }
   .provenance { order: 1; width: 100%; text-align: start }
 }
 
 @media (max-width: 600px) {
-  .time-axis span:nth-child(even) { display: none }
+  .time-axis span:nth-child(even), .headline p { display: none }
+  .selection header { column-gap: 10px }
+  .selection h2 { font-size: 1.05rem }
+  .selection dd { font-size: .95rem }
+  .length i { margin-inline-start: 0 }
 }

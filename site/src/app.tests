@@ -1,4 +1,5 @@
 import test_tabs { css, open_tab }
+import ./helpers { drop_file, open_small_farm, text_of }
 
 with test_tabs
 
@@ -7,4 +8,45 @@ test "the page opens on the whole of the sample summer" {
   expect tab.texts(css(".time-axis span"))
     == ["1 Jun", "15 Jun", "1 Jul", "15 Jul", "1 Aug", "15 Aug", "1 Sep", "15 Sep"]
   expect tab.attribute(css(".water > svg"), "viewBox") == "0 0 2928 455"
+}
+
+test "nothing is cut off, and the chart holds still when hours are selected or the net is moved" {
+  tab = open_tab("/")
+  tab.resize(each(360, 1000, 1150), 800)
+  gap = tab.bounding_box(css(".water")).y - tab.bounding_box(css("h1")).y
+  tab.press_in("Timeline", "shift+end")
+  tab.type("Extra depth", "200")
+  expect tab.bounding_box(css(".water")).y - tab.bounding_box(css("h1")).y == gap
+  expect not tab.overflows_horizontally(css("html"))
+  expect not tab.overflows_horizontally(css("#count"))
+  expect tab.bounding_box(css(".squeezes table")).width <= tab.bounding_box(css("main")).width
+}
+
+test "no run of clicks and keys breaks the page" {
+  set_time_limit(2m)
+  tab = open_small_farm()
+  tab.run_random_steps(150)
+}
+
+// 400 days from 80 probes, in which every tenth hour is too warm all the way down.
+fn largest_file() -> Text {
+  depths = List.filled_by(40, i => 2 * i + 1)
+  var text = "time," + depths.map(depth => "temp {depth}m,o2 {depth}m").join(",")
+  for hour in 0..400 * 24 {
+    moment = Moment.checked_from_ms((494_518 + hour) * 3_600_000) else panic("it's in 2026")
+    text.add("\n{moment}" + (if hour % 10 == 0 { ",19.5,90" } else { ",12.5,90" }).repeat(40))
+  }
+
+  text
+}
+
+test "the largest season is counted in full" {
+  set_time_limit(3m)
+  tab = open_tab("/")
+  drop_file(tab, "long.csv", largest_file())
+  expect text_of(tab, "#count dd") == "8,640 h | 960 h | 0 h"
+  tab.type("Extra depth", "100")
+  expect text_of(tab, ".trial p") == "With 10 m more wall, of 960 squeezes: 960 no shorter."
+  tab.type("Slide the temperature limit", "20")
+  expect text_of(tab, ".headline h2") == "The fish had room in every hour."
 }

@@ -5,10 +5,13 @@ import ./viewport { Viewport }
 
 pub data Tick { key hour: Size, label: Text }
 
+// A label that began further across than this would be cut off.
+const last_share = 0.92
+
 // `calendar` has the local time of each of the season's hours.
 pub fn ticks(calendar: [LocalTime], view: Viewport) -> List<Tick> {
   var found = List<Tick>()
-  for hour in view.hour_at(0.0)..=view.hour_at(1.0) {
+  for hour in view.hour_at(0.0)..=view.hour_at(last_share) {
     at = calendar[hour]
     if F64(hour) >= view.from and is_marked(at, view.width / 24.0) {
       found.push(Tick { hour, label: label(at) })

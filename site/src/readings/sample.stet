@@ -42,7 +42,7 @@ fn heat_on(day: F64) -> Layers {
 
 // Old basin water creeps up through the summer, and wells up twice.
 fn air_on(day: F64) -> Layers {
-  upwelling = 10.5 * swell(day, 79.0, 6.0) + 19.0 * swell(day, 104.0, 4.6)
+  upwelling = 11.0 * swell(day, 76.5, 6.5) + 19.0 * swell(day, 104.0, 4.6)
   Layers {
     upper: 104.0 - day / 9.0 + 4.0 * wave(day - 0.45, 1.0),
     lower: 62.0 - day / 14.0,

@@ -57,7 +57,7 @@ test "a touch that is cancelled puts the net back" {
 test "the strip, the curves and the pen all show the deeper net" {
   tab = open_small_farm("wWo")
   tab.type("Extra depth", "20")
-  expect text_of(tab, ".verdicts > span") == "10 m | 12 m"
+  expect text_of(tab, ".verdicts > span") == "As built | Deeper"
   expect path_of(tab, "#verdicts .crowded") == "M0 0h3v1h-3z"
   expect path_of(tab, "#trial-verdicts .crowded") == "M1 0h2v1h-2z"
 
@@ -75,4 +75,14 @@ test "the deepest net can still be tried deeper" {
   fill_in(tab, "Straight wall m down", "80")
   expect text_of(tab, "#chart-grip") == "Net to 100 m"
   expect text_of(tab, ".trial p") == "With 20 m more wall, there are still no squeezes."
+}
+
+test "Escape during a drag of the net leaves the selection alone" {
+  tab = open_small_farm()
+  tab.press_in("Timeline", "shift+right")
+  pull(tab, "#chart-grip", 5.0)
+  tab.press("escape")
+  tab.pointer_up()
+  expect tab.value("Extra depth") == "0"
+  expect text_of(tab, "#selection h2") == "Your selection"
 }

@@ -5,7 +5,6 @@ import ../rules/room { Verdict }
 import ../state/farm
 import ../state/focus
 import ../state/trial
-import ../words
 import ./curve_charts { CrowdingChart, VerdictStrip, VolumeChart }
 import ./depth_scale { DepthAxis }
 import ./hour_panel { HourPanel }
@@ -21,12 +20,12 @@ pub view SeasonView() {
         <DepthAxis/>
         <Timeline>
           <WaterChart/>
-          <Verdicts id="verdicts" verdicts={farm.outcome.verdicts} depth={farm.shape.depth()}/>
+          <Verdicts id="verdicts" verdicts={farm.outcome.verdicts} label={if trial.is_on { "As built" } else { "Verdict" }}/>
           if trial.is_on {
             <Verdicts
               id="trial-verdicts"
               verdicts={trial.outcome.verdicts}
-              depth={trial.shape.depth()}
+              label="Deeper"
             />
           }
           <TimeAxis/>
@@ -51,10 +50,9 @@ pub view SeasonView() {
   </section>
 }
 
-// The verdicts in one net, which is named by its depth while there are two to tell apart.
-view Verdicts(verdicts: [Verdict], depth: Int, ...div) {
+view Verdicts(verdicts: [Verdict], label: Str, ...div) {
   <div class="verdicts" ...>
-    if trial.is_on { <span>{words.metres(depth)}</span> }
+    <span>{label}</span>
     <VerdictStrip verdicts={verdicts} from={focus.viewport.from} width={focus.viewport.width}/>
   </div>
 }

@@ -51,7 +51,7 @@ pub view SqueezeTable() {
   ]
   live table = data_table.table(@rows, row => "{row.start}", @columns, default_sort: "rank")
 
-  <section class="panel squeezes">
+  <section class="squeezes">
     <header>
       <h2>"The squeezes"</h2>
       <p>"Unbroken runs of crowded hours, longest first. Choose one to see it."</p>
