@@ -27,6 +27,7 @@
 
 .provenance { display: grid; margin: 0; font-size: .85rem; line-height: 1.3; text-align: end; overflow-wrap: anywhere }
 .provenance span { color: var(--muted-foreground) }
+.busy { position: fixed; top: 12px; left: 50%; z-index: 2; margin: 0; padding: 6px 16px; border-radius: 16px; background: var(--foreground); color: var(--background); translate: -50% 0 }
 .notice { display: flex; align-items: center; justify-content: space-between; margin-block: 0 12px; overflow-wrap: anywhere }
 
 main { display: grid; grid-template-columns: 232px minmax(0, 1fr); gap: 12px 24px; align-items: start }

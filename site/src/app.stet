@@ -21,6 +21,7 @@ view Page() {
         <SqueezeTable/>
       </main>
     }
+    if source.change.running { <p class="busy" role="status">"Loading the readings…"</p> }
     <tooltips.Tooltips/>
   </uploads.DropZone>
 }

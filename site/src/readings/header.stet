@@ -26,11 +26,17 @@ pub const oxygen_unit_advice = "This page needs oxygen as percent saturation, an
 type Role = date | time | depth | reading(Quantity) | oxygen_by_weight | other
 
 const oxygen_words: List<Text> = ["oxygen", "oksygen", "o2", "o₂", "metning", "saturation"]
+const other_units: List<Text> = ["mg", "mol", "ppm", "/l"]
 
 fn role_of(name: Str) -> Role {
   lower = name.lower_ascii()
+  if lower.contains("co2") { return :other }
   if oxygen_words.any(word => lower.contains(word)) or first_word(lower) == "do" {
-    return if lower.contains("mg") { :oxygen_by_weight } else { :reading(:oxygen) }
+    return if other_units.any(unit => lower.contains(unit)) {
+      :oxygen_by_weight
+    } else {
+      :reading(:oxygen)
+    }
   }
 
   if lower.contains("temp") { return :reading(:temperature) }

@@ -24,9 +24,7 @@ pub fn load(text: Str) -> Loaded fails Unusable {
 }
 
 fn read_rows(text: Str) -> Loaded {
-  separator = csv.guess_separator(text)
-  repaired = csv.repair(text, separator)
-  var reader = csv.reader(repaired, separator)
+  var reader = csv.reader(text, csv.guess_separator(text))
   header = find_header(edit reader)
   var log = Logbook {}, skipped_lines = List<Int>()
   while reader.next() {

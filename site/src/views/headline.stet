@@ -9,7 +9,9 @@ pub view Headline() {
   <div class="headline">
     <h2>
       if farm.ranked.first() is some(longest) {
-        "The fish were crowded for " <em>{words.hours(@counts.crowded)}</em>
+        "The fish were crowded for "
+        if @counts.undecided > 0 { "at least " }
+        <em>{words.hours(@counts.crowded)}</em>
         if farm.ranked.size == 1 {
           ", in one squeeze."
         } else {

@@ -5,7 +5,7 @@ with test_tabs
 
 table headline(hours: Str) -> Str {
   ".ww."  => "The fish were crowded for 2 hours, in one squeeze."
-  "ww?w." => "The fish were crowded for 3 hours, and for 2 hours without a break."
+  "ww?w." => "The fish were crowded for at least 3 hours, and for 2 hours without a break."
   ".."    => "The fish had room in every hour."
   "..?"   => "No hour is known to be crowded, but 1 hour can't be judged."
   else    => "The sensors leave too much unknown to judge any hour."

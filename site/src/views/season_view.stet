@@ -20,13 +20,13 @@ pub view SeasonView() {
         <DepthAxis/>
         <Timeline>
           <WaterChart/>
-          <Verdicts id="verdicts" verdicts={farm.outcome.verdicts} label={if trial.is_on { "As built" } else { "Verdict" }}/>
+          <Verdicts
+            id="verdicts"
+            verdicts={farm.outcome.verdicts}
+            label={if trial.is_on { "As built" } else { "Verdict" }}
+          />
           if trial.is_on {
-            <Verdicts
-              id="trial-verdicts"
-              verdicts={trial.outcome.verdicts}
-              label="Deeper"
-            />
+            <Verdicts id="trial-verdicts" verdicts={trial.outcome.verdicts} label="Deeper"/>
           }
           <TimeAxis/>
           <VolumeChart/>

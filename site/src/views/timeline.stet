@@ -3,12 +3,17 @@ import extra/gestures { Motion }
 import ../rules/tally { Span }
 import ../state/farm
 import ../state/focus
+import ../state/trial
+import ../words
 
 // A drag that is selecting hours. `before` comes back if it's interrupted.
 data Sweep { anchor: Size, before: Span? }
 
 var pointers = gestures.Pointers.new()
 var sweep: Sweep? = none
+
+// What a screen reader says when a key moves the cursor.
+var spoken = ""
 
 pub view Timeline(children: view()) {
   // A new file can arrive during a drag, whose hours may not be in it.
@@ -38,6 +43,7 @@ pub view Timeline(children: view()) {
   >
     children()
     <Marks/>
+    <p class="sr-only" id="spoken" role="status">{@spoken}</p>
   </div>
 }
 
@@ -132,4 +138,5 @@ fn press_key(event: KeyEvent) {
 
 fn step(hours: Int, event: KeyEvent) {
   if event.shift { focus.extend(hours) } else { focus.step(hours) }
+  @spoken = "{words.moment(farm.season, focus.hour)}, {trial.outcome.verdicts[focus.hour].label}"
 }

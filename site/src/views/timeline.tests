@@ -79,6 +79,7 @@ test "the keys select from the cursor, in both directions" {
   expect counted(tab) == "1 Jul 02:00 – 1 Jul 05:00 · 3 hours | 0 h | 3 h | 0 h"
   for _ in 0..3 { tab.press("shift+left") }
   expect counted(tab) == "1 Jul 01:00 – 1 Jul 03:00 · 2 hours | 1 h | 1 h | 0 h"
+  expect text_of(tab, "#spoken") == "1 Jul 01:00, Roomy"
   tab.press("shift+end")
   expect counted(tab) == "1 Jul 02:00 – 3 Jul 00:00 · 46 hours | 32 h | 11 h | 3 h"
 }
