@@ -68,6 +68,12 @@ fn alone(probe: Probe) -> Estimate? { Estimate { total: try probe.reading, weigh
 fn between(upper: Probe, lower: Probe, layer: Layer) -> Estimate? {
   claim (result is none) == (upper.reading is none or lower.reading is none)
 
+  // It starts from the upper reading, and has gone as far towards the lower as the layer's middle.
+  claim if result is some(value) and upper.reading is some(a) and lower.reading is some(b) {
+    value.weight == 2 * (lower.depth - upper.depth)
+      and value.total == a * value.weight + (b - a) * (2 * (layer - upper.depth) + 1)
+  }
+
   // A value is never invented beyond the two readings that it lies between.
   claim if upper.depth <= layer < lower.depth and result is some(value) {
     upper.reading is some(a)

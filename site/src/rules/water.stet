@@ -83,6 +83,12 @@ pub fn Column.new(hour: Hour, limits: Limits) -> Column {
   var bands = List<Band>(), top: Depth = 0, water = water_at(hour, limits, 0)
   var layer = end_of_run(hour, limits, 0, water)
   while layer < layer_count {
+    // The finished bands reach down to `top`, and the one that is growing reaches `layer`.
+    invariant top < layer and (every each in top..layer { water == water_at(hour, limits, each) })
+    invariant every band in bands {
+      every each in band.top..band.bottom { band.water == water_at(hour, limits, each) }
+    }
+
     here = water_at(hour, limits, layer)
     if here != water {
       bands.push(Band { top, bottom: layer, water })
