@@ -23,8 +23,6 @@ fn in_time_order(verdicts: [Verdict]) -> List<Span> {
     // Everything before `from` is dealt with, and a run that has begun there is still going.
     invariant from <= hour and (every each in from..hour { verdicts[each] == :crowded })
     invariant from == hour or verdicts.get(hour) == :crowded
-    invariant from == 0 or verdicts[from - 1] != :crowded or verdicts.get(from) != :crowded
-    invariant every span in found { is_squeeze(verdicts, span) and span.to <= from }
     invariant every each in 0..verdicts.size {
       found.count(span => span.has(each))
         == if each < from and verdicts[each] == :crowded { 1 } else { 0 }

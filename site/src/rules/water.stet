@@ -61,9 +61,6 @@ pub proof fn uncovered_water_is_unknown(hour: Hour, limits: Limits, layer: Layer
   claim if is_uncovered(hour.temperature, layer) or is_uncovered(hour.oxygen, layer) {
     water_at(hour, limits, layer).is_unknown
   }
-
-  probes.dead_probe_leaves_unknown(hour.temperature, layer)
-  probes.dead_probe_leaves_unknown(hour.oxygen, layer)
 }
 
 // A run of layers that hold the same kind of water.
@@ -85,6 +82,8 @@ pub fn Column.new(hour: Hour, limits: Limits) -> Column {
   while layer < layer_count {
     // The finished bands reach down to `top`, and the one that is growing reaches `layer`.
     invariant top < layer and (every each in top..layer { water == water_at(hour, limits, each) })
+
+    // Each finished band holds the water that it names.
     invariant every band in bands {
       every each in band.top..band.bottom { band.water == water_at(hour, limits, each) }
     }
