@@ -189,6 +189,7 @@ span.deeper { color: var(--trial); font-size: .85em; line-height: 1 }
 .squeezes > header p { margin: 0; color: var(--muted-foreground); font-size: .85rem }
 .length { display: inline-block; min-width: 9em }
 .length i { display: block; min-width: 2px; height: 4px; margin-inline-start: auto; border-radius: 2px }
+.squeezes .deeper { display: block; color: var(--trial) }
 .cause { display: inline-flex; align-items: center; gap: 6px }
 .cause-warmth { background: var(--warm) }
 .cause-oxygen { background: var(--low) }
@@ -206,6 +207,10 @@ span.deeper { color: var(--trial); font-size: .85em; line-height: 1 }
   .squeezes table { font-size: .88rem }
   .squeezes :is(th, td) { padding-inline: 6px }
   .squeezes td small { display: block }
+}
+
+@media (min-width: 900px) {
+  .squeezes :is(th, td):is(:nth-child(5), :nth-child(7)) { padding-inline-start: 28px }
 }
 
 @media (max-width: 1140px) {

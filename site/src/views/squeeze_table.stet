@@ -3,6 +3,7 @@ import fields
 import extra/data_table
 import ../report { Cause }
 import ../rules/net { most_extra }
+import ../rules/outcome { Outcome }
 import ../rules/probes { Depth }
 import ../rules/squeezes { first_to_lift, may_be_longer, relief }
 import ../rules/tally { Span, tally }
@@ -86,7 +87,7 @@ view Cell(row: Row, field: Str) {
       {words.period(farm.season, @span)}
     </button>
     "hours" => <Length span={@span}/>
-    "tightness" => "{at_its_worst(@span)}"
+    "tightness" => <Worst span={@span}/>
     "gone_at" => <GoneAt depth={row.gone_at}/>
     "trial" => <Eased span={@span}/>
     else => <span class="cause">
@@ -136,8 +137,16 @@ view Eased(span: Span) {
   </small>
 }
 
-fn at_its_worst(span: Span) -> Text {
-  worst = report.worst(farm.outcome, span)
+// A deeper net can ease a squeeze without shortening it, which only shows here.
+view Worst(span: Span) {
+  "{at_its_worst(farm.outcome, span)}"
+  if trial.is_on {
+    <small class="deeper">" → {at_its_worst(trial.outcome, span)}"</small>
+  }
+}
+
+fn at_its_worst(outcome: Outcome, span: Span) -> Text {
+  worst = report.worst(outcome, span)
   density = words.density(farm.stock.density_in(worst.litres))
   if worst.is_exact { density } else { "{density} or more" }
 }

@@ -57,6 +57,8 @@ test "each squeeze says what the deeper net does to it, and how deep a net would
     "11.5 m | Gone",
     "none up to 30 m | No shorter 1 h crowded",
   ]
+  expect listed(tab, from: 3, to: 4)[..3]
+    == ["62.8 kg/m³ → 62.8 kg/m³", "41.9 kg/m³ → 27.9 kg/m³", "31.4 kg/m³ → 22.8 kg/m³"]
 
   // Below 17 m no sensor reaches, so a net that goes there earns doubt and not credit.
   tab.type("Extra depth", "110")
