@@ -56,7 +56,7 @@ main h2 { margin: 0; font-family: var(--font-heading); font-size: 1.2rem }
 
 /* The key */
 
-.legend { display: flex; flex-wrap: wrap; gap: 2px 16px; margin: 0; padding: 0; list-style: none; font-size: .85rem }
+.legend { display: flex; flex-wrap: wrap; gap: 0 14px; margin: 0; padding: 0; list-style: none; font-size: .85rem }
 .legend li { display: flex; align-items: center; gap: 6px; margin: 0 }
 .swatch { display: inline-block; flex: none; width: 12px; height: 12px; border-radius: 3px }
 .comfortable, .roomy { background: var(--comfortable) }
@@ -68,8 +68,12 @@ main h2 { margin: 0; font-family: var(--font-heading); font-size: 1.2rem }
 
 /* The charts */
 
-.season { display: grid; grid-template-columns: minmax(0, 1fr) 268px; gap: 20px }
-.season .legend, .hour header { min-height: 30px }
+.season { display: grid; grid-template-columns: minmax(0, 1fr) 268px; gap: 20px; padding-top: 6px }
+.toolbar { display: flex; align-items: center; justify-content: space-between; gap: 8px }
+.toolbar > :last-child { position: static; display: flex; flex: none; flex-direction: row }
+
+/* These two have one height, so that the chart and the pen line up by depth. */
+.toolbar, .hour > header { min-height: 42px }
 .charts { position: relative; margin-top: 8px; padding-inline-start: 44px }
 .plots { position: relative; user-select: none; touch-action: pan-y; cursor: crosshair }
 .plot { position: relative }
@@ -111,9 +115,7 @@ path.crowded { fill: var(--crowded) }
 .marks .cursor { background: color-mix(in srgb, var(--foreground) 14%, transparent); border-left: 1px solid var(--foreground) }
 .help { margin: 8px 0 0; color: var(--muted-foreground); font-size: .8rem }
 
-.navigator { display: flex; align-items: center; gap: 8px; margin-top: 12px }
-.navigator > :last-child { position: static; display: flex; flex-direction: row }
-.overview { flex: 1; min-width: 0 }
+.overview { margin-top: 12px }
 .minimap { position: relative; margin-inline: 16px; cursor: grab; touch-action: none }
 .minimap .strip { height: 14px; margin: 0 }
 .frame { position: absolute; inset-block: -2px; min-width: 4px; border: 2px solid var(--foreground); border-radius: 3px }
@@ -206,6 +208,8 @@ span.deeper { color: var(--trial); font-size: .85em; line-height: 1 }
 @media (max-width: 1280px) {
   .squeezes table { font-size: .88rem }
   .squeezes :is(th, td) { padding-inline: 6px }
+  .squeezes :is(th, td, th *) { white-space: normal }
+  .length { min-width: 6em }
   .squeezes td small { display: block }
 }
 
@@ -217,6 +221,10 @@ span.deeper { color: var(--trial); font-size: .85em; line-height: 1 }
   main { grid-template-columns: minmax(0, 1fr) }
   main > * { grid-column: 1 }
   .settings { grid-row: auto; margin-top: 12px; grid-template-columns: repeat(auto-fit, minmax(220px, 1fr)) }
+}
+
+@media (max-width: 900px) {
+  .squeezes .row-link { white-space: normal }
 }
 
 @media (max-width: 820px) {

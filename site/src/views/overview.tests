@@ -46,3 +46,27 @@ test "a pinch zooms about the fingers" {
   // The fingers went from 11 hours apart to 17, and 48 × 11 / 17 is 31.06.
   expect in_view(tab) == (8, 31)
 }
+
+test "a drag with Shift held pans without selecting" {
+  tab = open_small_farm()
+  tab.click("Zoom in")
+  tab.key_down("shift")
+  tab.point_at(css("#timeline"), x_of(tab, 30), 30.0)
+  tab.pointer_down()
+  tab.point_at(css("#timeline"), x_of(tab, 20), 30.0)
+  tab.pointer_up()
+  expect in_view(tab) == (17, 24)
+  expect text_of(tab, "#selection h2") == "The whole season"
+}
+
+test "the view follows the cursor a day on, and can be zoomed to the selection" {
+  tab = open_small_farm()
+  tab.press_in("Timeline", "home")
+  tab.press("+")
+  tab.press("shift+right")
+  expect in_view(tab) == (1, 24)
+  tab.press("pagedown")
+  expect in_view(tab) == (2, 24) and text_of(tab, ".hour h2") == "2 Jul 01:00"
+  tab.click("Zoom to it")
+  expect in_view(tab) == (0, 39)
+}

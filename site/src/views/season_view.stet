@@ -15,7 +15,14 @@ import ./water_chart { Legend, WaterChart }
 pub view SeasonView() {
   <section class="season panel" aria-label="The season">
     <div class="over-time">
-      <Legend/>
+      <div class="toolbar">
+        <Legend/>
+        <buttons.Buttons
+          can_zoom_in={focus.viewport.can_zoom_in()}
+          can_zoom_out={focus.viewport.can_zoom_out()}
+          on.zoom={focus.zoom(value)}
+        />
+      </div>
       <div class="charts">
         <DepthAxis/>
         <Timeline>
@@ -32,14 +39,7 @@ pub view SeasonView() {
           <VolumeChart/>
           <CrowdingChart/>
         </Timeline>
-        <div class="navigator">
-          <Overview/>
-          <buttons.Buttons
-            can_zoom_in={focus.viewport.can_zoom_in()}
-            can_zoom_out={focus.viewport.can_zoom_out()}
-            on.zoom={focus.zoom(value)}
-          />
-        </div>
+        <Overview/>
       </div>
       <p class="help" id="timeline-help">
         "Drag across the chart to select hours, or use Shift and the arrow keys. "

@@ -49,3 +49,13 @@ test "a file that can't be kept is still shown, and an older one doesn't come ba
   tab.reload()
   expect text_of(tab, ".provenance strong") == "An invented sample"
 }
+
+test "a file can be chosen with the button, and one that is too large is refused" {
+  tab = open_tab("/")
+  tab.add_file("chosen.csv", "text/csv", logger_file(".w").bytes)
+  tab.add_file("huge.csv", "text/csv", " ".repeat(30_000_001).bytes)
+  tab.type(css("input[type=file]"), "chosen.csv")
+  tab.type(css("input[type=file]"), "huge.csv")
+  expect text_of(tab, ".provenance strong") == "chosen.csv"
+  expect text_of(tab, ".notice span") == "huge.csv wasn't loaded. It's over 30 MB."
+}
