@@ -23,6 +23,12 @@ table readings(kind: u8) -> Str {
   'o'  => "12,12,12,12,12,80,60,60,60,60"
   // Too warm down to 6 m, with low oxygen below 5 m.
   'b'  => "19,18,14,12,12,90,75,55,55,55"
+  // Too warm down to 6 m, and the oxygen probe at 4 m is dead.
+  'f' => "19,18,14,12,12,90,,90,90,90"
+
+  // Low oxygen below 2 m, and the thermometer at 4 m is dead.
+  'g' => "12,,12,12,12,80,60,60,60,60"
+
   // The sensor at 4 m is dead, so 0 to 8 m is unknown.
   else => "12,,12,12,12,90,,90,90,90"
 }
@@ -79,4 +85,8 @@ pub fn in_view(tab: BrowserTab) -> (Int, Int) {
 // How far across the timeline the middle of an hour is, while all of `two_days` is in view.
 pub fn x_of(tab: BrowserTab, hour: Int) -> F64 {
   tab.bounding_box(css("#timeline")).width * (F64(hour) + 0.5) / 48.0
+}
+
+pub fn style_of(tab: BrowserTab, selector: Str) -> Text {
+  tab.attribute(css(selector), "style") else panic("it has no style")
 }

@@ -34,11 +34,16 @@ pub fn coat_path(coat: Coat, columns: [Column], floor: Int) -> Text {
   path
 }
 
+// The depths that a coat covers in one hour. Bands that touch are joined, so that no seam shows.
 fn stretches(coat: Coat, column: Column, floor: Int) -> List<(Int, Int)> {
   var found = List<(Int, Int)>()
   for band in column.bands {
-    if band.top < floor and is_in_coat(coat, band.water) {
-      found.push((band.top, min(band.bottom, floor)))
+    if band.top >= floor or not is_in_coat(coat, band.water) { continue }
+    bottom = min(band.bottom, floor)
+    if found.last() is some((top, end)) and end == band.top {
+      found[found.size - 1] = (top, bottom)
+    } else {
+      found.push((band.top, bottom))
     }
   }
 

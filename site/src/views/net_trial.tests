@@ -1,5 +1,5 @@
 import test_tabs { BrowserTab, css }
-import ../helpers { fill_in, open_small_farm, path_of, text_of }
+import ../helpers { fill_in, open_small_farm, path_of, style_of, text_of }
 
 with test_tabs
 
@@ -67,6 +67,10 @@ test "the strip, the curves and the pen all show the deeper net" {
   tab.press_in("Timeline", "home")
   expect text_of(tab, ".figures dd") == "6–12 m | 4,775 m³ | 0 m³ | 20.9 kg/m³"
   expect path_of(tab, ".pen .net") == "M8 0V129.5H168V0"
+
+  // The last fish is in the new bottom layer, at 11.9 m, and the bar is still of the net as built.
+  expect style_of(tab, ".fish:nth-last-of-type(5)").ends_with(" 128.4px;")
+  expect style_of(tab, ".bar .crowded") == "flex-grow: 3;"
 }
 
 test "the deepest net can still be tried deeper" {

@@ -24,10 +24,12 @@ test "choosing a squeeze selects it, zooms to it and shows its worst hour" {
   expect in_view(tab) == (0, 41)
 }
 
-test "the table can be put in time order, and keeps its ranks" {
+test "the table can be put in order of time or crowding, and keeps its ranks" {
   tab = open_small_farm()
   tab.click("When")
   expect listed(tab).map(row => Text(row.first_bytes(1))) == ["2", "1", "4", "3"]
+  tab.click("At its worst")
+  expect listed(tab, from: 3, to: 4) == ["41.9 kg/m³", "62.8 kg/m³", "no room", "no room"]
 }
 
 test "a season without squeezes says so, and a net that is too small is blamed" {

@@ -1,5 +1,5 @@
 import test_tabs
-import ../helpers { open_small_farm, path_of }
+import ../helpers { open_small_farm, path_of, style_of, text_of, fill_in }
 
 with test_tabs
 
@@ -12,4 +12,26 @@ test "each kind of water is painted at its own hours and depths" {
   // Below the last sensor's reach everything is unknown, and so is the dead sensor's water.
   expect path_of(tab, ".water .coat-blank") == "M0 170h6v145h-6zM6 0h1v80h-1zM6 170h1v145h-1z"
   expect path_of(tab, ".water .coat-hatch") == path_of(tab, ".water .coat-blank")
+}
+
+test "water that one probe rules out is coloured, and hatched because the other is dead" {
+  tab = open_small_farm("fg")
+  expect path_of(tab, ".water .coat-warm") == "M0 0h1v60h-1z"
+  expect path_of(tab, ".water .coat-low") == "M1 20h1v150h-1z"
+  expect path_of(tab, ".water .coat-blank")
+    == "M0 60h1v20h-1zM0 170h1v145h-1zM1 0h1v20h-1zM1 170h1v145h-1z"
+  expect path_of(tab, ".water .coat-hatch") == "M0 0h2v80h-2zM0 170h2v145h-2z"
+  expect text_of(tab, "#count dd") == "0 h | 2 h | 0 h"
+}
+
+test "the depth axis and the net's bottom are on the chart's scale" {
+  // A net of 12.5 m gives a scale of 34 m, which is a pixel for each layer.
+  tab = open_small_farm("w")
+  fill_in(tab, "Straight wall m down", "12.5")
+  expect text_of(tab, ".depth-axis span") == "0 m | 5 m | 10 m | 15 m | 20 m | 25 m | 30 m"
+  expect style_of(tab, ".depth-axis span:last-child") == "top: 300px;"
+  tab.type("Extra depth", "30")
+  expect style_of(tab, ".as-built") == "top: 125px;"
+  expect style_of(tab, ".outside") == "top: 155px;"
+    and style_of(tab, "#chart-grip") == "top: 155px;"
 }
