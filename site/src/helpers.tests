@@ -24,10 +24,10 @@ table readings(kind: u8) -> Str {
   // Too warm down to 6 m, with low oxygen below 5 m.
   'b'  => "19,18,14,12,12,90,75,55,55,55"
   // Too warm down to 6 m, and the oxygen probe at 4 m is dead.
-  'f' => "19,18,14,12,12,90,,90,90,90"
+  'f'  => "19,18,14,12,12,90,,90,90,90"
 
   // Low oxygen below 2 m, and the thermometer at 4 m is dead.
-  'g' => "12,,12,12,12,80,60,60,60,60"
+  'g'  => "12,,12,12,12,80,60,60,60,60"
 
   // The sensor at 4 m is dead, so 0 to 8 m is unknown.
   else => "12,,12,12,12,90,,90,90,90"
