@@ -20,6 +20,8 @@ pub fn Net.depth(self) -> Depth { @wall + @taper }
 // A deeper net has a longer wall, with the same taper under it.
 pub fn Net.deepened(self, extra: Extra) -> Net {
   require @depth() + extra <= layer_count
+  claim result.wall == @wall + extra and result.taper == @taper
+  claim result.ring == @ring and result.bottom_ring == @bottom_ring
 
   Net { ..self, wall: @wall + extra }
 }
@@ -36,9 +38,12 @@ pub fn Net.millimetres_round(self, layer: Layer) -> Int {
   @bottom_ring * 1000 + (@ring - @bottom_ring) * 500 * half_layers_left / @taper
 }
 
+// A layer of the widest net holds a little less than this, so no total can overflow.
+const most_litres_in_layer = 1_300_000
+
 // A circle's area is its circumference squared over 4π, and 355/113 is π to seven figures.
 pub fn Net.litres_in(self, layer: Layer) -> Int {
-  claim result >= 0
+  claim 0 <= result <= most_litres_in_layer
   claim if layer >= @depth() { result == 0 }
 
   round = @millimetres_round(layer)
@@ -58,8 +63,13 @@ pub type Pen { pub readonly net: Net, litres_above: List<Size> }
   }
 
 pub fn Pen.new(net: Net) -> Pen {
+  claim never panics
+  claim result.net == net
+
   var litres_above: List<Size> = [0]
   for layer in 0..layer_count {
+    invariant litres_above.size == layer + 1 and litres_above[layer] <= layer * most_litres_in_layer
+
     litres_above.push(litres_above[layer] + net.litres_in(layer))
   }
 

@@ -1,8 +1,6 @@
 // Finding the squeezes, ranking them, and saying what a deeper net would have done to each.
-import ./net { Pen }
-import ./room { Stock, Verdict, judge, measure }
+import ./room { Verdict }
 import ./tally { Span, Tally, tally }
-import ./water { Column }
 
 // A squeeze is an unbroken run of crowded hours. An undecided hour ends it, as a roomy one does.
 spec fn is_squeeze(verdicts: [Verdict], span: Span) -> Bool {
@@ -81,18 +79,4 @@ pub fn relief(deeper: [Verdict], span: Span) -> Relief {
   if after.roomy == span.hours() { return :lifted }
   if after.roomy > 0 { return :shortened }
   if after.undecided > 0 { :uncertain } else { :unchanged }
-}
-
-// The position of the first pen in which all of these hours would have been roomy.
-pub fn first_to_lift(pens: [Pen], columns: [Column], stock: Stock) -> Size? {
-  claim if result is some(first) { lifts(pens[first], columns, stock) }
-  claim every i in 0..(result else pens.size) { not lifts(pens[i], columns, stock) }
-
-  pens.find_where(pen => columns.all(column => judge(measure(column, pen), stock) == :roomy))
-}
-
-spec fn lifts(pen: Pen, columns: [Column], stock: Stock) -> Bool {
-  every column in columns {
-    stock.grams <= stock.most_per_litre * measure(column, pen).comfortable
-  }
 }

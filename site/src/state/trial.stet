@@ -1,6 +1,7 @@
 // The same season in a deeper net. The net as it was built is never changed by a trial.
 import ../rules/net { Extra, Pen, extra_step, most_extra }
 import ../rules/outcome { Outcome }
+import ../rules/trials { Trials }
 import ./farm
 
 pub var extra: Extra = 0
@@ -9,10 +10,7 @@ pub live is_on = @extra > 0
 pub live shape = farm.shape.deepened(@extra)
 pub live pen = Pen(@shape)
 pub live outcome = Outcome(farm.columns, @pen, farm.stock)
-
-// Every net that can be tried, from the shallowest.
-pub live all_pens =
-  List.filled_by(most_extra / extra_step, i => { Pen(farm.shape.deepened((i + 1) * extra_step)) })
+pub live all_nets = Trials(farm.shape)
 
 // Takes the nearest step to this many layers.
 pub fn deepen_by(layers: F64) {

@@ -2,10 +2,9 @@
 import fields
 import extra/data_table
 import ../report { Cause }
-import ../rules/net { most_extra }
 import ../rules/outcome { Outcome }
 import ../rules/probes { Depth }
-import ../rules/squeezes { first_to_lift, may_be_longer, relief }
+import ../rules/squeezes { may_be_longer, relief }
 import ../rules/tally { Span, tally }
 import ../state/farm
 import ../state/focus
@@ -29,8 +28,7 @@ fn row_for(span: Span, rank: Int) -> Row {
     hours: span.hours(),
     tightness: -report.worst(farm.outcome, span).litres,
     cause: report.cause(columns, farm.pen, farm.stock),
-    gone_at: first_to_lift(trial.all_pens, columns, farm.stock)
-      .map(i => trial.all_pens[i].net.depth()),
+    gone_at: trial.all_nets.depth_to_lift(columns, farm.stock),
   }
 }
 
@@ -110,7 +108,7 @@ view GoneAt(depth: Depth?) {
   if depth is some(needed) {
     "{words.metres(needed)}"
   } else {
-    <span class="muted">"none up to {words.metres(farm.shape.depth() + most_extra)}"</span>
+    <span class="muted">"none up to {words.metres(trial.all_nets.deepest())}"</span>
   }
 }
 

@@ -68,3 +68,21 @@ test "each squeeze says what the deeper net does to it, and how deep a net would
     == ["Uncertain 4 h undecided", "Gone", "Gone", "Uncertain 1 h undecided"]
   expect text_of(tab, ".trial p") == "With 11 m more wall, of 4 squeezes: 2 gone, 2 uncertain."
 }
+
+test "the first and the last of the deeper nets are both tried, and none beyond them" {
+  // The fish need 5.03 m. These hours are too warm down to 5.2, 17.2, 24.7 and 25.2 m.
+  var text = "time,temp 0m,temp 40m,o2 0m,o2 40m\n"
+  for hour, ends in ["18.6,-1.4", "5,5", "24.6,4.6", "5,5", "28.35,8.35", "5,5", "28.6,8.6"] {
+    text.add("2026-07-01 0{hour}:00,{ends},90,90\n")
+  }
+
+  tab = open_small_farm()
+  drop_file(tab, "deep.csv", text)
+  expect listed(tab, from: 5, to: 6) == ["10.5 m", "22.5 m", "30 m", "none up to 30 m"]
+
+  // Dragging the net to the depth that is named ends the squeeze, and half a metre less doesn't.
+  tab.type("Extra depth", "195")
+  expect listed(tab, from: 6, to: 7)[2] == "No shorter 1 h crowded"
+  tab.type("Extra depth", "200")
+  expect listed(tab, from: 6, to: 7) == ["Gone", "Gone", "Gone", "No shorter 1 h crowded"]
+}
