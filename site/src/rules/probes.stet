@@ -63,7 +63,12 @@ pub fn estimate(profile: Profile, layer: Layer) -> Estimate? {
   }
 }
 
-fn alone(probe: Probe) -> Estimate? { Estimate { total: try probe.reading, weight: 1 } }
+fn alone(probe: Probe) -> Estimate? {
+  claim (result is none) == (probe.reading is none)
+  claim if result is some(value) { value.weight == 1 and probe.reading == value.total }
+
+  Estimate { total: try probe.reading, weight: 1 }
+}
 
 fn between(upper: Probe, lower: Probe, layer: Layer) -> Estimate? {
   claim (result is none) == (upper.reading is none or lower.reading is none)

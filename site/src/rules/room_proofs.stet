@@ -5,7 +5,9 @@ import ./room { litres_in_band, measure }
 import ./water { Column, Hour, Limits, Water, water_at }
 
 // The net's volume in each layer above `depth` that holds this kind of water.
-spec fn plain_litres(kind: Water, hour: Hour, limits: Limits, net: Net, depth: Depth) -> Int {
+pub spec fn plain_litres(kind: Water, hour: Hour, limits: Limits, net: Net, depth: Depth) -> Int {
+  claim result >= 0
+
   if depth == 0 { return 0 }
   layer = depth - 1
   here = if water_at(hour, limits, layer) == kind { net.litres_in(layer) } else { 0 }

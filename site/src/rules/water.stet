@@ -73,6 +73,8 @@ pub type Column { pub readonly bands: List<Band> }
   claim every i in 1..@bands.size { @bands[i - 1].bottom == @bands[i].top }
 
 pub fn Column.new(hour: Hour, limits: Limits) -> Column {
+  claim never panics
+  claim terminates
   claim every band in result.bands {
     every layer in band.top..band.bottom { band.water == water_at(hour, limits, layer) }
   }
@@ -80,7 +82,10 @@ pub fn Column.new(hour: Hour, limits: Limits) -> Column {
   var bands = List<Band>(), top: Depth = 0, water = water_at(hour, limits, 0)
   var layer = end_of_run(hour, limits, 0, water)
   while layer < layer_count {
+    decreases layer_count - layer
+
     // The finished bands reach down to `top`, and the one that is growing reaches `layer`.
+    invariant bands.size <= top
     invariant top < layer and (every each in top..layer { water == water_at(hour, limits, each) })
 
     // Each finished band holds the water that it names.
@@ -110,7 +115,12 @@ fn end_of_run(hour: Hour, limits: Limits, top: Layer, water: Water) -> Depth {
   claim result > top and every layer in top..result { water_at(hour, limits, layer) == water }
 
   var end = min(end_of_line(hour.temperature, top), end_of_line(hour.oxygen, top))
-  while water_at(hour, limits, end - 1) != water { end = top + (end - top) / 2 }
+  while water_at(hour, limits, end - 1) != water {
+    decreases end - top
+
+    end = top + (end - top) / 2
+  }
+
   prove every layer in top..end { water_at(hour, limits, layer) == water } by {
     crosses_once(hour.temperature, limits.warmest, top, layer, end - 1)
     crosses_once(hour.oxygen, limits.least_oxygen, top, layer, end - 1)
