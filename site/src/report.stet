@@ -1,7 +1,7 @@
 // What is said about each squeeze.
 import ./rules/net { Pen }
 import ./rules/outcome { Outcome }
-import ./rules/room { Stock, litres_in_band }
+import ./rules/room { Stock }
 import ./rules/tally { Span }
 import ./rules/water { Column, Water }
 
@@ -14,23 +14,62 @@ pub table Cause | label: Str {
 
 // A limit is blamed if it ruled out at least a quarter as much of the net as the other did.
 pub fn cause(columns: [Column], pen: Pen, stock: Stock) -> Cause {
+  spec by_warmth = too_warm(columns, pen)
+  spec by_oxygen = too_low(columns, pen)
+
+  // The fish are blamed just when they would be crowded with all of the net to swim in.
+  claim (result == :overstocking) == (stock.grams > stock.most_per_litre * pen.litres())
+  claim if result != :overstocking {
+    (result is :warmth | :both) == (4 * by_warmth >= by_oxygen)
+      and (result is :oxygen | :both) == (4 * by_oxygen >= by_warmth)
+  }
+
+  // A manager is never sent after the lesser trouble alone.
+  claim if result == :warmth { by_warmth > by_oxygen }
+  claim if result == :oxygen { by_oxygen > by_warmth }
+
   if pen.litres() < stock.litres_needed() { return :overstocking }
-  warm = litres_of([:warm, :warm_and_low, :unknown_but_warm], columns, pen)
-  low = litres_of([:low_oxygen, :warm_and_low, :unknown_but_low], columns, pen)
+  warm = litres_of(water => water is :warm | :warm_and_low | :unknown_but_warm, columns, pen)
+  low = litres_of(water => water is :low_oxygen | :warm_and_low | :unknown_but_low, columns, pen)
+  prove warm == by_warmth and low == by_oxygen
   if 4 * low < warm { return :warmth }
   if 4 * warm < low { :oxygen } else { :both }
 }
 
-fn litres_of(kinds: [Water], columns: [Column], pen: Pen) -> Int {
-  columns.sum(
-    column => column.bands.sum(band => kinds.sum(kind => litres_in_band(kind, band, pen)))
-  )
+fn litres_of(is_counted: fn(Water) -> Bool, columns: [Column], pen: Pen) -> Int {
+  columns.sum(column => column.bands.sum(band => {
+    if is_counted(band.water) { pen.litres_between(band.top, band.bottom) } else { 0 }
+  }))
+}
+
+// These are the kinds of water that `water_at` proves to be over each limit, whatever the other
+// kind of probe says, and even if it's dead.
+spec fn too_warm(columns: [Column], pen: Pen) -> Int {
+  columns.sum(column => column.bands.sum(band => {
+    is_ruled_out = band.water is :warm | :warm_and_low | :unknown_but_warm
+    if is_ruled_out { pen.litres_between(band.top, band.bottom) } else { 0 }
+  }))
+}
+
+spec fn too_low(columns: [Column], pen: Pen) -> Int {
+  columns.sum(column => column.bands.sum(band => {
+    is_ruled_out = band.water is :low_oxygen | :warm_and_low | :unknown_but_low
+    if is_ruled_out { pen.litres_between(band.top, band.bottom) } else { 0 }
+  }))
 }
 
 // The room in the tightest hour. If it isn't exact, unknown water may have made some hour tighter.
 pub data Worst { litres: Int, is_exact: Bool }
 
 pub fn worst(outcome: Outcome, span: Span) -> Worst {
+  require span.to <= outcome.rooms.size
+  spec rooms = outcome.rooms[span.from..span.to]
+
+  // It never overstates the crowding, since some hour surely had no more room than this.
+  claim any room in rooms { room.comfortable + room.possible == result.litres }
+  claim every room in rooms { room.comfortable + room.possible >= result.litres }
+  claim result.is_exact == every room in rooms { room.comfortable >= result.litres }
+
   litres = outcome.rooms[outcome.tightest(span)].at_most()
   Worst {
     litres,

@@ -77,7 +77,20 @@ pub fn Pen.new(net: Net) -> Pen {
 }
 
 pub fn Pen.litres_between(self, top: Depth, bottom: Depth) -> Int {
+  claim if top <= bottom { result >= 0 }
+
   @litres_above[bottom] - @litres_above[top]
 }
 
-pub fn Pen.litres(self) -> Int { @litres_between(0, layer_count) }
+pub fn Pen.litres(self) -> Int {
+  claim result == range_list(0, layer_count).sum(layer => @net.litres_in(layer))
+
+  proof totals_add_up(self, layer_count)
+  @litres_between(0, layer_count)
+}
+
+proof fn totals_add_up(pen: Pen, depth: Depth) {
+  claim pen.litres_above[depth] == range_list(0, depth).sum(layer => pen.net.litres_in(layer))
+
+  if depth > 0 { totals_add_up(pen, depth - 1) }
+}

@@ -24,6 +24,7 @@ pub fn Outcome.tightest(self, span: Span) -> Size {
   require span.to <= @rooms.size
   claim span.has(result)
   claim every hour in span.from..span.to { @rooms[result].at_most() <= @rooms[hour].at_most() }
+  claim every hour in span.from..result { @rooms[result].at_most() < @rooms[hour].at_most() }
 
   var best = span.from
   for hour in span.from..span.to {

@@ -55,6 +55,14 @@ pub fn ranked(verdicts: [Verdict]) -> List<Span> {
 
 // A squeeze may have been longer if it touches an undecided hour, or an end of the readings.
 pub fn may_be_longer(verdicts: [Verdict], span: Span) -> Bool {
+  claim if is_squeeze(verdicts, span) {
+    result
+      == (span.from == 0
+        or span.to == verdicts.size
+        or verdicts[span.from - 1] == :undecided
+        or verdicts[span.to] == :undecided)
+  }
+
   verdicts.get(span.from - 1) != :roomy or verdicts.get(span.to) != :roomy
 }
 
