@@ -60,8 +60,13 @@ fn read_reading(text: Str, quantity: Quantity) -> Reading? {
 
 data Sum { total: Int = 0, count: Int = 0 }
 
-// The mean, to the nearest hundredth.
-fn Sum.mean(self) -> Reading { (2 * @total + @count).floor_div(2 * @count) }
+// The mean, to the nearest hundredth. Half a hundredth goes up.
+fn Sum.mean(self) -> Reading {
+  require @count > 0
+  claim -@count < 2 * (result * @count - @total) <= @count
+
+  (2 * @total + @count).floor_div(2 * @count)
+}
 
 // The rows so far. Each probe has the sum of its readings in each hour that it had any.
 data Logbook {

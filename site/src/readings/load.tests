@@ -41,6 +41,54 @@ test "a probe that never gives a reading is dead, and not absent" {
   expect shown(text) == ["10:1200 50:-1 90:-1 10:9000 50:-1"]
 }
 
+// One probe of each kind, with these cells in one hour.
+fn one_hour(cells: [Text]) -> Text {
+  "time,temp 1m,o2 1m\n" + cells.map(pair => "2026-07-01 10:00,{pair}\n").join("")
+}
+
+test "a value on the edge of the possible is a reading, and the next one out is a dead probe" {
+  expect shown(one_hour(["-2.5,250"])) == ["10:-250 10:25000"]
+  expect shown(one_hour(["-2.51,250.01"])) == ["10:-1 10:-1"]
+  expect shown(one_hour(["35,0"])) == ["10:3500 10:-1"]
+  expect shown(one_hour(["35.01,-0.01"])) == ["10:-1 10:-1"]
+  expect shown(one_hour(["0,0.01", "0,90.01"])) == ["10:0 10:4501"]
+}
+
+test "an impossible value is counted and kept out of the mean, and a blank is only kept out" {
+  text = one_hour(["12,90", "35.01,250.01", "-2.51,0", "ERR,inf", ", "])
+  expect shown(text) == ["10:1200 10:9000"]
+  expect load(text).bad_values == 6
+}
+
+test "a reading and an hour's mean both go to the nearest hundredth" {
+  expect shown(one_hour(["16.006,69.994"])) == ["10:1601 10:6999"]
+  expect shown(one_hour(["16,70", "16.01,69.99"])) == ["10:1601 10:7000"]
+  expect shown(one_hour(["16,70", "16,70", "16.01,69.99"])) == ["10:1600 10:7000"]
+  expect shown(one_hour(["16,70", "16.01,69.99", "16.01,69.99"])) == ["10:1601 10:6999"]
+  expect shown(one_hour(["-1,90", "-1.01,90", "-1.01,90"])) == ["10:-101 10:9000"]
+}
+
+test "oxygen is taken for mg/L just when no probe is above 20 in any hour" {
+  head = "time,temp 1m,o2 1m,o2 5m,o2 9m\n"
+  low = "2026-07-01 10:00,12,8,20,-999\n"
+  expect refusal(head + low) == header.oxygen_unit_advice
+  expect refusal(head + low + "2026-07-01 11:00,12,8,20.01,8\n2026-07-01 12:00,12,8,8,8") == "none"
+
+  // With every oxygen probe dead, there's no unit to doubt.
+  expect shown(head + "2026-07-01 10:00,12,,0,") == ["10:1200 10:-1 50:-1 90:-1"]
+}
+
+test "a file may have 400 days and 80 probes, down to 100 m, and no more" {
+  head = "time,depth,temp,o2\n2026-01-01 00:00,100,12,90\n"
+  expect load(head + "2027-02-04 23:59,100,12,90").season.hours.size == 9600
+  expect refusal(head + "2027-02-05 00:00,100,12,90")
+    == "It runs from 1 Jan 2026 to 5 Feb 2027, and the most is 400 days."
+  names = "time" + List.filled_by(40, i => ",temp {i}m,o2 {i}m").join("")
+  expect refusal("{names}\n2026-07-01 10:00") == "none"
+  expect refusal("{names},o2 50m\n2026-07-01 10:00")
+    == "It has over 80 probes. Give each sensor one fixed depth."
+}
+
 test "the hour that is repeated in October counts twice, and March's missing one not at all" {
   head = "time,depth,temp,o2\n"
   autumn = ["01:00,1,1,90", "02:00,1,2,90", "02:00,1,3,90", "03:00,1,4,90"]
