@@ -21,6 +21,36 @@ pub fn format(pattern: Str, hour: Int) -> Text { norway.format(pattern, start_of
 // When the clocks go back in October, a time between 02:00 and 03:00 happens twice.
 pub type Stamp = once(Moment) | twice(Moment, Moment)
 
+// One sensor's times so far, in the file's order, which is all that tells those two hours apart.
+pub type Trail {
+  last_clear: Moment? = none,
+  last_doubled: Moment? = none,
+  has_turned: Bool = false,
+}
+
+pub fn Trail.new() -> Trail { Trail {} }
+
+// A row is in the file's second pass through the doubled hour if it repeats the time before it, or
+// once the times have turned back. In a file that has the newest first, that's the earlier hour.
+pub fn Trail.place(edit self, stamp: Stamp) -> Moment {
+  match stamp {
+    :once(moment) => {
+      self = Trail { last_clear: moment }
+      moment
+    }
+    :twice(earlier, later) => {
+      is_newest_first = @last_clear is some(clear) and clear > later
+      if @last_doubled is some(last) and last != earlier and (last < earlier) == is_newest_first {
+        @has_turned = true
+      }
+
+      is_second_pass = @has_turned or @last_doubled == earlier
+      @last_doubled = earlier
+      if is_second_pass == is_newest_first { earlier } else { later }
+    }
+  }
+}
+
 const norwegian_patterns: List<Text> = ["%d.%m.%Y %H:%M", "%d.%m.%Y %H:%M:%S", "%d.%m.%Y %H.%M"]
 
 // Reads 2026-07-14 13:00 or 14.07.2026 13:00. A date alone doesn't say which hour it's about, and

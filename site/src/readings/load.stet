@@ -72,7 +72,7 @@ fn Sum.mean(self) -> Reading {
 data Logbook {
   probes: Map<(Quantity, Depth), Map<Int, Sum>> = Map(),
   hours: Set<Int> = Set(),
-  seen_once: Set<(Int, Depth?)> = Set(),
+  trails: Map<Depth?, clock.Trail> = Map(),
   bad_values: Int = 0,
 }
 
@@ -84,7 +84,7 @@ fn Logbook.add_row(edit self, row: [Text], header: Header) -> Bool {
   if header.depths is not none and row_depth is none { return false }
   written = header.times.map(column => Text(cell(row, column))).join(" ")
   stamp = clock.read(written, header.is_utc) else return false
-  hour = clock.hour_of(@moment_of(stamp, row_depth))
+  hour = clock.hour_of(@trails.get_or_insert(row_depth, clock.Trail()).place(stamp))
   @hours.add(hour)
   for source in header.sources {
     depth = source.depth else row_depth else panic("a source has a depth of its own or its row's")
@@ -96,14 +96,6 @@ fn Logbook.add_row(edit self, row: [Text], header: Header) -> Bool {
 
 fn cell(row: [Text], column: Size) -> Str {
   if column < row.size { row[column].trim() } else { "" }
-}
-
-// Of two rows with the same doubled time, the one that comes second is after the clocks went back.
-fn Logbook.moment_of(edit self, stamp: clock.Stamp, depth: Depth?) -> Moment {
-  match stamp {
-    :once(moment) => moment
-    :twice(first, second) => if @seen_once.add((first.ms(), depth)) { first } else { second }
-  }
 }
 
 fn Logbook.add_cell(edit self, text: Str, quantity: Quantity, depth: Depth, hour: Int) {
