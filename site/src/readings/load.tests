@@ -169,3 +169,87 @@ test "no text makes the reader panic" (cells: List<Text>, year: u16) {
   _ = refusal("time,depth,temp,o2\n{year.zero_pad(4)}-12-31 23:00,{cells.join(",")}")
   _ = refusal("time,temp 1m,o2 1m\n{year.zero_pad(4)}-01-01T00:00+14,{cells.join(",")}")
 }
+
+// The reader against a plain model. With few hours and sensors, visits often share both.
+type Slot = Int where 0 <= it <= 3
+type Minute = Int where 0 <= it <= 59
+type Heat = Int where -250 <= it <= 3500
+type Air = Int where 2001 <= it <= 25_000
+
+// What one sensor said at one time. A failed probe leaves a blank, or else writes a code.
+data Visit { hour: Slot, minute: Minute, sensor: Slot, heat: Heat?, air: Air?, writes_code: Bool }
+
+// They are out of order, as a file's may be.
+const sensor_depths: List<Depth> = [125, 5, 1000, 30]
+
+fn written(value: Int?, visit: Visit) -> Text {
+  hundredths = value else return if visit.writes_code { "-999" } else { "" }
+  (F64(hundredths) / 100.0).to_fixed(2)
+}
+
+fn metres_of(sensor: Slot) -> Text { (F64(sensor_depths[sensor]) / 10.0).to_fixed(1) }
+
+fn with_a_row_for_each_depth(visits: [Visit]) -> Text {
+  var text = "oxygen,depth,time,temperature\n"
+  for visit in visits {
+    at = "2026-07-01 1{visit.hour}:{visit.minute.zero_pad(2)}"
+    (heat, air) = (written(visit.heat, visit), written(visit.air, visit))
+    text.add("{air},{metres_of(visit.sensor)},{at},{heat}\n")
+  }
+
+  text
+}
+
+fn in_norwegian_columns(visits: [Visit], sensors: [Slot]) -> Text {
+  names = sensors.map(sensor => ";Temp {metres_of(sensor)} m;Oksygen {metres_of(sensor)} m")
+  var text = "Tid" + names.join("").replace(".", ",")
+  for visit in visits {
+    own = ";{written(visit.heat, visit)};{written(visit.air, visit)}".replace(".", ",")
+    text.add("\n01.07.2026 1{visit.hour}:{visit.minute.zero_pad(2)}")
+    for sensor in sensors {
+      text.add(if sensor == visit.sensor { own } else { ";;" })
+    }
+  }
+
+  text
+}
+
+fn model_profile(visits: [Visit], hour: Int, value_of: fn(Visit) -> Int?) -> Profile {
+  var probes = List<Probe>()
+  for sensor in [1, 3, 0, 2] {
+    if not visits.any(visit => visit.sensor == sensor) { continue }
+    values =
+      visits.filter(visit => visit.sensor == sensor and visit.hour == hour).filter_map(value_of)
+    mean = (F64(values.sum()) / F64(max(values.size, 1)) + 0.5).floor().to_int_clamped(-999, 25_000)
+    probes.push(Probe {
+      depth: sensor_depths[sensor],
+      reading: if values.is_empty() { none } else { mean },
+    })
+  }
+
+  probes
+}
+
+test "either layout, in any order, gives every hour the mean of each probe or its death" (
+  first: Visit,
+  others: List<Visit>,
+) {
+  visits: List<Visit> = [first] + others
+  hours = visits.map(visit => visit.hour).sorted()
+  (from, to) = (hours[0], hours[hours.size - 1])
+
+  // Hour 495,248 began at 10:00 on 1 July 2026 in Norway.
+  season = Season {
+    first_hour: 495_248 + from,
+    hours: List.filled_by(to - from + 1, i => Hour {
+      temperature: model_profile(visits, from + i, visit => visit.heat.map(value => Int(value))),
+      oxygen: model_profile(visits, from + i, visit => visit.air.map(value => Int(value))),
+    }),
+  }
+
+  coded = visits.filter(visit => visit.writes_code)
+  bad_values = coded.count(visit => visit.heat is none) + coded.count(visit => visit.air is none)
+  sensors = Set.of(visits.map(visit => visit.sensor)).keys()
+  expect load(with_a_row_for_each_depth(visits)) == Loaded { season, bad_values }
+  expect load(in_norwegian_columns(visits, sensors)) == Loaded { season, bad_values }
+}
