@@ -50,7 +50,7 @@ main h2 { margin: 0; font-family: var(--font-heading); font-size: 1.2rem }
 .settings label { display: grid; grid-template-columns: 1fr 124px; align-items: center; gap: 8px; font-size: .88rem; font-weight: 400; line-height: 1.2 }
 .settings .input input { width: 100%; min-width: 0; text-align: end; font-variant-numeric: tabular-nums }
 .settings .unit { flex: none; color: var(--muted-foreground); font-size: .8rem }
-.settings .input:has(:invalid) { border-color: var(--crowded) }
+.settings .input:has([aria-invalid=true]) { border-color: var(--crowded) }
 .settings [type=range] { width: 100%; margin: 0 }
 .settings p { margin: 0; font-size: .82rem }
 

@@ -1,12 +1,29 @@
 // The comfort limits, the fish and the net. A typed value counts once it's entered, so that the
 // season isn't redrawn for half a number.
-import ../settings { Draft }
+import ../settings {
+  BottomRing, Celsius, Density, Draft, FishCount, Kilograms, Metres, Saturation, TopRing,
+}
 import ../state/farm
 import ../words
 
 var problem: Text? = none
 
-fn enter(draft: Draft) { @problem = farm.enter(draft) }
+// Enter sends a field's form twice, and the second time mustn't clear the first one's problem.
+fn enter(draft: Draft) {
+  if draft != farm.entered { @problem = farm.enter(draft) }
+}
+
+// A form reads each parameter from the field of that name, and shows its type's message if it
+// can't.
+fn set_warmest(warmest: Celsius) { enter(Draft { ..farm.entered, warmest }) }
+fn set_least_oxygen(least_oxygen: Saturation) { enter(Draft { ..farm.entered, least_oxygen }) }
+fn set_fish(fish: FishCount) { enter(Draft { ..farm.entered, fish }) }
+fn set_weight(weight: Kilograms) { enter(Draft { ..farm.entered, weight }) }
+fn set_most_density(most_density: Density) { enter(Draft { ..farm.entered, most_density }) }
+fn set_ring(ring: TopRing) { enter(Draft { ..farm.entered, ring }) }
+fn set_wall(wall: Metres) { enter(Draft { ..farm.entered, wall }) }
+fn set_taper(taper: Metres) { enter(Draft { ..farm.entered, taper }) }
+fn set_bottom_ring(bottom_ring: BottomRing) { enter(Draft { ..farm.entered, bottom_ring }) }
 
 pub view SettingsPanel() {
   <aside class="settings" aria-label="Settings">
@@ -17,14 +34,21 @@ pub view SettingsPanel() {
 }
 
 view Comfort(now: Draft) {
+  // A slide starts the fields afresh, so that refused text never stands in for the slider's value.
+  var slides = 0
+
   <section>
     <h2>"Comfort limits"</h2>
-    <Field label="Warmest" unit="°C">
-      <input
-        inputmode="decimal"
-        value={now.warmest}
-        on.change={enter(Draft { ..now, warmest: value })}
-      />
+    <Field
+      key={@slides}
+      label="Warmest"
+      unit="°C"
+      on.submit={
+        set_warmest(form)
+        form.reset()
+      }
+    >
+      <input name="warmest" inputmode="decimal" value={now.warmest}/>
     </Field>
     <input
       type="range"
@@ -33,14 +57,21 @@ view Comfort(now: Draft) {
       max="25"
       step="0.1"
       value={now.warmest}
-      on.input={enter(Draft { ..now, warmest: value })}
+      on.input={
+        set_warmest(value)
+        @slides += 1
+      }
     />
-    <Field label="Least oxygen" unit="% sat.">
-      <input
-        inputmode="numeric"
-        value={now.least_oxygen}
-        on.change={enter(Draft { ..now, least_oxygen: value })}
-      />
+    <Field
+      key={@slides}
+      label="Least oxygen"
+      unit="% sat."
+      on.submit={
+        set_least_oxygen(form)
+        form.reset()
+      }
+    >
+      <input name="least_oxygen" inputmode="numeric" value={now.least_oxygen}/>
     </Field>
     <input
       type="range"
@@ -48,7 +79,10 @@ view Comfort(now: Draft) {
       min="30"
       max="110"
       value={now.least_oxygen}
-      on.input={enter(Draft { ..now, least_oxygen: value })}
+      on.input={
+        set_least_oxygen(value)
+        @slides += 1
+      }
     />
   </section>
 }
@@ -56,22 +90,35 @@ view Comfort(now: Draft) {
 view Fish(now: Draft) {
   <section>
     <h2>"The fish"</h2>
-    <Field label="Number" unit="fish">
-      <input inputmode="numeric" value={now.fish} on.change={enter(Draft { ..now, fish: value })}/>
+    <Field
+      label="Number"
+      unit="fish"
+      on.submit={
+        set_fish(form)
+        form.reset()
+      }
+    >
+      <input name="fish" inputmode="numeric" value={now.fish}/>
     </Field>
-    <Field label="Mean weight" unit="kg">
-      <input
-        inputmode="decimal"
-        value={now.weight}
-        on.change={enter(Draft { ..now, weight: value })}
-      />
+    <Field
+      label="Mean weight"
+      unit="kg"
+      on.submit={
+        set_weight(form)
+        form.reset()
+      }
+    >
+      <input name="weight" inputmode="decimal" value={now.weight}/>
     </Field>
-    <Field label="Crowded above" unit="kg/m³">
-      <input
-        inputmode="numeric"
-        value={now.most_density}
-        on.change={enter(Draft { ..now, most_density: value })}
-      />
+    <Field
+      label="Crowded above"
+      unit="kg/m³"
+      on.submit={
+        set_most_density(form)
+        form.reset()
+      }
+    >
+      <input name="most_density" inputmode="numeric" value={now.most_density}/>
     </Field>
     <p class="muted" id="needs">
       "{(F64(farm.stock.grams) / 1e6).to_fixed(1)} tonnes of fish need "
@@ -83,25 +130,45 @@ view Fish(now: Draft) {
 view NetShape(now: Draft) {
   <section>
     <h2>"The net"</h2>
-    <Field label="Top ring" unit="m round">
-      <input inputmode="numeric" value={now.ring} on.change={enter(Draft { ..now, ring: value })}/>
+    <Field
+      label="Top ring"
+      unit="m round"
+      on.submit={
+        set_ring(form)
+        form.reset()
+      }
+    >
+      <input name="ring" inputmode="numeric" value={now.ring}/>
     </Field>
-    <Field label="Straight wall" unit="m down">
-      <input inputmode="decimal" value={now.wall} on.change={enter(Draft { ..now, wall: value })}/>
+    <Field
+      label="Straight wall"
+      unit="m down"
+      on.submit={
+        set_wall(form)
+        form.reset()
+      }
+    >
+      <input name="wall" inputmode="decimal" value={now.wall}/>
     </Field>
-    <Field label="Taper below it" unit="m down">
-      <input
-        inputmode="decimal"
-        value={now.taper}
-        on.change={enter(Draft { ..now, taper: value })}
-      />
+    <Field
+      label="Taper below it"
+      unit="m down"
+      on.submit={
+        set_taper(form)
+        form.reset()
+      }
+    >
+      <input name="taper" inputmode="decimal" value={now.taper}/>
     </Field>
-    <Field label="Bottom ring" unit="m round">
-      <input
-        inputmode="numeric"
-        value={now.bottom_ring}
-        on.change={enter(Draft { ..now, bottom_ring: value })}
-      />
+    <Field
+      label="Bottom ring"
+      unit="m round"
+      on.submit={
+        set_bottom_ring(form)
+        form.reset()
+      }
+    >
+      <input name="bottom_ring" inputmode="numeric" value={now.bottom_ring}/>
     </Field>
     if @problem is some(problem) { <p class="danger" role="alert">{problem}</p> }
     <p class="muted" id="holds">
@@ -111,9 +178,14 @@ view NetShape(now: Draft) {
   </section>
 }
 
-view Field(label: Str, unit: Str, children: view()) {
-  <label>
-    {label}
-    <span class="input">children()<span class="unit">{unit}</span></span>
-  </label>
+// Each field has a form of its own, since only a form says why an entry was refused. Its handler
+// resets it, so that the field goes back to showing the value that is in use.
+view Field(label: Str, unit: Str, children: view(), ...form) {
+  // allow(form-timing): the form has one field, so there are no others to hold up or write over.
+  <form on.change={form.submit()} ...>
+    <label>
+      {label}
+      <span class="input">children()<span class="unit">{unit}</span></span>
+    </label>
+  </form>
 }

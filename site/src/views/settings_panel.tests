@@ -1,4 +1,4 @@
-import test_tabs { css, open_tab, role }
+import test_tabs { BrowserTab, css, open_blank_tab, open_tab }
 import ../helpers { fill_in, open_small_farm, path_of, text_of }
 
 with test_tabs
@@ -58,4 +58,79 @@ test "the sample follows the temperature slider" {
   tab = open_tab("/")
   tab.type("Slide the temperature limit", "25")
   expect path_of(tab, ".water .coat-warm") == ""
+}
+
+// The two ends of a field's range, the nearest value beyond each, and what it says about those.
+table Entry | label: Str              | accepted: Str | refused: Str   | message: Str {
+  warmest   | "Warmest °C"            | "5.0 25.0"    | "4.9 25.1"     | "Enter 5 to 25 °C."
+  oxygen    | "Least oxygen % sat."   | "30 110"      | "29 111"       | "Enter a whole number from 30 to 110."
+  fish      | "Number fish"           | "1 5000000"   | "0 5000001"    | "Enter 1 to 5,000,000 fish."
+  weight    | "Mean weight kg"        | "0.01 20.00"  | "0 20.01 3500" | "Enter 0.01 to 20 kg."
+  density   | "Crowded above kg/m³"   | "1 200"       | "0 201"        | "Enter a whole number from 1 to 200."
+  ring      | "Top ring m round"      | "10 400"      | "9 401"        | "Enter 10 to 400 whole metres."
+  wall      | "Straight wall m down"  | "1.0 80.0"    | "-0.1 80.1"    | "Enter 0 to 80 m."
+  taper     | "Taper below it m down" | "70.0 0.0"    | "-0.1 80.1"    | "Enter 0 to 80 m."
+  bottom    | "Bottom ring m round"   | "100 0"       | "-1 401"       | "Enter 0 to 400 whole metres."
+}
+
+fn complaints(tab: BrowserTab) -> Text { text_of(tab, ".field-error, .danger, #notices") }
+
+test "each field refuses a value beyond its range in its own words, and takes one at its end" {
+  set_time_limit(2m)
+  tab = open_small_farm("w")
+  for entry in Entry.all {
+    (before, saved) = (tab.value(entry.label), tab.stored(:local, "settings"))
+    for typed in entry.refused.words() {
+      fill_in(tab, entry.label, typed)
+      expect complaints(tab) == entry.message and tab.stored(:local, "settings") == saved
+    }
+
+    for typed in entry.accepted.words() {
+      fill_in(tab, entry.label, typed)
+      expect complaints(tab) == "" and tab.value(entry.label) == typed
+    }
+
+    fill_in(tab, entry.label, before)
+  }
+}
+
+test "an entry counts when its field is left, and a refused one holds up no other" {
+  tab = open_small_farm("w")
+  tab.type("Mean weight kg", "3500")
+  tab.type("Number fish", "50000")
+  tab.focus("Warmest °C")
+  expect complaints(tab) == "Enter 0.01 to 20 kg."
+  expect tab.attribute("Mean weight kg", "aria-invalid") == "true"
+  expect text_of(tab, "#needs") == "200.0 tonnes of fish need 8,000 m³ of comfortable water."
+  tab.type("Mean weight kg", "4")
+  tab.type("Bottom ring m round", "101")
+  tab.focus("Warmest °C")
+  expect complaints(tab) == "The bottom can't be wider than the top ring."
+}
+
+test "text that isn't a number says what is wanted" {
+  tab = open_small_farm("w")
+  fill_in(tab, "Mean weight kg", "heavy")
+  expect complaints(tab) == "Enter a plain number such as 1.50, with at most 2 decimal places."
+  fill_in(tab, "Mean weight kg", "")
+  expect complaints(tab) == "This is required."
+}
+
+test "a Norwegian may use a decimal comma" {
+  tab = open_blank_tab()
+  tab.set_language("nb")
+  tab.visit("/")
+  fill_in(tab, "Mean weight kg", "2,5")
+  expect text_of(tab, "#needs") == "375.0 tonnes of fish need 15,000 m³ of comfortable water."
+}
+
+test "a field that was typed in still follows its slider, and another tab" {
+  tab = open_small_farm("w")
+  fill_in(tab, "Warmest °C", "30")
+  tab.type("Slide the temperature limit", "18")
+  expect tab.value("Warmest °C") == "18.0" and complaints(tab) == ""
+  fill_in(tab, "Warmest °C", "17")
+  expect tab.value("Slide the temperature limit") == "17" and tab.is_focused("Warmest °C")
+  tab.store(:local, "settings", `{"warmest":12.5}`)
+  expect tab.value("Warmest °C") == "12.5"
 }
