@@ -69,6 +69,9 @@ expect stock_of(Draft { fish: 1000, weight: 2.45 })
   == Stock { grams: 2_450_000, most_per_litre: 25 }
 
 expect net_of(Draft { wall: 7.5 }) == Net { ring: 160, wall: 75, taper: 120, bottom_ring: 20 }
+expect Draft { bottom_ring: 160 }.problem() is none
 expect Draft { bottom_ring: 161 }.problem() is not none
+expect Draft { wall: 0.5, taper: 0.5 }.problem() is none
+expect Draft { wall: 40.0, taper: 40.0 }.problem() is none
 expect Draft { wall: 0.4, taper: 0.5 }.problem() is not none
 expect Draft { wall: 40.0, taper: 40.1 }.problem() is not none

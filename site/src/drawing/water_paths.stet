@@ -18,6 +18,13 @@ pub table is_in_coat(coat: Coat, water: Water) -> Bool {
   _      | _                               => false
 }
 
+// Unknown water is always hatched and no other is, and only comfortable water is left unpainted.
+claim every water: Water { is_in_coat(:hatch, water) == water.is_unknown }
+
+claim every water: Water {
+  (water == :comfortable) == every coat: Coat { not is_in_coat(coat, water) }
+}
+
 // One coat, down to `floor`. Neighbouring hours that would be painted alike share their rectangles.
 pub fn coat_path(coat: Coat, columns: [Column], floor: Int) -> Text {
   painted = columns.map(column => stretches(coat, column, floor))

@@ -32,6 +32,12 @@ pub fn Net.millimetres_round(self, layer: Layer) -> Int {
   claim if layer < @wall { result == @ring * 1000 }
   claim if layer >= @depth() { result == 0 }
 
+  // The taper narrows evenly from the top ring to the bottom one, to within a millimetre.
+  claim if @wall <= layer < @depth() {
+    lost = (@ring - @bottom_ring) * 1000 * (2 * (layer - @wall) + 1)
+    0 <= @ring * 1000 * 2 * @taper - lost - result * 2 * @taper < 2 * @taper
+  }
+
   if layer < @wall { return @ring * 1000 }
   if layer >= @depth() { return 0 }
   half_layers_left = 2 * (@depth() - layer) - 1
@@ -45,6 +51,11 @@ const most_litres_in_layer = 1_300_000
 pub fn Net.litres_in(self, layer: Layer) -> Int {
   claim 0 <= result <= most_litres_in_layer
   claim if layer >= @depth() { result == 0 }
+
+  // It's 100 mm of that circle, to within two litres, since π is from 3.141592 to 3.141593.
+  spec squared = @millimetres_round(layer) * @millimetres_round(layer)
+  claim result * 4 * 3_141_593 <= squared * 100 + 4 * 3_141_593
+  claim squared * 100 < (result + 2) * 4 * 3_141_592
 
   round = @millimetres_round(layer)
   round * round * 113 / (4 * 355 * 10_000)
