@@ -53,16 +53,23 @@ pub fn Trail.place(edit self, stamp: Stamp) -> Moment {
 
 const norwegian_patterns: List<Text> = ["%d.%m.%Y %H:%M", "%d.%m.%Y %H:%M:%S", "%d.%m.%Y %H.%M"]
 
+// How many minutes a file's clock is ahead of UTC.
+pub type UtcOffset = Int where -12 * 60 <= it <= 14 * 60
+
 // Reads 2026-07-14 13:00 or 14.07.2026 13:00. A date alone doesn't say which hour it's about, and
 // a time that the clocks skipped never happened, so both are none.
-pub fn read(text: Str, is_utc: Bool) -> Stamp? {
+pub fn read(text: Str, offset: UtcOffset?) -> Stamp? {
   if not text.has(' ') and not text.has('T') { return none }
   parsed = try parse(text)
-  match parsed.moment_in(if is_utc { Zone.new_utc() } else { norway }) {
+  match parsed.moment_in(if offset is some(minutes) { fixed_zone(minutes) } else { norway }) {
     :unique(moment) => Stamp.once(moment)
     :ambiguous(first, second) => Stamp.twice(first, second)
     :skipped(_, _) => none
   }
+}
+
+fn fixed_zone(minutes: UtcOffset) -> Zone {
+  Zone.from_changes(zone.Offset { seconds: 60 * minutes, name: "" }, [])
 }
 
 fn parse(text: Str) -> zone.ParsedTime? {

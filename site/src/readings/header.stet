@@ -1,5 +1,6 @@
 // Working out what a file's columns hold from their names, in English or Norwegian.
 import ../rules/probes { Depth, layers_per_metre }
+import ./clock { UtcOffset }
 
 pub table Quantity | label: Str {
   temperature      | "temperature"
@@ -9,11 +10,11 @@ pub table Quantity | label: Str {
 // A column of readings. Its name gives its depth, unless the file has a column of depths.
 pub data Source { column: Size, quantity: Quantity, depth: Depth? }
 
-// `times` is one column, or else a date's and then a time's.
+// `times` is one column, or else a date's and then a time's. Their names may give an offset.
 pub data Header {
   width: Size,
   times: List<Size>,
-  is_utc: Bool,
+  offset: UtcOffset?,
   depths: Size?,
   sources: List<Source>,
 }
@@ -73,11 +74,27 @@ fn depth_in(name: Str) -> Depth? {
       return read_depth(bytes[from..at].utf8_lossy())
     }
 
-    is_in_number = byte.is_digit() or (from < at and byte is '.' | ',')
+    // A point belongs to the number in "2.5m" and "temp .5m", but not in "temp.5m".
+    is_point = byte is '.' | ',' and (from < at or bytes.get(at - 1) == ' ')
+    is_in_number = byte.is_digit() or is_point
     if not is_in_number { from = at + 1 }
   }
 
   none
+}
+
+const offset_bytes = ascii_set("0123456789:")
+
+// Finds the offset in a name such as "Time (UTC)", "Time UTC+2" or "Time, GMT+02:00".
+fn offset_in(name: Str) -> UtcOffset? {
+  plain = name.lower_ascii().replace("gmt", "utc").replace(" ", "")
+  rest = try plain.cut_text("utc").1
+  unsigned = rest.strip_prefix("+") else rest.strip_prefix("-") else return 0
+  digits = unsigned.first_bytes(unsigned.bytes.skip(0, offset_bytes)).replace(":", "")
+  number = if digits.size <= 4 { digits.to_int() else 0 } else { 9999 }
+  minutes = if digits.size <= 2 { 60 * number } else { 60 * (number / 100) + number % 100 }
+  UtcOffset.of(if rest.starts_with("-") { -minutes } else { minutes })
+    else fail Unusable { reason: "“{name}” doesn't name an offset from UTC that exists." }
 }
 
 // Returns none for a row that isn't a header, such as a logger's title line.
@@ -95,8 +112,8 @@ pub fn read_header(names: [Text]) -> Header? {
     fail Unusable { reason: why_missing(quantity, roles) }
   }
 
-  is_utc = times.any(column => names[column].lower_ascii().contains("utc"))
-  Header { width: names.size, times, is_utc, depths, sources }
+  offset = times.filter_map(column => offset_in(names[column])).first()
+  Header { width: names.size, times, offset, depths, sources }
 }
 
 fn find_sources(names: [Text], roles: [Role], has_depths: Bool = false) -> List<Source> {

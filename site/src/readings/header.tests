@@ -15,7 +15,7 @@ test "or a column for each probe" {
   expect read_header(["Tid", "Dato", "temp 1m", "o2 1m"])?.times == [1, 0]
 }
 
-expect read_header(["Time (UTC)", "temp 1m", "o2 1m"])?.is_utc == true
+expect read_header(["Time (UTC)", "temp 1m", "o2 1m"])?.offset == 0
 expect read_header(["Logger 7", "Temperature string"]) is none
 
 test "a header that can't be used says why" {
@@ -45,3 +45,36 @@ test "neither carbon dioxide nor oxygen in another unit is taken for saturation"
   expect probes(["time", "depth", "temp", "CO2", "O2 µmol/kg", "O2 ml/L", "O2"])
     == ["2 temperature -1", "6 oxygen -1"]
 }
+
+test role_of {
+  "Timestamp"  => :time
+  "DateTime"   => :time
+  "Date"       => :date
+  "Dyp"        => :depth
+  "Metning"    => :reading(:oxygen)
+  "Saturation" => :reading(:oxygen)
+  "O₂ %"       => :reading(:oxygen)
+  "Oxygen ppm" => :oxygen_by_weight
+  "Oxygen mg"  => :oxygen_by_weight
+  "Door"       => :other
+}
+
+test depth_in {
+  "Temp .5 m"             => 5
+  "Temp.5m"               => 50
+  "Temp 10 min mean, 3 m" => 30
+  "Temp 50 cm"            => none
+  "O2 100m"               => 1000
+}
+
+test offset_in {
+  "Tid"                  => none
+  "time_utc"             => 0
+  "Time UTC+2"           => 120
+  "Time (UTC - 3)"       => -180
+  "Date Time, GMT+01:00" => 60
+  "Time UTC+0530"        => 330
+}
+
+expect offset_in("Time UTC+15") fails Unusable { .. }
+expect offset_in("Time UTC+99999999999999999999") fails Unusable { .. }

@@ -83,7 +83,7 @@ fn Logbook.add_row(edit self, row: [Text], header: Header) -> Bool {
   row_depth = header.depths.map(column => read_depth(cell(row, column))) else none
   if header.depths is not none and row_depth is none { return false }
   written = header.times.map(column => Text(cell(row, column))).join(" ")
-  stamp = clock.read(written, header.is_utc) else return false
+  stamp = clock.read(written, header.offset) else return false
   hour = clock.hour_of(@trails.get_or_insert(row_depth, clock.Trail()).place(stamp))
   @hours.add(hour)
   for source in header.sources {

@@ -41,6 +41,23 @@ test "a probe that never gives a reading is dead, and not absent" {
   expect shown(text) == ["10:1200 50:-1 90:-1 10:9000 50:-1"]
 }
 
+fn first_hour(time_column: Str, written: Str) -> Text {
+  load("{time_column},temp 1m,o2 1m\n{written},12,90").season.format("%H:%M", 0)
+}
+
+test "a time is Norwegian unless it has an offset, or its column's name has" {
+  expect first_hour("Time", "2026-07-01 10:00") == "10:00"
+  expect first_hour("Time (UTC)", "2026-07-01 10:00") == "12:00"
+  expect first_hour("Time (UTC+1)", "2026-07-01 10:00") == "11:00"
+  expect first_hour("Time GMT+02:00", "2026-07-01 10:00") == "10:00"
+  expect first_hour("Time (UTC+1)", "2026-07-01T10:00+02:00") == "10:00"
+}
+
+test "a depth in a column's name counts before the row's" {
+  expect shown("time,depth,temp,temp 0m,o2\n2026-07-01 10:00,5,12,18,90")
+    == ["0:1800 50:1200 50:9000"]
+}
+
 // One probe of each kind, with these cells in one hour.
 fn one_hour(cells: [Text]) -> Text {
   "time,temp 1m,o2 1m\n" + cells.map(pair => "2026-07-01 10:00,{pair}\n").join("")
