@@ -63,3 +63,25 @@ test "playing pauses, stops at the end, and starts again from the beginning" {
   tab.click("Play")
   expect text_of(tab, ".hour h2") == "1 Jul 00:00"
 }
+
+test "an hour with no known room is at least as crowded as all of its doubt would make it" {
+  tab = open_small_farm("?")
+  fill_in(tab, "Straight wall m down", "8")
+  expect figures(tab)
+    == "1 Jul 00:00 | Undecided | no known depth | 0 m³ | 6,366 m³ | 15.7 kg/m³ or more"
+}
+
+test "the hour's verdict is for the net that is drawn, and says so" {
+  tab = open_small_farm("w")
+  tab.type("Extra depth", "15")
+  expect text_of(tab, ".verdict").starts_with("Roomy")
+  expect text_of(tab, ".verdict small") == "with the deeper net"
+}
+
+test "a reading that is exactly on its limit isn't marked" {
+  tab = open_small_farm("b")
+  fill_in(tab, "Warmest °C", "18")
+  fill_in(tab, "Least oxygen % sat.", "75")
+  expect text_of(tab, ".too-warm") == "19.0°"
+  expect text_of(tab, ".too-low") == "55% | 55% | 55%"
+}

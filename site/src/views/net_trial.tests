@@ -90,3 +90,20 @@ test "Escape during a drag of the net leaves the selection alone" {
   expect tab.value("Extra depth") == "0"
   expect text_of(tab, "#selection h2") == "Your selection"
 }
+
+test "the deeper net's curves give it no credit for unknown water" {
+  // Of its 12 m, 8 are unknown. The other 4 are at 31.4 kg/m³, on a scale of 15 m.
+  tab = open_small_farm("?")
+  tab.type("Extra depth", "20")
+  expect path_of(tab, "#volume .deeper") == "M0 1000H0V734H1V1000"
+  expect path_of(tab, "#crowding .deeper") == "M0 1000H0V582H1V1000"
+}
+
+test "a selection is recounted in the deeper net, and the headline keeps to the season as built" {
+  tab = open_small_farm(".wW?w.o")
+  tab.type("Extra depth", "15")
+  for key in ["home", "right", "shift+right", "shift+right"] { tab.press_in("Timeline", key) }
+  expect text_of(tab, "#count dd") == "0 h → 1 h | 2 h → 1 h | 1 h → 1 h"
+  expect text_of(tab, ".headline h2")
+    == "The fish were crowded for at least 4 hours, and for 2 hours without a break."
+}

@@ -86,3 +86,12 @@ test "the first and the last of the deeper nets are both tried, and none beyond 
   tab.type("Extra depth", "200")
   expect listed(tab, from: 6, to: 7) == ["Gone", "Gone", "Gone", "No shorter 1 h crowded"]
 }
+
+test "a squeeze's length and cause are those of the net as built, whatever is being tried" {
+  // In a net of 30 m, the undecided hour would be roomy, and heavier fish would fit.
+  tab = open_small_farm(".ww?.oo.")
+  tab.type("Extra depth", "200")
+  expect listed(tab, from: 2, to: 3) == ["at least 2 hours", "2 hours"]
+  fill_in(tab, "Mean weight kg", "8")
+  expect listed(tab, from: 4) == ["Too many fish"]
+}

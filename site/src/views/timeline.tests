@@ -91,3 +91,15 @@ test "a shorter file drops the selection" {
   drop_file(tab, "short.csv", logger_file(".w?"))
   expect counted(tab) == "1 Jul 00:00 – 1 Jul 03:00 · 3 hours | 1 h | 1 h | 1 h"
 }
+
+test "Page Down and Page Up move a day, and stop at the season's ends" {
+  tab = open_small_farm()
+  for key in ["home", "right", "pagedown"] { tab.press_in("Timeline", key) }
+  expect text_of(tab, "#spoken") == "2 Jul 01:00, Roomy"
+  tab.press("pagedown")
+  expect text_of(tab, "#spoken") == "2 Jul 23:00, Roomy"
+  tab.press("pageup")
+  expect text_of(tab, "#spoken") == "1 Jul 23:00, Roomy"
+  tab.press("pageup")
+  expect text_of(tab, "#spoken") == "1 Jul 00:00, Roomy"
+}
