@@ -43,13 +43,14 @@ pub fn estimate(profile: Profile, layer: Layer) -> Estimate? {
     }
   }
 
+  // Beyond an end, it's only known within a metre. That's spelled out, so as to check `reach`.
   claim if profile.is_empty() { result is none }
   claim if profile.first() is some(top) and layer < top.depth {
-    result == if top.depth - layer <= reach { alone(top) } else { none }
+    result == if top.depth - layer <= 10 { alone(top) } else { none }
   }
 
   claim if profile.last() is some(bottom) and layer >= bottom.depth {
-    result == if layer - bottom.depth < reach { alone(bottom) } else { none }
+    result == if layer - bottom.depth < 10 { alone(bottom) } else { none }
   }
 
   if profile.is_empty() { return none }
