@@ -51,6 +51,7 @@ pub proof fn deaths_only_hide_water(before: Hour, after: Hour, limits: Limits, l
   claim now == was or now.is_unknown
   claim if was is :comfortable | :unknown { now is :comfortable | :unknown }
 
+  // Each kind of probe gives the same value as before, or none.
   deaths_only_hide_values(before.temperature, after.temperature, layer)
   deaths_only_hide_values(before.oxygen, after.oxygen, layer)
 }
