@@ -95,6 +95,15 @@ test "oxygen is taken for mg/L just when no probe is above 20 in any hour" {
   expect shown(head + "2026-07-01 10:00,12,,0,") == ["10:1200 10:-1 50:-1 90:-1"]
 }
 
+test "oxygen or depth in another unit is refused, even with an error code among the readings" {
+  in_mg = "time,temp 1m,o2 1m\n2026-07-01 10:00,12,8.4\n2026-07-01 11:00,12,99.99\n"
+  expect refusal(in_mg + "2026-07-01 12:00,12,8.2") != "none"
+
+  // 140 µM is about half of saturation, and 30 feet is 9 m.
+  expect refusal("time,depth,temp,O2Concentration[uM]\n2026-07-01 10:00,20,11,140") != "none"
+  expect refusal("time,depth (ft),temp,o2\n2026-07-01 10:00,30,11,90") != "none"
+}
+
 test "a file may have 400 days and 80 probes, down to 100 m, and no more" {
   head = "time,depth,temp,o2\n2026-01-01 00:00,100,12,90\n"
   expect load(head + "2027-02-04 23:59,100,12,90").season.hours.size == 9600
