@@ -279,3 +279,32 @@ test "either layout, in any order, gives every hour the mean of each probe or it
   expect load(with_a_row_for_each_depth(visits)) == Loaded { season, bad_values }
   expect load(in_norwegian_columns(visits, sensors)) == Loaded { season, bad_values }
 }
+
+// What 1% of saturation is in each unit that loggers write, in sea water at about 10 °C.
+table Unit    | written: Str | per_percent: F64 {
+  percent     | "%"          | 1.0
+  fraction    | "fraction"   | 0.01
+  milligrams  | "mg/L"       | 0.09
+  micromolar  | "µM"         | 2.8
+  hectopascal | "hPa"        | 2.1
+  kilopascal  | "kPa"        | 0.21
+}
+
+type Saturation = Int where 72 <= it <= 110
+
+test "a season is loaded just when its oxygen is in percent, whether or not it says so" (
+  unit: Unit,
+  is_labelled: Bool,
+  usual: Saturation,
+  others: List<Saturation>,
+  stray: u16,
+) {
+  // One hour has any number at all, as a failing probe may write.
+  values = ([usual, usual] + others).map(percent => F64(percent) * unit.per_percent)
+  var text = "time,temp 1m,o2 1m {if is_labelled { unit.written } else { "" }}\n"
+  for hour, value in values + [F64(stray) / 100.0] {
+    text.add("2026-07-01 {(hour % 24).zero_pad(2)}:00,12,{value.to_fixed(2)}\n")
+  }
+
+  expect (refusal(text) == "none") == (unit == :percent)
+}
