@@ -17,24 +17,30 @@ pub data Header {
   offset: UtcOffset?,
   depths: Size?,
   sources: List<Source>,
+  says_percent: Bool,  // Whether each column of oxygen has % in its name.
 }
 
 // Why a file can't be used, as a sentence for the person who chose it.
 pub data Unusable { reason: Text }
 
-pub const oxygen_unit_advice = "This page needs oxygen as percent saturation, and not in mg/L."
+pub const oxygen_unit_advice =
+  "This page needs oxygen as percent saturation, and not in another unit such as mg/L."
 
-type Role = date | time | depth | reading(Quantity) | oxygen_by_weight | other
+type Role = date | time | depth | reading(Quantity) | oxygen_in_other_unit | other
 
 const oxygen_words: List<Text> = ["oxygen", "oksygen", "o2", "o₂", "metning", "saturation"]
-const other_units: List<Text> = ["mg", "mol", "ppm", "/l"]
+const other_units: List<Text> = ["mg", "mol", "ppm", "/l", "µm", "μm"]
+
+// These only count as whole words, since "um" is in "minimum" too.
+const other_unit_words: List<Text> = ["um", "ppb", "hpa", "kpa", "mbar", "torr", "mmhg"]
+const other_lengths: List<Text> = ["ft", "feet", "fot", "dm", "cm", "mm"]
 
 fn role_of(name: Str) -> Role {
   lower = name.lower_ascii()
   if lower.contains("co2") { return :other }
   if oxygen_words.any(word => lower.contains(word)) or first_word(lower) == "do" {
-    return if other_units.any(unit => lower.contains(unit)) {
-      :oxygen_by_weight
+    return if other_units.any(unit => lower.contains(unit)) or has_word(lower, other_unit_words) {
+      :oxygen_in_other_unit
     } else {
       :reading(:oxygen)
     }
@@ -52,6 +58,11 @@ fn role_of(name: Str) -> Role {
 const letters = ascii_set_where(c => c is 'a'..='z')
 
 fn first_word(name: Str) -> Str { name.first_bytes(name.bytes.skip(0, letters)) }
+
+fn has_word(name: Str, wanted: [Text]) -> Bool {
+  spaced = name.lower_ascii().bytes.map(byte => if letters.has(byte) { byte } else { u8(' ') })
+  spaced.words().list().any(word => wanted.any(each => each.bytes == word))
+}
 
 // Reads a number that has a decimal point or a decimal comma.
 pub fn read_number(text: Str) -> F64? {
@@ -101,11 +112,15 @@ fn offset_in(name: Str) -> UtcOffset? {
 pub fn read_header(names: [Text]) -> Header? {
   roles = names.map(name => role_of(name.trim()))
   times: List<Size> = [roles.find(:date), roles.find(:time)].filter_map(column => column)
-  if times.is_empty() or not roles.any(role => role is :reading(_) | :oxygen_by_weight) {
+  if times.is_empty() or not roles.any(role => role is :reading(_) | :oxygen_in_other_unit) {
     return none
   }
 
   depths = roles.find(:depth)
+  if depths is some(column) and has_word(names[column], other_lengths) {
+    fail Unusable { reason: "This page needs depths in metres, which “{names[column]}” isn't." }
+  }
+
   sources = find_sources(names, roles, has_depths: depths is not none)
   for quantity in Quantity.all {
     if sources.any(source => source.quantity == quantity) { continue }
@@ -113,7 +128,8 @@ pub fn read_header(names: [Text]) -> Header? {
   }
 
   offset = times.filter_map(column => offset_in(names[column])).first()
-  Header { width: names.size, times, offset, depths, sources }
+  says_percent = sources.all(source => source.quantity != :oxygen or names[source.column].has('%'))
+  Header { width: names.size, times, offset, depths, sources, says_percent }
 }
 
 fn find_sources(names: [Text], roles: [Role], has_depths: Bool = false) -> List<Source> {
@@ -138,7 +154,7 @@ fn find_sources(names: [Text], roles: [Role], has_depths: Bool = false) -> List<
 fn why_missing(quantity: Quantity, roles: [Role]) -> Text {
   if roles.has(:reading(quantity)) {
     "It doesn't say how deep the {quantity.label} was measured. Add a column called depth."
-  } else if quantity == :oxygen and roles.has(:oxygen_by_weight) {
+  } else if quantity == :oxygen and roles.has(:oxygen_in_other_unit) {
     oxygen_unit_advice
   } else {
     "It has no column for {quantity.label}."

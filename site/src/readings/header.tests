@@ -54,8 +54,12 @@ test role_of {
   "Metning"    => :reading(:oxygen)
   "Saturation" => :reading(:oxygen)
   "O₂ %"       => :reading(:oxygen)
-  "Oxygen ppm" => :oxygen_by_weight
-  "Oxygen mg"  => :oxygen_by_weight
+  "Oxygen ppm" => :oxygen_in_other_unit
+  "Oxygen mg"  => :oxygen_in_other_unit
+  "O2 [uM]"    => :oxygen_in_other_unit
+  "O2 µM"      => :oxygen_in_other_unit
+  "pO2 (hPa)"  => :oxygen_in_other_unit
+  "O2 minimum" => :reading(:oxygen)
   "Door"       => :other
 }
 

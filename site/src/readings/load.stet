@@ -37,7 +37,14 @@ fn read_rows(text: Str) -> Loaded {
     }
   }
 
-  Loaded { season: log.season(), skipped_lines, bad_values: log.bad_values }
+  season = log.season()
+  if not header.says_percent and log.oxygen.is_doubtful() {
+    fail Unusable {
+      reason: "Its oxygen doesn't look like percent saturation. If it is, put % in each oxygen column's name.",
+    }
+  }
+
+  Loaded { season, skipped_lines, bad_values: log.bad_values }
 }
 
 fn find_header(edit reader: csv.Reader) -> Header {
@@ -52,11 +59,21 @@ fn find_header(edit reader: csv.Reader) -> Header {
 }
 
 // Loggers write codes such as -999 for a failed probe, and a failed oxygen probe often says 0.
-fn read_reading(text: Str, quantity: Quantity) -> Reading? {
-  value = try read_number(text)
+fn as_reading(value: F64, quantity: Quantity) -> Reading? {
   is_possible = if quantity == :temperature { -2.5 <= value <= 35.0 } else { 0.0 < value <= 250.0 }
   if is_possible { Reading.of(try (value * 100.0).round().to_int()) } else { none }
 }
+
+// How many of a file's numbers for oxygen are usual for percent saturation, and how many for
+// another unit. Counting them means that a few stray ones can't decide which it is.
+data UnitClues { for_percent: Int = 0, against: Int = 0 }
+
+// Sea water has about 9 mg/L, 21 kPa, 210 hPa or 280 µM. Anything above 500 is an error code.
+fn UnitClues.add(edit self, value: F64) {
+  if 25.0 < value <= 150.0 { @for_percent += 1 } else if 0.0 < value <= 500.0 { @against += 1 }
+}
+
+fn UnitClues.is_doubtful(self) -> Bool { @against > 0 and @against >= @for_percent }
 
 data Sum { total: Int = 0, count: Int = 0 }
 
@@ -74,6 +91,7 @@ data Logbook {
   hours: Set<Int> = Set(),
   trails: Map<Depth?, clock.Trail> = Map(),
   bad_values: Int = 0,
+  oxygen: UnitClues = UnitClues {},
 }
 
 // Returns false if the row can't be placed. A row with cells to spare has been split in the wrong
@@ -99,9 +117,12 @@ fn cell(row: [Text], column: Size) -> Str {
 }
 
 fn Logbook.add_cell(edit self, text: Str, quantity: Quantity, depth: Depth, hour: Int) {
+  number = read_number(text)
+  if quantity == :oxygen and number is some(value) { @oxygen.add(value) }
+
   // A probe is listed even if it never reads, or the line would be drawn across it.
   edit sums = @probes.get_or_insert((quantity, depth), Map())
-  if read_reading(text, quantity) is some(reading) {
+  if number is some(value) and as_reading(value, quantity) is some(reading) {
     edit sum = sums.get_or_insert(hour, Sum {})
     sum.total += reading
     sum.count += 1

@@ -60,7 +60,7 @@ test "a depth in a column's name counts before the row's" {
 
 // One probe of each kind, with these cells in one hour.
 fn one_hour(cells: [Text]) -> Text {
-  "time,temp 1m,o2 1m\n" + cells.map(pair => "2026-07-01 10:00,{pair}\n").join("")
+  "time,temp 1m,o2 % 1m\n" + cells.map(pair => "2026-07-01 10:00,{pair}\n").join("")
 }
 
 test "a value on the edge of the possible is a reading, and the next one out is a dead probe" {
@@ -85,14 +85,26 @@ test "a reading and an hour's mean both go to the nearest hundredth" {
   expect shown(one_hour(["-1,90", "-1.01,90", "-1.01,90"])) == ["10:-101 10:9000"]
 }
 
-test "oxygen is taken for mg/L just when no probe is above 20 in any hour" {
-  head = "time,temp 1m,o2 1m,o2 5m,o2 9m\n"
+test "oxygen that is called percent is taken for mg/L just when no probe is ever above 20" {
+  head = "time,temp 1m,o2 % 1m,o2 % 5m,o2 % 9m\n"
   low = "2026-07-01 10:00,12,8,20,-999\n"
   expect refusal(head + low) == header.oxygen_unit_advice
   expect refusal(head + low + "2026-07-01 11:00,12,8,20.01,8\n2026-07-01 12:00,12,8,8,8") == "none"
 
   // With every oxygen probe dead, there's no unit to doubt.
   expect shown(head + "2026-07-01 10:00,12,,0,") == ["10:1200 10:-1 50:-1 90:-1"]
+}
+
+test "unless it's called percent, most of its numbers must be above 25 and up to 150" {
+  head = "time,temp 1m,o2 1m,o2 % 5m,o2 9m\n2026-07-01 10:00,12,"
+  for cells in ["25.01,150,8", "90,0,-999", "90,500.01,9999", ",0,"] {
+    expect refusal(head + cells) == "none"
+  }
+
+  for cells in ["25,150,8", "25.01,150.01,8", "90,500,"] {
+    expect refusal(head + cells)
+      == "Its oxygen doesn't look like percent saturation. If it is, put % in each oxygen column's name."
+  }
 }
 
 test "oxygen or depth in another unit is refused, even with an error code among the readings" {
@@ -216,7 +228,7 @@ fn written(value: Int?, visit: Visit) -> Text {
 fn metres_of(sensor: Slot) -> Text { (F64(sensor_depths[sensor]) / 10.0).to_fixed(1) }
 
 fn with_a_row_for_each_depth(visits: [Visit]) -> Text {
-  var text = "oxygen,depth,time,temperature\n"
+  var text = "oxygen %,depth,time,temperature\n"
   for visit in visits {
     at = "2026-07-01 1{visit.hour}:{visit.minute.zero_pad(2)}"
     (heat, air) = (written(visit.heat, visit), written(visit.air, visit))
@@ -227,7 +239,7 @@ fn with_a_row_for_each_depth(visits: [Visit]) -> Text {
 }
 
 fn in_norwegian_columns(visits: [Visit], sensors: [Slot]) -> Text {
-  names = sensors.map(sensor => ";Temp {metres_of(sensor)} m;Oksygen {metres_of(sensor)} m")
+  names = sensors.map(sensor => ";Temp {metres_of(sensor)} m;Oksygen % {metres_of(sensor)} m")
   var text = "Tid" + names.join("").replace(".", ",")
   for visit in visits {
     own = ";{written(visit.heat, visit)};{written(visit.air, visit)}".replace(".", ",")
