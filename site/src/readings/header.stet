@@ -18,6 +18,7 @@ pub data Header {
   depths: Size?,
   sources: List<Source>,
   says_percent: Bool,  // Whether each column of oxygen has % in its name.
+  unused: List<Text>,  // The names of the columns that look like a probe's, but aren't read.
 }
 
 // Why a file can't be used, as a sentence for the person who chose it.
@@ -78,7 +79,7 @@ pub fn read_depth(text: Str) -> Depth? {
 
 // Finds the depth in a name such as "Temp 2,5 m" or "o2_10m".
 fn depth_in(name: Str) -> Depth? {
-  bytes = name.lower_ascii().replace("o2", "oxygen").replace(" m", "m").into_bytes()
+  bytes = name.lower_ascii().replace("o2", "oxygen").into_bytes()
   var from = 0
   for at, byte in bytes {
     if byte == 'm' and from < at and not letters.has(bytes.get(at + 1) else ' ') {
@@ -87,7 +88,8 @@ fn depth_in(name: Str) -> Depth? {
 
     // A point belongs to the number in "2.5m" and "temp .5m", but not in "temp.5m".
     is_point = byte is '.' | ',' and (from < at or bytes.get(at - 1) == ' ')
-    is_in_number = byte.is_digit() or is_point
+    is_before_unit = byte == ' ' and from < at and bytes.get(at + 1) == 'm'
+    is_in_number = byte.is_digit() or is_point or is_before_unit
     if not is_in_number { from = at + 1 }
   }
 
@@ -129,7 +131,27 @@ pub fn read_header(names: [Text]) -> Header? {
 
   offset = times.filter_map(column => offset_in(names[column])).first()
   says_percent = sources.all(source => source.quantity != :oxygen or names[source.column].has('%'))
-  Header { width: names.size, times, offset, depths, sources, says_percent }
+  unused = unused_names(names, roles, sources)
+  Header { width: names.size, times, offset, depths, sources, says_percent, unused }
+}
+
+fn unused_names(names: [Text], roles: [Role], sources: [Source]) -> List<Text> {
+  var unused = List<Text>()
+  for column, role in roles {
+    is_lost = match role {
+      :reading(_) => not sources.any(source => source.column == column)
+
+      // Many loggers give each probe in two units, and then nothing is lost.
+      :oxygen_in_other_unit => not sources.any(
+        source => source.quantity == :oxygen and source.depth == depth_in(names[column])
+      )
+      :date | :time | :depth | :other => false
+    }
+
+    if is_lost { unused.push(names[column]) }
+  }
+
+  unused
 }
 
 fn find_sources(names: [Text], roles: [Role], has_depths: Bool = false) -> List<Source> {

@@ -67,6 +67,7 @@ test depth_in {
   "Temp .5 m"             => 5
   "Temp.5m"               => 50
   "Temp 10 min mean, 3 m" => 30
+  "Temp 5 m mean"         => 50
   "Temp 50 cm"            => none
   "O2 100m"               => 1000
 }

@@ -15,7 +15,12 @@ const highest_by_weight = 2000
 
 // A season, and what had to be left out of it. `skipped_lines` are rows that couldn't be placed at
 // a time and a depth, and `bad_values` counts cells that held something other than a reading.
-pub data Loaded { season: Season, skipped_lines: List<Int> = [], bad_values: Int = 0 }
+pub data Loaded {
+  season: Season,
+  unused_columns: List<Text> = [],
+  skipped_lines: List<Int> = [],
+  bad_values: Int = 0,
+}
 
 pub fn load(text: Str) -> Loaded fails Unusable {
   read_rows(text) catch csv.ParseError(problem) {
@@ -44,7 +49,7 @@ fn read_rows(text: Str) -> Loaded {
     }
   }
 
-  Loaded { season, skipped_lines, bad_values: log.bad_values }
+  Loaded { season, unused_columns: header.unused, skipped_lines, bad_values: log.bad_values }
 }
 
 fn find_header(edit reader: csv.Reader) -> Header {

@@ -74,6 +74,11 @@ fn show(season: Season, name: Text?, notes: List<Text>) {
 
 fn warnings_about(loaded: Loaded) -> List<Text> {
   var notes = List<Text>()
+  if not loaded.unused_columns.is_empty() {
+    names = loaded.unused_columns.map(name => "“{name}”").join(", ")
+    notes.push("Left out {names}. A probe's column needs a name like “temp 5 m” or “oxygen % 5 m”.")
+  }
+
   if loaded.skipped_lines.first() is some(line) {
     rows = loaded.skipped_lines.size.with_noun("row", "rows")
     notes.push("Left out {rows} with no clear time, depth or columns, starting at line {line}.")
