@@ -58,6 +58,12 @@ test "a depth in a column's name counts before the row's" {
     == ["0:1800 50:1200 50:9000"]
 }
 
+test "neither the air's temperature nor an oxygen probe's own is taken for a probe" {
+  names = "time,temp 1m,Air temp 2 m,temp 5m,o2 1m,o2 5m,O2 sensor temp 3 m"
+  expect shown("{names}\n2026-07-01 10:00,19,11,18,90,90,18.5")
+    == ["10:1900 50:1800 10:9000 50:9000"]
+}
+
 // One probe of each kind, with these cells in one hour.
 fn one_hour(cells: [Text]) -> Text {
   "time,temp 1m,o2 % 1m\n" + cells.map(pair => "2026-07-01 10:00,{pair}\n").join("")
