@@ -326,3 +326,25 @@ test "a season is loaded just when its oxygen is in percent, whether or not it s
 
   expect (refusal(text) == "none") == (unit == :percent)
 }
+
+type Pick = Int where 0 <= it <= 3
+
+const not_the_water: List<Text> = ["Air", "Luft", "O2 sensor", "DO probe"]
+const temperature_words: List<Text> = ["temp", "Temperature", "temperatur (°C)", "TEMP"]
+const joints: List<Text> = [" ", "_", ". ", "-"]
+
+test "a temperature that isn't the water's changes nothing, in either layout" (
+  what: Pick,
+  word: Pick,
+  joint: Pick,
+  is_temperature_first: Bool,
+  has_depth: Bool,
+) {
+  parts: List<Text> = [not_the_water[what], temperature_words[word]]
+  name = (if is_temperature_first { parts.reversed() } else { parts }).join(joints[joint])
+  for (names, cells) in [("temp 1m;o2 % 1m", "19;90"), ("depth;temp;o2 %", "1;19;90")] {
+    expect shown(
+      "time;{name}{if has_depth { " 2 m" } else { "" }};{names}\n2026-07-01 10:00;11;{cells}"
+    ) == ["10:1900 10:9000"]
+  }
+}
