@@ -27,7 +27,14 @@ pub data Unusable { reason: Text }
 pub const oxygen_unit_advice =
   "This page needs oxygen as percent saturation, and not in another unit such as mg/L."
 
-type Role = date | time | depth | reading(Quantity) | oxygen_in_other_unit | other
+type Role =
+  | date
+  | time
+  | depth
+  | reading(Quantity)
+  | oxygen_in_other_unit
+  | other_temperature
+  | other
 
 const oxygen_words: List<Text> = ["oxygen", "oksygen", "o2", "o₂", "metning", "saturation"]
 const other_units: List<Text> = ["mg", "mol", "ppm", "/l", "µm", "μm"]
@@ -39,6 +46,7 @@ const other_lengths: List<Text> = ["ft", "feet", "fot", "dm", "cm", "mm"]
 fn role_of(name: Str) -> Role {
   lower = name.lower_ascii()
   if lower.contains("co2") { return :other }
+  if is_other_temperature(lower) { return :other_temperature }
   if oxygen_words.any(word => lower.contains(word)) or first_word(lower) == "do" {
     return if other_units.any(unit => lower.contains(unit)) or has_word(lower, other_unit_words) {
       :oxygen_in_other_unit
@@ -54,6 +62,13 @@ fn role_of(name: Str) -> Role {
     "time" | "timestamp" | "datetime" | "tid" | "tidspunkt" | "klokkeslett" => :time
     else => :other
   }
+}
+
+// The air's temperature, or that of an oxygen probe, as in "Lufttemperatur" or "O2 sensor temp".
+fn is_other_temperature(lower: Str) -> Bool {
+  if not lower.contains("temp") or lower.has('%') { return false }
+  rest = lower.replace("temperature", " ").replace("temperatur", " ").replace("temp", " ")
+  has_word(rest, ["air", "luft", "do"]) or oxygen_words.any(word => rest.contains(word))
 }
 
 const letters = ascii_set_where(c => c is 'a'..='z')
@@ -145,6 +160,7 @@ fn unused_names(names: [Text], roles: [Role], sources: [Source]) -> List<Text> {
       :oxygen_in_other_unit => not sources.any(
         source => source.quantity == :oxygen and source.depth == depth_in(names[column])
       )
+      :other_temperature => true
       :date | :time | :depth | :other => false
     }
 

@@ -31,8 +31,8 @@ test "a header that can't be used says why" {
     reason: "It doesn't say how deep the temperature was measured. Add a column called depth.",
   }
 
-  expect read_header(["time", "depth", "Air temp", "Sea temp", "oxygen"]) fails Unusable {
-    reason: "“Air temp” and “Sea temp” look like the same probe. Remove one.",
+  expect read_header(["time", "depth", "Temp A", "Temp B", "oxygen"]) fails Unusable {
+    reason: "“Temp A” and “Temp B” look like the same probe. Remove one.",
   }
 }
 
@@ -47,20 +47,23 @@ test "neither carbon dioxide nor oxygen in another unit is taken for saturation"
 }
 
 test role_of {
-  "Timestamp"  => :time
-  "DateTime"   => :time
-  "Date"       => :date
-  "Dyp"        => :depth
-  "Metning"    => :reading(:oxygen)
-  "Saturation" => :reading(:oxygen)
-  "O₂ %"       => :reading(:oxygen)
-  "Oxygen ppm" => :oxygen_in_other_unit
-  "Oxygen mg"  => :oxygen_in_other_unit
-  "O2 [uM]"    => :oxygen_in_other_unit
-  "O2 µM"      => :oxygen_in_other_unit
-  "pO2 (hPa)"  => :oxygen_in_other_unit
-  "O2 minimum" => :reading(:oxygen)
-  "Door"       => :other
+  "Timestamp"                      => :time
+  "DateTime"                       => :time
+  "Date"                           => :date
+  "Dyp"                            => :depth
+  "Metning"                        => :reading(:oxygen)
+  "Saturation"                     => :reading(:oxygen)
+  "O₂ %"                           => :reading(:oxygen)
+  "Oxygen ppm"                     => :oxygen_in_other_unit
+  "Oxygen mg"                      => :oxygen_in_other_unit
+  "O2 [uM]"                        => :oxygen_in_other_unit
+  "O2 µM"                          => :oxygen_in_other_unit
+  "pO2 (hPa)"                      => :oxygen_in_other_unit
+  "O2 minimum"                     => :reading(:oxygen)
+  "Lufttemperatur"                 => :other_temperature
+  "Temp, pair 2"                   => :reading(:temperature)
+  "O2 % air sat., temp. corrected" => :reading(:oxygen)
+  "Door"                           => :other
 }
 
 test depth_in {
