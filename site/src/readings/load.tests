@@ -41,6 +41,19 @@ test "a probe that never gives a reading is dead, and not absent" {
   expect shown(text) == ["10:1200 50:-1 90:-1 10:9000 50:-1"]
 }
 
+test "so is one whose rows are all left out, though a row of means makes no probe" {
+  text = """
+    time,depth,temp,o2
+    2026-07-01 10:00,1,12,90
+    2026-07-01 10:00,5,ERR,ERR,no reply
+    2026-07-01 10:00,9,12,90
+    ,5,,
+    Mean,4.3,12,90
+    """
+
+  expect shown(text) == ["10:1200 50:-1 90:1200 10:9000 50:-1 90:9000"]
+}
+
 fn first_hour(time_column: Str, written: Str) -> Text {
   load("{time_column},temp 1m,o2 1m\n{written},12,90").season.format("%H:%M", 0)
 }
