@@ -311,6 +311,24 @@ test "either layout, in any order, gives every hour the mean of each probe or it
   expect load(in_norwegian_columns(visits, sensors)) == Loaded { season, bad_values }
 }
 
+table Fault     | time: Str          | ending: Str {
+  no_time       | ""                 | ""
+  unset_clock   | "0000-00-00 00:00" | ""
+  date_alone    | "2026-07-01"       | ""
+  error_message | "2026-07-01 10:00" | ",no reply"
+}
+
+test "a sensor whose rows are spoilt is as dead as one whose readings are blank" (
+  first: Visit,
+  others: List<Visit>,
+  faults: [Fault; 2],
+) {
+  text = with_a_row_for_each_depth([first] + others)
+  spoilt = faults.map(fault => "90,7,{fault.time},12{fault.ending}\n").join("")
+  blank = ",7,2026-07-01 1{first.hour}:00,\n"
+  expect load(text + spoilt).season == load(text + blank).season
+}
+
 // What 1% of saturation is in each unit that loggers write, in sea water at about 10 °C.
 table Unit    | written: Str | per_percent: F64 {
   percent     | "%"          | 1.0
