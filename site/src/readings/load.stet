@@ -31,10 +31,10 @@ pub fn load(text: Str) -> Loaded fails Unusable {
 fn read_rows(text: Str) -> Loaded {
   var reader = csv.reader(text, csv.guess_separator(text))
   header = find_header(edit reader)
-  var log = Logbook {}, skipped_lines = List<Int>()
+  var log = Logbook {}
   while reader.next() {
     if reader.row.all(cell => cell.is_blank()) { continue }
-    if not log.add_row(reader.row, header) { skipped_lines.push(reader.line) }
+    log.add_row(reader.row, reader.line, header)
     if log.probes.size > most_probes {
       fail Unusable {
         reason: "It has over {most_probes} probes. Give each sensor one fixed depth.",
@@ -49,7 +49,12 @@ fn read_rows(text: Str) -> Loaded {
     }
   }
 
-  Loaded { season, unused_columns: header.unused, skipped_lines, bad_values: log.bad_values }
+  Loaded {
+    season,
+    unused_columns: header.unused,
+    skipped_lines: log.skipped_lines,
+    bad_values: log.bad_values,
+  }
 }
 
 fn find_header(edit reader: csv.Reader) -> Header {
@@ -95,26 +100,48 @@ data Logbook {
   probes: Map<(Quantity, Depth), Map<Int, Sum>> = Map(),
   hours: Set<Int> = Set(),
   trails: Map<Depth?, clock.Trail> = Map(),
+  skipped_lines: List<Int> = [],
+  skipped_depths: Set<Depth> = Set(),
   bad_values: Int = 0,
   oxygen: UnitClues = UnitClues {},
 }
 
-// Returns false if the row can't be placed. A row with cells to spare has been split in the wrong
-// places, as by a decimal comma, so none of its cells can be trusted.
-fn Logbook.add_row(edit self, row: [Text], header: Header) -> Bool {
-  if row[min(header.width, row.size)..].any(spare => not spare.is_blank()) { return false }
+// A row with cells to spare has been split in the wrong places, as by a decimal comma, so none of
+// its readings can be trusted.
+fn Logbook.add_row(edit self, row: [Text], line: Int, header: Header) {
   row_depth = header.depths.map(column => read_depth(cell(row, column))) else none
-  if header.depths is not none and row_depth is none { return false }
+  has_spare_cells = row[min(header.width, row.size)..].any(spare => not spare.is_blank())
+  if has_spare_cells or (header.depths is not none and row_depth is none) {
+    @leave_out(line, row_depth, header)
+    return
+  }
+
   written = header.times.map(column => Text(cell(row, column))).join(" ")
-  stamp = clock.read(written, header.offset) else return false
+  stamp = clock.read(written, header.offset) else {
+    @leave_out(line, row_depth, header)
+    return
+  }
+
   hour = clock.hour_of(@trails.get_or_insert(row_depth, clock.Trail()).place(stamp))
   @hours.add(hour)
   for source in header.sources {
     depth = source.depth else row_depth else panic("a source has a depth of its own or its row's")
     @add_cell(cell(row, source.column), source.quantity, depth, hour)
   }
+}
 
-  true
+// A sensor is listed even if none of its rows can be placed, or the line would be drawn across it.
+// It takes two rows to show that it's there, since one may be a total at the foot of the file.
+fn Logbook.leave_out(edit self, line: Int, row_depth: Depth?, header: Header) {
+  @skipped_lines.push(line)
+  depth = row_depth else return
+  if @skipped_depths.has(depth) {
+    for source in header.sources {
+      _ = @probes.get_or_insert((source.quantity, source.depth else depth), Map())
+    }
+  }
+
+  @skipped_depths.add(depth)
 }
 
 fn cell(row: [Text], column: Size) -> Str {
