@@ -209,6 +209,12 @@ test "rows that can't be placed are left out, and their lines are named" {
   expect load(text).skipped_lines == [3, 4, 5]
 }
 
+test "a second table's readings aren't put under the first one's names" {
+  june = "time,temp 1m,o2 1m\n2026-06-30 23:00,18,90\n"
+  expect refusal(june + "time,temp 9m,o2 9m\n2026-07-01 00:00,11,90\n")
+    == "Line 3 starts a table with other columns. Give the whole file the same ones."
+}
+
 test "a file that can't be used says why" {
   head = "time,depth,temp,o2\n"
   expect refusal("") == "It has no row of column names such as time, depth, temperature, oxygen."
