@@ -335,6 +335,27 @@ test "a sensor whose rows are spoilt is as dead as one whose readings are blank"
   expect load(text + spoilt).season == load(text + blank).season
 }
 
+// The names and one row of an export from a single sensor.
+table Export | names: Str                       | cells: Str {
+  usual      | "time,temp 1m,o2 1m"             | "12,90"
+  respelled  | "Tid,Temperatur 1 m,Oksygen 1 m" | "12,90"
+  swapped    | "time,o2 1m,temp 1m"             | "90,12"
+  moved      | "time,temp 9m,o2 9m"             | "12,90"
+  by_weight  | "time,temp 1m,o2 1m mg/L"        | "12,8"
+  by_depth   | "time,depth,temp,o2"             | "1,12,90"
+  in_utc     | "time (UTC),temp 1m,o2 1m"       | "12,90"
+}
+
+test "joined exports are loaded just when their columns mean the same" (later: List<Export>) {
+  exports: List<Export> = [:usual] + later
+  text = exports.map(export => "{export.names}\n2026-07-01 10:00,{export.cells}\n").join("")
+  if later.all(export => export is :usual | :respelled) {
+    expect shown(text) == ["10:1200 10:9000"]
+  } else {
+    expect refusal(text) != "none"
+  }
+}
+
 // What 1% of saturation is in each unit that loggers write, in sea water at about 10 °C.
 table Unit    | written: Str | per_percent: F64 {
   percent     | "%"          | 1.0
