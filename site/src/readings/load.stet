@@ -35,6 +35,12 @@ fn read_rows(text: Str) -> Loaded {
   while reader.next() {
     if reader.row.all(cell => cell.is_blank()) { continue }
     log.add_row(reader.row, reader.line, header)
+    if log.skipped_lines.last() == reader.line and starts_other_table(reader.row, header) {
+      fail Unusable {
+        reason: "Line {reader.line} starts a table with other columns. Give the whole file the same ones.",
+      }
+    }
+
     if log.probes.size > most_probes {
       fail Unusable {
         reason: "It has over {most_probes} probes. Give each sensor one fixed depth.",
@@ -66,6 +72,13 @@ fn find_header(edit reader: csv.Reader) -> Header {
   fail Unusable {
     reason: "It has no row of column names such as time, depth, temperature, oxygen.",
   }
+}
+
+// Exports that were joined each bring a row of names, and the rest of the file is read by the
+// first.
+fn starts_other_table(row: [Text], first: Header) -> Bool {
+  found = read_header(row) catch Unusable(_) { return true }
+  found is some(header) and header != first
 }
 
 // Loggers write codes such as -999 for a failed probe, and a failed oxygen probe often says 0.
