@@ -189,6 +189,19 @@ test "a file that was sorted by its written times keeps the two hours apart" {
     == ["250", "2050"]
 }
 
+test "a row that could be in either of the repeated hours is in neither" {
+  // The sensor at 5 m wrote nothing in the first of them.
+  text = october([
+    "01:00,1,1", "01:00,5,1", "02:00,1,2", "02:00,1,3", "02:00,5,3", "03:00,1,4", "03:00,5,4",
+  ])
+  expect temperatures(text) == ["100 100", "200 -1", "300 -1", "400 400"]
+  expect load(text).skipped_lines == [6]
+}
+
+test "a file that has the newest first may begin in the repeated hour" {
+  expect temperatures(october(["02:00,1,3", "02:00,1,2", "01:00,1,1"])) == ["100", "200", "300"]
+}
+
 test "a season with two Octobers has both repeated hours" {
   earlier = ["02:00,1,1", "02:30,1,1", "02:00,1,2", "03:00,1,3"].map(row => "2025-10-26 {row},90\n")
   text = october(["02:00,1,4", "02:00,1,5"]).replace("o2\n", "o2\n" + earlier.join(""))
