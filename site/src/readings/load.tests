@@ -202,6 +202,28 @@ test "a file that has the newest first may begin in the repeated hour" {
   expect temperatures(october(["02:00,1,3", "02:00,1,2", "01:00,1,1"])) == ["100", "200", "300"]
 }
 
+type Layout = oldest_first | newest_first | sorted_as_written
+
+test "whichever rows are missing on that night, no reading is put in another hour" (
+  is_missing: [Bool; 12],
+  layout: Layout,
+) {
+  // There's a row every 20 minutes, whose temperature is the number of its hour, from 1 to 4.
+  var rows = List<Text>()
+  for i in 0..12 {
+    if not is_missing[i] {
+      rows.push("0{[1, 2, 2, 3][i / 3]}:{2 * (i % 3)}0,1,{1 + i / 3}")
+    }
+  }
+
+  rows.push("04:00,1,5")
+  if layout == :newest_first { rows.reverse() }
+  if layout == :sorted_as_written { rows.sort() }
+  for i, heat in temperatures(october(rows)).reversed() {
+    expect heat == "{5 - i}00" or (heat == "-1" and is_missing.has(true))
+  }
+}
+
 test "a season with two Octobers has both repeated hours" {
   earlier = ["02:00,1,1", "02:30,1,1", "02:00,1,2", "03:00,1,3"].map(row => "2025-10-26 {row},90\n")
   text = october(["02:00,1,4", "02:00,1,5"]).replace("o2\n", "o2\n" + earlier.join(""))
