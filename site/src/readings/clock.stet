@@ -21,33 +21,39 @@ pub fn format(pattern: Str, hour: Int) -> Text { norway.format(pattern, start_of
 // When the clocks go back in October, a time between 02:00 and 03:00 happens twice.
 pub type Stamp = once(Moment) | twice(Moment, Moment)
 
-// One sensor's times so far, in the file's order, which is all that tells those two hours apart.
-pub type Trail {
-  last_clear: Moment? = none,
-  last_doubled: Moment? = none,
-  has_turned: Bool = false,
-}
+// Which way one sensor's times run in a file, which is all that tells those two hours apart.
+pub type Trail { last_hour: Int? = none, has_risen: Bool = false, has_fallen: Bool = false }
 
 pub fn Trail.new() -> Trail { Trail {} }
 
-// A row is in the file's second pass through the doubled hour if it repeats the time before it, or
-// once the times have turned back. In a file that has the newest first, that's the earlier hour.
-pub fn Trail.place(edit self, stamp: Stamp) -> Moment {
-  match stamp {
-    :once(moment) => {
-      self = Trail { last_clear: moment }
-      moment
-    }
-    :twice(earlier, later) => {
-      is_newest_first = @last_clear is some(clear) and clear > later
-      if @last_doubled is some(last) and last != earlier and (last < earlier) == is_newest_first {
-        @has_turned = true
-      }
+pub fn Trail.follow(edit self, hour: Int) {
+  if @last_hour is some(last) {
+    @has_risen = @has_risen or hour > last
+    @has_fallen = @has_fallen or hour < last
+  }
 
-      is_second_pass = @has_turned or @last_doubled == earlier
-      @last_doubled = earlier
-      if is_second_pass == is_newest_first { earlier } else { later }
-    }
+  @last_hour = hour
+}
+
+// Whether each of the times that a sensor wrote in the repeated hour is in the later of the two.
+// It's none if their order doesn't show that, as when an hourly row is missing.
+pub fn Trail.which_are_later(self, written: [Moment]) -> List<Bool>? {
+  if @has_risen and @has_fallen { return none }
+  if @has_fallen { (try later_ones(written.reversed())).reversed() } else { later_ones(written) }
+}
+
+// The times are oldest first. Either they turn back once, or they were sorted and come in pairs.
+fn later_ones(written: [Moment]) -> List<Bool>? {
+  turns = List.filled_by(written.size, i => i).filter(i => i > 0 and written[i] <= written[i - 1])
+  if turns is [turn] and written[turn] < written[turn - 1] {
+    return List.filled_by(written.size, i => i >= turn)
+  }
+
+  is_in_pairs = written.chunks(2).all(pair => pair is [first, second] and first == second)
+  if is_in_pairs and 2 * turns.size == written.size {
+    List.filled_by(written.size, i => i % 2 == 1)
+  } else {
+    none
   }
 }
 

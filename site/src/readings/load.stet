@@ -40,14 +40,9 @@ fn read_rows(text: Str) -> Loaded {
         reason: "Line {reader.line} starts a table with other columns. Give the whole file the same ones.",
       }
     }
-
-    if log.probes.size > most_probes {
-      fail Unusable {
-        reason: "It has over {most_probes} probes. Give each sensor one fixed depth.",
-      }
-    }
   }
 
+  log.place_repeated_rows(header)
   season = log.season()
   if not header.says_percent and log.oxygen.is_doubtful() {
     fail Unusable {
@@ -58,7 +53,7 @@ fn read_rows(text: Str) -> Loaded {
   Loaded {
     season,
     unused_columns: header.unused,
-    skipped_lines: log.skipped_lines,
+    skipped_lines: log.skipped_lines.sorted(),
     bad_values: log.bad_values,
   }
 }
@@ -108,11 +103,15 @@ fn Sum.mean(self) -> Reading {
   (2 * @total + @count).floor_div(2 * @count)
 }
 
+// A row in October's repeated hour, which can't be placed until the rest of the file has been seen.
+data HeldRow { row: List<Text>, line: Int, moment: Moment }
+
 // The rows so far. Each probe has the sum of its readings in each hour that it had any.
 data Logbook {
   probes: Map<(Quantity, Depth), Map<Int, Sum>> = Map(),
   hours: Set<Int> = Set(),
   trails: Map<Depth?, clock.Trail> = Map(),
+  repeated: Map<(Depth?, Int), List<HeldRow>> = Map(),
   skipped_lines: List<Int> = [],
   skipped_depths: Set<Depth> = Set(),
   bad_values: Int = 0,
@@ -135,7 +134,31 @@ fn Logbook.add_row(edit self, row: [Text], line: Int, header: Header) {
     return
   }
 
-  hour = clock.hour_of(@trails.get_or_insert(row_depth, clock.Trail()).place(stamp))
+  (:once(moment) | :twice(moment, _)) = stamp
+  hour = clock.hour_of(moment)
+  @trails.get_or_insert(row_depth, clock.Trail()).follow(hour)
+  if stamp is :twice(_, _) {
+    @repeated.get_or_insert((row_depth, hour), []).push(HeldRow { row, line, moment })
+  } else {
+    @add_readings(row, row_depth, hour, header)
+  }
+}
+
+fn Logbook.place_repeated_rows(edit self, header: Header) {
+  for (row_depth, hour), rows in replace(edit @repeated, Map()) {
+    trail = @trails.get(row_depth) else panic("a row is followed before it's held")
+    which = trail.which_are_later(rows.map(held => held.moment))
+    for i, held in rows {
+      if which is some(is_later) {
+        @add_readings(held.row, row_depth, if is_later[i] { hour + 1 } else { hour }, header)
+      } else {
+        @leave_out(held.line, row_depth, header)
+      }
+    }
+  }
+}
+
+fn Logbook.add_readings(edit self, row: [Text], row_depth: Depth?, hour: Int, header: Header) {
   @hours.add(hour)
   for source in header.sources {
     depth = source.depth else row_depth else panic("a source has a depth of its own or its row's")
@@ -149,12 +172,17 @@ fn Logbook.leave_out(edit self, line: Int, row_depth: Depth?, header: Header) {
   @skipped_lines.push(line)
   depth = row_depth else return
   if @skipped_depths.has(depth) {
-    for source in header.sources {
-      _ = @probes.get_or_insert((source.quantity, source.depth else depth), Map())
-    }
+    for source in header.sources { @list_probe(source.quantity, source.depth else depth) }
   }
 
   @skipped_depths.add(depth)
+}
+
+fn Logbook.list_probe(edit self, quantity: Quantity, depth: Depth) {
+  _ = @probes.get_or_insert((quantity, depth), Map())
+  if @probes.size > most_probes {
+    fail Unusable { reason: "It has over {most_probes} probes. Give each sensor one fixed depth." }
+  }
 }
 
 fn cell(row: [Text], column: Size) -> Str {
@@ -166,7 +194,8 @@ fn Logbook.add_cell(edit self, text: Str, quantity: Quantity, depth: Depth, hour
   if quantity == :oxygen and number is some(value) { @oxygen.add(value) }
 
   // A probe is listed even if it never reads, or the line would be drawn across it.
-  edit sums = @probes.get_or_insert((quantity, depth), Map())
+  @list_probe(quantity, depth)
+  edit sums = @probes.get((quantity, depth)) else panic("it has just been listed")
   if number is some(value) and as_reading(value, quantity) is some(reading) {
     edit sum = sums.get_or_insert(hour, Sum {})
     sum.total += reading
