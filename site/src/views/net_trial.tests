@@ -107,3 +107,9 @@ test "a selection is recounted in the deeper net, and the headline keeps to the 
   expect text_of(tab, ".headline h2")
     == "The fish were crowded for at least 4 hours, and for 2 hours without a break."
 }
+
+test "a season that can't be judged isn't said to have no squeezes" {
+  tab = open_small_farm("???")
+  tab.type("Extra depth", "5")
+  expect text_of(tab, ".trial p") == "With 0.5 m more wall, still no hour is known to be crowded."
+}

@@ -95,3 +95,8 @@ test "a squeeze's length and cause are those of the net as built, whatever is be
   fill_in(tab, "Mean weight kg", "8")
   expect listed(tab, from: 4) == ["Too many fish"]
 }
+
+test "a deeper net isn't ruled out where no sensor reaches" {
+  // It's too warm down to 14 m and comfortable to 17 m, and nothing is known below that.
+  expect listed(open_small_farm(".X."), from: 5, to: 6) == ["the sensors can't tell"]
+}
