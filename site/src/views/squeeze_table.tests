@@ -100,3 +100,15 @@ test "a deeper net isn't ruled out where no sensor reaches" {
   // It's too warm down to 14 m and comfortable to 17 m, and nothing is known below that.
   expect listed(open_small_farm(".X."), from: 5, to: 6) == ["the sensors can't tell"]
 }
+
+test "every net is ruled out just when the deepest leaves an hour that is known to be crowded" {
+  tab = open_small_farm(each("w", "X", "o", "b", "f", "g", "wb", "Xo"))
+  tab.type("Extra depth", "200")
+
+  // These need 5, 14 and 19 m of water, and 13 m of the deepest net is below the sensors.
+  for kilograms in ["4", "11", "15"] {
+    fill_in(tab, "Mean weight kg", kilograms)
+    row = listed(tab, from: 5, to: 7)[0]
+    expect row.starts_with("none") == row.contains("h crowded")
+  }
+}
