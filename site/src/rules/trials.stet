@@ -40,6 +40,19 @@ pub fn Trials.depth_to_lift(self, columns: [Column], stock: Stock) -> Depth? {
   @pens[first].net.depth()
 }
 
+// Whether each net would surely have left one of these hours crowded.
+pub fn Trials.are_all_in_vain(self, columns: [Column], stock: Stock) -> Bool {
+  // No net is ruled out if the unknown water in it could have been enough.
+  claim result == every pen in @pens {
+    any column in columns {
+      room = measure(column, pen)
+      stock.grams > stock.most_per_litre * (room.comfortable + room.possible)
+    }
+  }
+
+  @pens.all(pen => columns.any(column => judge(measure(column, pen), stock) == :crowded))
+}
+
 // The position of the first pen in which all of these hours would have been roomy.
 fn first_to_lift(pens: [Pen], columns: [Column], stock: Stock) -> Size? {
   claim if result is some(first) { lifts(pens[first], columns, stock) }

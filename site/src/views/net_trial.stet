@@ -91,7 +91,14 @@ fn summary() -> Text {
   }
 
   lead = "With {words.metres(trial.extra)} more wall"
-  if farm.ranked.is_empty() { return "{lead}, there are still no squeezes." }
+  if farm.ranked.is_empty() {
+    if farm.outcome.verdicts.has(:undecided) {
+      return "{lead}, still no hour is known to be crowded."
+    }
+
+    return "{lead}, there are still no squeezes."
+  }
+
   reliefs = farm.ranked.map(span => relief(trial.outcome.verdicts, span))
   parts = Relief.all.filter(kind => reliefs.has(kind)).map(kind => {
     "{reliefs.count(each => each == kind)} {kind.label.lower_ascii()}"

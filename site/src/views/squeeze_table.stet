@@ -86,7 +86,7 @@ view Cell(row: Row, field: Str) {
     </button>
     "hours" => <Length span={@span}/>
     "tightness" => <Worst span={@span}/>
-    "gone_at" => <GoneAt depth={row.gone_at}/>
+    "gone_at" => <GoneAt depth={row.gone_at} span={@span}/>
     "trial" => <Eased span={@span}/>
     else => <span class="cause">
       <i class="swatch cause-{row.cause.name}"></i>{row.cause.label}
@@ -104,11 +104,13 @@ view Length(span: Span) {
   </span>
 }
 
-view GoneAt(depth: Depth?) {
+view GoneAt(depth: Depth?, span: Span) {
   if depth is some(needed) {
     "{words.metres(needed)}"
-  } else {
+  } else if trial.all_nets.are_all_in_vain(farm.columns[span.from..span.to], farm.stock) {
     <span class="muted">"none up to {words.metres(trial.all_nets.deepest())}"</span>
+  } else {
+    <span class="muted">"the sensors can't tell"</span>
   }
 }
 

@@ -51,13 +51,13 @@ test "a shorter file replaces the rows" {
 test "each squeeze says what the deeper net does to it, and how deep a net would end it" {
   // Under the last squeeze's warm water, only 14 to 17 m is known to be comfortable.
   tab = open_small_farm("oooo.wWw.ww.X")
-  expect listed(tab, from: 5, to: 7)[0] == "none up to 30 m | Drag the net to see"
+  expect listed(tab, from: 5, to: 7)[0] == "the sensors can't tell | Drag the net to see"
   tab.type("Extra depth", "15")
   expect listed(tab, from: 5, to: 7) == [
-    "none up to 30 m | No shorter 4 h crowded",
+    "the sensors can't tell | No shorter 4 h crowded",
     "12.5 m | Shorter 1 h crowded",
     "11.5 m | Gone",
-    "none up to 30 m | No shorter 1 h crowded",
+    "the sensors can't tell | No shorter 1 h crowded",
   ]
   expect listed(tab, from: 3, to: 4)[..3]
     == ["62.8 kg/m³ → 62.8 kg/m³", "41.9 kg/m³ → 27.9 kg/m³", "31.4 kg/m³ → 22.8 kg/m³"]
