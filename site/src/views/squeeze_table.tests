@@ -112,3 +112,13 @@ test "every net is ruled out just when the deepest leaves an hour that is known 
     expect row.starts_with("none") == row.contains("h crowded")
   }
 }
+
+test "a squeeze that may be longer may have been worse" {
+  // With its sensor alive, the third hour might have had no room at all.
+  tab = open_small_farm(".ww?.")
+  expect listed(tab, from: 2, to: 4) == ["at least 2 hours | 31.4 kg/m³ or more"]
+
+  // In this net the third hour is roomy, but it may still be the tightest.
+  tab.type("Extra depth", "40")
+  expect listed(tab, from: 3, to: 4) == ["31.4 kg/m³ or more → 15.7 kg/m³ or more"]
+}
