@@ -70,6 +70,11 @@ pub fn worst(outcome: Outcome, span: Span) -> Worst {
   claim every room in rooms { room.comfortable + room.possible >= result.litres }
   claim result.is_exact == every room in rooms { room.comfortable >= result.litres }
 
+  // Nor is it exact if the squeeze may have gone on unseen, unless nothing could be tighter.
+  claim if result.is_exact and result.litres > 0 {
+    outcome.verdicts.get(span.from - 1) == :roomy and outcome.verdicts.get(span.to) == :roomy
+  }
+
   litres = outcome.rooms[outcome.tightest(span)].at_most()
   Worst {
     litres,
