@@ -1,7 +1,8 @@
 // What is said about each squeeze.
 import ./rules/net { Pen }
 import ./rules/outcome { Outcome }
-import ./rules/room { Stock }
+import ./rules/room { Stock, Verdict }
+import ./rules/squeezes { may_be_longer }
 import ./rules/tally { Span }
 import ./rules/water { Column, Water }
 
@@ -61,23 +62,27 @@ spec fn too_low(columns: [Column], pen: Pen) -> Int {
 // The room in the tightest hour. If it isn't exact, unknown water may have made some hour tighter.
 pub data Worst { litres: Int, is_exact: Bool }
 
-pub fn worst(outcome: Outcome, span: Span) -> Worst {
+// `outcome` may be for a deeper net, but it's the verdicts `as_built` that say where a squeeze
+// ends.
+pub fn worst(outcome: Outcome, span: Span, as_built: [Verdict]) -> Worst {
   require span.to <= outcome.rooms.size
   spec rooms = outcome.rooms[span.from..span.to]
 
   // It never overstates the crowding, since some hour surely had no more room than this.
   claim any room in rooms { room.comfortable + room.possible == result.litres }
   claim every room in rooms { room.comfortable + room.possible >= result.litres }
-  claim result.is_exact == every room in rooms { room.comfortable >= result.litres }
 
-  // Nor is it exact if the squeeze may have gone on unseen, unless nothing could be tighter.
-  claim if result.is_exact and result.litres > 0 {
-    outcome.verdicts.get(span.from - 1) == :roomy and outcome.verdicts.get(span.to) == :roomy
-  }
+  // It's exact unless doubt could hide a tighter hour, in the squeeze or where it may have gone on.
+  spec has_known_ends = as_built.get(span.from - 1) == :roomy and as_built.get(span.to) == :roomy
+  claim result.is_exact
+    == ((every room in rooms { room.comfortable >= result.litres })
+      and (has_known_ends or result.litres <= 0))
 
   litres = outcome.rooms[outcome.tightest(span)].at_most()
+  may_be_tighter_outside = litres > 0 and may_be_longer(as_built, span)
   Worst {
     litres,
-    is_exact: outcome.rooms[span.from..span.to].all(room => room.comfortable >= litres),
+    is_exact: not may_be_tighter_outside
+      and outcome.rooms[span.from..span.to].all(room => room.comfortable >= litres),
   }
 }

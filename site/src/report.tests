@@ -49,14 +49,23 @@ test "the fish are blamed from the first gram that the whole net can't hold" {
     == :overstocking
 }
 
+// The worst of a squeeze with these rooms, between hours with these verdicts.
+fn worst_of(rooms: [Room], before: Verdict = :roomy, after: Verdict = :roomy) -> Worst {
+  beside: List<Room> = [Room { comfortable: 100 }]
+  verdicts: List<Verdict> = [before] + List.filled(rooms.size, Verdict.crowded) + [after]
+  outcome = Outcome { rooms: beside + rooms + beside, verdicts }
+  worst(outcome, Span { from: 1, to: 1 + rooms.size }, verdicts)
+}
+
 test "the worst hour is exact unless doubt could make some hour tighter" {
   rooms: List<Room> = [
     Room { comfortable: 49, possible: 11 },
     Room { comfortable: 50 },
     Room { comfortable: 50, possible: 20 },
   ]
-  outcome = Outcome { rooms, verdicts: [:crowded, :crowded, :crowded] }
-  expect worst(outcome, Span { from: 0, to: 3 }) == Worst { litres: 50, is_exact: false }
-  expect worst(outcome, Span { from: 1, to: 3 }) == Worst { litres: 50, is_exact: true }
-  expect worst(outcome, Span { from: 2, to: 3 }) == Worst { litres: 70, is_exact: false }
+  expect worst_of(rooms) == Worst { litres: 50, is_exact: false }
+  expect worst_of(rooms[1..]) == Worst { litres: 50, is_exact: true }
+  expect worst_of(rooms[2..]) == Worst { litres: 70, is_exact: false }
+  expect worst_of(rooms[1..], before: :undecided) == Worst { litres: 50, is_exact: false }
+  expect worst_of([Room {}], after: :undecided) == Worst { litres: 0, is_exact: true }
 }

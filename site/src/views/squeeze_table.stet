@@ -26,7 +26,7 @@ fn row_for(span: Span, rank: Int) -> Row {
     rank,
     start: span.from,
     hours: span.hours(),
-    tightness: -report.worst(farm.outcome, span).litres,
+    tightness: -report.worst(farm.outcome, span, farm.outcome.verdicts).litres,
     cause: report.cause(columns, farm.pen, farm.stock),
     gone_at: trial.all_nets.depth_to_lift(columns, farm.stock),
   }
@@ -146,7 +146,7 @@ view Worst(span: Span) {
 }
 
 fn at_its_worst(outcome: Outcome, span: Span) -> Text {
-  worst = report.worst(outcome, span)
+  worst = report.worst(outcome, span, farm.outcome.verdicts)
   density = words.density(farm.stock.density_in(worst.litres))
   if worst.is_exact { density } else { "{density} or more" }
 }

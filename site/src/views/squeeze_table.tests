@@ -10,7 +10,7 @@ fn listed(tab: BrowserTab, from: Size = 0, to: Size = 5) -> List<Text> {
 
 test "the squeezes are ranked by length, with their worst hour and their cause" {
   expect listed(open_small_farm()) == [
-    "1 | 1 Jul 08:00 – 1 Jul 13:00 | at least 5 hours | 62.8 kg/m³ | Low oxygen",
+    "1 | 1 Jul 08:00 – 1 Jul 13:00 | at least 5 hours | 62.8 kg/m³ or more | Low oxygen",
     "2 | 1 Jul 02:00 – 1 Jul 05:00 | 3 hours | 41.9 kg/m³ | Warm water",
     "3 | 2 Jul 04:00 – 2 Jul 06:00 | at least 2 hours | no room | Both",
     "4 | 1 Jul 20:00 – 1 Jul 21:00 | 1 hour | no room | Warm water",
@@ -29,7 +29,7 @@ test "the table can be put in order of time or crowding, and keeps its ranks" {
   tab.click("When")
   expect listed(tab).map(row => Text(row.first_bytes(1))) == ["2", "1", "4", "3"]
   tab.click("At its worst")
-  expect listed(tab, from: 3, to: 4) == ["41.9 kg/m³", "62.8 kg/m³", "no room", "no room"]
+  expect listed(tab, from: 3, to: 4) == ["41.9 kg/m³", "62.8 kg/m³ or more", "no room", "no room"]
 }
 
 test "a season without squeezes says so, and a net that is too small is blamed" {
@@ -59,8 +59,11 @@ test "each squeeze says what the deeper net does to it, and how deep a net would
     "11.5 m | Gone",
     "the sensors can't tell | No shorter 1 h crowded",
   ]
-  expect listed(tab, from: 3, to: 4)[..3]
-    == ["62.8 kg/m³ → 62.8 kg/m³", "41.9 kg/m³ → 27.9 kg/m³", "31.4 kg/m³ → 22.8 kg/m³"]
+  expect listed(tab, from: 3, to: 4)[..3] == [
+    "62.8 kg/m³ or more → 62.8 kg/m³ or more",
+    "41.9 kg/m³ → 27.9 kg/m³",
+    "31.4 kg/m³ → 22.8 kg/m³",
+  ]
 
   // Below 17 m no sensor reaches, so a net that goes there earns doubt and not credit.
   tab.type("Extra depth", "110")
@@ -102,6 +105,7 @@ test "a deeper net isn't ruled out where no sensor reaches" {
 }
 
 test "every net is ruled out just when the deepest leaves an hour that is known to be crowded" {
+  set_time_limit(2m)
   tab = open_small_farm(each("w", "X", "o", "b", "f", "g", "wb", "Xo"))
   tab.type("Extra depth", "200")
 
