@@ -1,4 +1,4 @@
-import test_tabs
+import test_tabs { role, wait }
 import ../helpers { open_small_farm }
 
 with test_tabs
@@ -13,5 +13,16 @@ test "the selected hours are downloaded as they were in the net as built" {
     "2026-07-01T01:00+02:00,crowded,3183,0,31.4,31.4",
     "2026-07-01T02:00+02:00,undecided,1592,6366,12.6,62.8",
     "2026-07-01T03:00+02:00,crowded,0,0,,",
+  ]
+}
+
+test "the keyboard can find out what the figures after the arrows are" {
+  tab = open_small_farm(".w?")
+  tab.type("Extra depth", "50")
+  tab.focus("Download")
+  tab.press("tab")
+  wait(1s)
+  expect tab.texts(role(:tooltip)) == [
+    "The water that is known to be comfortable was enough. The figure after the arrow is for the deeper net.",
   ]
 }
