@@ -23,6 +23,14 @@ test "nothing is cut off, and the chart holds still when hours are selected or t
   expect tab.bounding_box(css(".squeezes table")).width <= tab.bounding_box(css("main")).width
 }
 
+test "every tooltip is on something that the keyboard can reach" {
+  tab = open_small_farm()
+  tab.press_in("Timeline", "shift+right")
+  tab.type("Extra depth", "50")
+  tips = tab.count(css("[data-tip]"))
+  expect tips > 0 and tab.count(css("button[data-tip], [tabindex='0'][data-tip]")) == tips
+}
+
 test "no run of clicks and keys breaks the page" {
   set_time_limit(5m)
   tab = open_small_farm()
