@@ -32,15 +32,13 @@ pub view SelectionPanel() {
     <dl id="count">
       for verdict in Verdict.all {
         <div>
-          <dt tabindex="0" data-tip={meaning(verdict)}>
+          <dt tabindex="0" data-tip={tip(verdict)}>
             <i class="swatch {verdict.name}"></i>{verdict.label}
           </dt>
           <dd>
             "{@counts.of(verdict).with_commas()} h"
             if trial.is_on {
-              <span class="deeper" data-tip="With the deeper net">
-                " → {@deeper.of(verdict).with_commas()} h"
-              </span>
+              <span class="deeper">" → {@deeper.of(verdict).with_commas()} h"</span>
             }
           </dd>
         </div>
@@ -57,6 +55,14 @@ pub view SelectionPanel() {
 fn download() {
   text = downloads.hours_csv(farm.season, farm.outcome, farm.stock, focus.counted)
   Files.download(File([text], "room-by-hour.csv"))
+}
+
+fn tip(verdict: Verdict) -> Text {
+  if trial.is_on {
+    "{meaning(verdict)} The figure after the arrow is for the deeper net."
+  } else {
+    Text(meaning(verdict))
+  }
 }
 
 table meaning(verdict: Verdict) -> Str {
