@@ -16,6 +16,7 @@ test "or a column for each probe" {
 }
 
 expect read_header(["Time (UTC)", "temp 1m", "o2 1m"])?.offset == 0
+expect read_header(["time", "Air temp 2 m", "temp 1m", "o2 1m"])?.unused == ["Air temp 2 m"]
 expect read_header(["Logger 7", "Temperature string"]) is none
 
 test "a header that can't be used says why" {

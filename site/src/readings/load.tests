@@ -198,6 +198,14 @@ test "a row that could be in either of the repeated hours is in neither" {
   expect load(text).skipped_lines == [6]
 }
 
+test "so are rows that are out of order, or that share a time more than twice" {
+  shuffled = october(["03:00,1,4", "02:00,1,2", "02:00,1,3", "01:00,1,1", "04:00,1,5", "soon,1,6"])
+  expect temperatures(shuffled) == ["100", "-1", "-1", "400", "500"]
+  expect load(shuffled).skipped_lines == [3, 4, 7]
+  copied = october(["01:00,1,1", "02:00,1,2", "02:00,1,2", "02:00,1,3", "02:00,1,3", "03:00,1,4"])
+  expect temperatures(copied) == ["100", "-1", "-1", "400"]
+}
+
 test "a file that has the newest first may begin in the repeated hour" {
   expect temperatures(october(["02:00,1,3", "02:00,1,2", "01:00,1,1"])) == ["100", "200", "300"]
 }
