@@ -1,5 +1,5 @@
 import test_tabs { css, open_tab }
-import ./helpers { drop_file, open_small_farm, text_of }
+import ./helpers { drop_file, open_deep_farm, open_small_farm, text_of }
 
 with test_tabs
 
@@ -35,6 +35,22 @@ test "no run of clicks and keys breaks the page" {
   set_time_limit(5m)
   tab = open_small_farm()
   tab.run_random_steps(150)
+}
+
+// An hour of 12 °C and 90% at each of these depths.
+fn cool_hour(depths: [Int]) -> Text {
+  "time,depth,temp,o2\n" + depths.map(depth => "2026-07-01 10:00,{depth},12,90\n").join("")
+}
+
+test "the middle of a gap of over 10 m between sensors is unknown" {
+  figures = ".verdict, .figures dd"
+  tab = open_deep_farm(cool_hour([1, 20]))
+  expect text_of(tab, figures)
+    == "Undecided | 0–6 m, 15–20 m | 8,754 m³ | 7,162 m³ | 18.8 to 34.3 kg/m³"
+  drop_file(tab, "near.csv", cool_hour([1, 12, 20]))
+  expect text_of(tab, figures) == "Roomy | 0–6 m, 7–20 m | 15,120 m³ | 796 m³ | 18.8 to 19.8 kg/m³"
+  drop_file(tab, "nearer.csv", cool_hour([1, 11, 20]))
+  expect text_of(tab, figures) == "Roomy | 0–20 m | 15,915 m³ | 0 m³ | 18.8 kg/m³"
 }
 
 // 400 days from 80 probes, in which every tenth hour is too warm all the way down.

@@ -61,6 +61,15 @@ pub fn open_small_farm(hours: Str = two_days) -> BrowserTab {
   tab
 }
 
+// The same ring with a wall of 20 m, which holds 15,915 m³. Its fish need 12,000 m³.
+pub fn open_deep_farm(file: Str) -> BrowserTab {
+  tab = open_blank_tab()
+  tab.store(:local, "settings", small_farm.replace("25000", "75000").replace("10.0", "20.0"))
+  tab.visit("/")
+  drop_file(tab, "deep.csv", file)
+  tab
+}
+
 pub fn text_of(tab: BrowserTab, selector: Str) -> Text { tab.texts(css(selector)).join(" | ") }
 
 pub fn path_of(tab: BrowserTab, selector: Str) -> Text {
