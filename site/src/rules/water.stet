@@ -107,6 +107,22 @@ pub fn Column.new(hour: Hour, limits: Limits) -> Column {
   Column { bands }
 }
 
+// Every net's room is measured from these bands, so none counts water that no probe was near.
+pub proof fn comfortable_water_is_near_probes(hour: Hour, limits: Limits, layer: Layer) {
+  claim every band in Column(hour, limits).bands {
+    if band.water == :comfortable and band.top <= layer < band.bottom {
+      is_near_a_live_probe(hour.temperature, layer) and is_near_a_live_probe(hour.oxygen, layer)
+    }
+  }
+}
+
+// Whether all of the layer, from its top to its bottom, is within 5 m of one.
+spec fn is_near_a_live_probe(profile: Profile, layer: Layer) -> Bool {
+  any probe in profile {
+    probe.reading is not none and probe.depth - 50 <= layer and layer + 1 <= probe.depth + 50
+  }
+}
+
 // Skips layers that hold the same water as `top`, so that a slider can redraw a season as it moves.
 // Between probes, each value follows a straight line, and crosses its limit at most once. So if two
 // layers there are alike, so is every layer between them.
