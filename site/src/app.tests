@@ -45,8 +45,10 @@ fn cool_hour(depths: [Int]) -> Text {
 test "the middle of a gap of over 10 m between sensors is unknown" {
   figures = ".verdict, .figures dd"
   tab = open_deep_farm(cool_hour([1, 20]))
+
+  // Geometry gives 8,753.52 m³, but each of the 110 layers is rounded down to 79,577 litres.
   expect text_of(tab, figures)
-    == "Undecided | 0–6 m, 15–20 m | 8,754 m³ | 7,162 m³ | 18.8 to 34.3 kg/m³"
+    == "Undecided | 0–6 m, 15–20 m | 8,753 m³ | 7,162 m³ | 18.8 to 34.3 kg/m³"
   drop_file(tab, "near.csv", cool_hour([1, 12, 20]))
   expect text_of(tab, figures) == "Roomy | 0–6 m, 7–20 m | 15,120 m³ | 796 m³ | 18.8 to 19.8 kg/m³"
   drop_file(tab, "nearer.csv", cool_hour([1, 11, 20]))

@@ -5,8 +5,8 @@ import ../rules/water { Hour, Limits }
 // The water cools by a degree a metre, from 20 °C at the surface.
 fn fish_below(warmest: Int, net: Net) -> List<Fish> {
   hour = Hour {
-    temperature: [Probe { depth: 0, reading: 2000 }, Probe { depth: 200, reading: 0 }],
-    oxygen: [Probe { depth: 0, reading: 9000 }, Probe { depth: 200, reading: 9000 }],
+    temperature: [0, 100, 200].map(depth => Probe { depth, reading: 2000 - 10 * depth }),
+    oxygen: [0, 100, 200].map(depth => Probe { depth, reading: 9000 }),
   }
 
   shoal(Column(hour, Limits { warmest: warmest * 100, least_oxygen: 7000 }), Pen(net), 4)

@@ -28,6 +28,7 @@ fn model_value(probes: Profile, at: F64) -> F64? {
   above = probes.last_where(probe => F64(probe.depth) < at)
   below = probes.first_where(probe => F64(probe.depth) > at)
   if above is some(a) and below is some(b) {
+    if at - F64(a.depth) > 50.0 and F64(b.depth) - at > 50.0 { return none }
     (from, to) = (F64(try a.reading), F64(try b.reading))
     return from + (to - from) * (at - F64(a.depth)) / F64(b.depth - a.depth)
   }

@@ -13,6 +13,9 @@ pub type Depth = Int where 0 <= it <= layer_count
 // The top probe speaks for one metre above it, and the bottom probe for one metre below.
 pub const reach = 10
 
+// The line between two probes is only believed within five metres of one of them.
+const line_reach = 50
+
 // Hundredths of a degree, or of a percentage point of oxygen saturation.
 pub type Reading = Int where -1000 <= it <= 25_000
 
@@ -34,12 +37,16 @@ pub fn Estimate.is_at_most(self, limit: Reading) -> Bool { @total <= limit * @we
 pub fn Estimate.is_at_least(self, limit: Reading) -> Bool { @total >= limit * @weight }
 
 // Draws a straight line between the probes just above and below the layer. If either is dead the
-// answer is none, since a line across a dead probe could hide a warm or airless layer.
+// answer is none, since a line across a dead probe could hide a warm or airless layer. So could one
+// across the middle of a wide gap.
 pub fn estimate(profile: Profile, layer: Layer) -> Estimate? {
-  // Between two neighbours, the layer is known just when both are alive, and is on their line.
+  // Between two neighbours, the layer is known just when both are alive and its middle is within
+  // 5 m of one, which is 100 half layers. It's then on their line.
   claim every i in 1..profile.size {
     if profile[i - 1].depth <= layer < profile[i].depth {
-      result == between(profile[i - 1], profile[i], layer)
+      middle = 2 * layer + 1
+      is_far = middle - 2 * profile[i - 1].depth > 100 and 2 * profile[i].depth - middle > 100
+      result == if is_far { none } else { between(profile[i - 1], profile[i], layer) }
     }
   }
 
@@ -59,6 +66,8 @@ pub fn estimate(profile: Profile, layer: Layer) -> Estimate? {
     if profile[0].depth - layer <= reach { alone(profile[0]) } else { none }
   } else if below == profile.size {
     if layer - profile[below - 1].depth < reach { alone(profile[below - 1]) } else { none }
+  } else if profile[below - 1].depth + line_reach <= layer < profile[below].depth - line_reach {
+    none
   } else {
     between(profile[below - 1], profile[below], layer)
   }
@@ -105,6 +114,14 @@ pub fn end_of_line(profile: Profile, layer: Layer) -> Depth {
   if profile.is_empty() { return layer_count }
   below = profile.partition_point(probe => probe.depth <= layer)
   if below == 0 and layer < profile[0].depth - reach { return profile[0].depth - reach }
+  if 0 < below < profile.size {
+    far_from = profile[below - 1].depth + line_reach
+    far_to = profile[below].depth - line_reach
+    if far_from < far_to and layer < far_to {
+      return if layer < far_from { far_from } else { far_to }
+    }
+  }
+
   if below < profile.size { return profile[below].depth }
   end_of_reach = profile[below - 1].depth + reach
   if layer < end_of_reach { min(end_of_reach, layer_count) } else { layer_count }
@@ -123,7 +140,7 @@ pub proof fn crosses_once(profile: Profile, limit: Reading, a: Layer, b: Layer, 
   }
 
   below = profile.partition_point(probe => probe.depth <= a)
-  if 0 < below < profile.size {
+  if 0 < below < profile.size and upper is not none {
     (above, under) = (profile[below - 1], profile[below])
     prove upper == between(above, under, a)
     prove middle == between(above, under, b)

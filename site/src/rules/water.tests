@@ -50,3 +50,22 @@ test "one probe speaks for a metre each way, and no probes say nothing" {
   expect Column(Hour { temperature: [], oxygen: [] }, usual).bands
     == [Band { top: 0, bottom: layer_count, water: :unknown }]
 }
+
+test "each kind of probe has its own gaps, and keeps its line for 5 m from each end" {
+  hour = Hour {
+    temperature: [Probe { depth: 0, reading: 2000 }, Probe { depth: 200, reading: 0 }],
+    oxygen: [0, 101, 200].map(depth => Probe {
+      depth,
+      reading: if depth < 200 { 9000 } else { 10 },
+    }),
+  }
+
+  expect Column(hour, usual).bands.map(band => "{band.bottom} {band.water.name}") == [
+    "40 warm",
+    "50 comfortable",
+    "123 unknown",
+    "150 unknown_but_low",
+    "210 low_oxygen",
+    "1000 unknown",
+  ]
+}

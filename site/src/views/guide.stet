@@ -38,6 +38,10 @@ pub view Guide(on.close) {
         "probe rules it out anyway."
       </li>
       <li>
+        "Where two probes of a kind are over 10 m apart, the water that is over 5 m from both is "
+        "unknown too. A thin layer between closer probes can still be missed."
+      </li>
+      <li>
         "Crowding is the weight of all the fish over the comfortable water inside the net. "
         "If unknown water could put that on either side of your limit, the hour is undecided."
       </li>

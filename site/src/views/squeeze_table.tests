@@ -73,10 +73,13 @@ test "each squeeze says what the deeper net does to it, and how deep a net would
 }
 
 test "the first and the last of the deeper nets are both tried, and none beyond them" {
-  // The fish need 5.03 m. These hours are too warm down to 5.2, 17.2, 24.7 and 25.2 m.
-  var text = "time,temp 0m,temp 40m,o2 0m,o2 40m\n"
-  for hour, ends in ["18.6,-1.4", "5,5", "24.6,4.6", "5,5", "28.35,8.35", "5,5", "28.6,8.6"] {
-    text.add("2026-07-01 0{hour}:00,{ends},90,90\n")
+  // The fish need 5.03 m. The water cools by a degree in 2 m, so every other hour is too warm down
+  // to 5.2, 17.2, 24.7 and 25.2 m.
+  var text = "time,depth,temp,o2\n"
+  for hour, surface in [18.6, 18.0, 24.6, 18.0, 28.35, 18.0, 28.6] {
+    for depth in 0..=40 by 10 {
+      text.add("2026-07-01 0{hour}:00,{depth},{(surface - F64(depth) / 2.0).to_fixed(2)},90\n")
+    }
   }
 
   tab = open_small_farm()
