@@ -55,6 +55,40 @@ test "the middle of a gap of over 10 m between sensors is unknown" {
   expect text_of(tab, figures) == "Roomy | 0–20 m | 15,915 m³ | 0 m³ | 18.8 kg/m³"
 }
 
+// Sixty hours at 1, 10 and 20 m. Each probe goes to and fro, except that the thermometer at 10 m
+// says 13.0 in the first `frozen` hours, and nothing in the hour `blank`.
+fn freezing_file(frozen: Int, blank: Int? = none) -> Text {
+  var text = "time,temp 1m,temp 10m,temp 20m,o2 1m,o2 10m,o2 20m\n"
+  for hour in 0..60 {
+    (heat, air) = ("12.{hour % 2}", ",9{hour % 2}".repeat(3))
+    middle: Text = if hour == blank { "" } else if hour < frozen { "13.0" } else { heat }
+    text.add("2026-07-0{1 + hour / 24} {(hour % 24).zero_pad(2)}:00,{heat},{middle},{heat}{air}\n")
+  }
+
+  text
+}
+
+const note_on_48_hours =
+  "Treated as dead where a value didn't change for 48 hours or more: temperature at 10 m (48 hours, first on 1 Jul 00:00)."
+
+test "a probe that says the same for 48 hours is dead from the first of them, and not for 47" {
+  tab = open_deep_farm(freezing_file(48))
+  expect text_of(tab, "#count dd") == "12 h | 0 h | 48 h"
+  tab.press_in("Timeline", "home")
+  expect text_of(tab, ".verdict, .figures dd").starts_with("Undecided | 0–1 m | 796 m³ | 15,120 m³")
+  expect text_of(tab, ".notice") == note_on_48_hours
+  drop_file(tab, "47.csv", freezing_file(47))
+  expect text_of(tab, "#count dd, .notice") == "60 h | 0 h | 0 h"
+}
+
+test "a blank hour neither breaks a stuck probe's run nor counts towards it" {
+  tab = open_deep_farm(freezing_file(49, blank: 20))
+  expect text_of(tab, "#count dd") == "11 h | 0 h | 49 h"
+  expect text_of(tab, ".notice") == note_on_48_hours
+  drop_file(tab, "47.csv", freezing_file(48, blank: 20))
+  expect text_of(tab, "#count dd, .notice") == "59 h | 0 h | 1 h"
+}
+
 // 400 days from 80 probes, in which every tenth hour is too warm all the way down.
 fn largest_file() -> Text {
   depths = List.filled_by(40, i => 2 * i + 1)
