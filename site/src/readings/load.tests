@@ -449,3 +449,68 @@ test "a temperature that isn't the water's changes nothing, in either layout" (
     ) == ["10:1900 10:9000"]
   }
 }
+
+// A probe says one thing, or nothing, for some hours. The lengths add up to either side of 48.
+table Length | hours: Int {
+  one        | 1
+  short_day  | 23
+  day        | 24
+  nearly     | 47
+  two_days   | 48
+}
+
+data Stretch { level: Pick?, length: Length }
+type Stretches = List<Stretch> where it.size <= 8
+
+// As oxygen, the first two look like mg/L and the others like percent.
+const levels: List<Int> = [800, 801, 3000, 3001]
+
+// The probes at 5 m have these values. Beside them is one that goes to and fro from `beside`.
+fn hourly_file(heat: [Int?], air: [Int?], beside: Int) -> Text {
+  var text = "time,temp 5m,o2 5m,o2 9m\n"
+  for hour in 0..heat.size {
+    cells = [heat[hour], air[hour], some(beside + hour % 2)].map(
+      value => value.map(hundredths => (F64(hundredths) / 100.0).to_fixed(2)) else ""
+    )
+    text.add("{clock.format("%F %H:%M", 495_238 + hour)},{cells.join(",")}\n")
+  }
+
+  text
+}
+
+// Blanks each value that is among 48 equal ones in a row, until there are none.
+fn model_without_stuck(values: [Int?]) -> List<Int?> {
+  hours = List.filled_by(values.size, hour => hour).filter(hour => values[hour] is not none)
+  var kept: List<Int?> = values
+  for from in 0..=hours.size - 48 {
+    window = hours[from..from + 48]
+    if window.all(hour => values[hour] == values[window[0]]) {
+      for hour in window { kept[hour] = none }
+    }
+  }
+
+  if kept == values { kept } else { model_without_stuck(kept) }
+}
+
+fn values_in(stretches: [Stretch]) -> List<Int?> {
+  stretches.flat_map(each => List.filled(each.length.hours, each.level.map(level => levels[level])))
+}
+
+test "a probe loses just its stuck hours, and the file is read as if those were blank" (
+  stretches: Stretches,
+  is_beside_in_percent: Bool,
+) {
+  written = values_in(stretches) + [none]
+  (heat, air) = (written, written.reversed())
+  beside = if is_beside_in_percent { 9000 } else { 900 }
+  text = hourly_file(heat, air, beside)
+  blanked = hourly_file(model_without_stuck(heat), model_without_stuck(air), beside)
+  expect refusal(text) == refusal(blanked)
+  if refusal(text) != "none" { return }
+  expect shown(text) == shown(blanked)
+  hours = load(text).season.hours
+  expect hours.map(hour => hour.temperature[0].reading.map(value => Int(value)))
+    == model_without_stuck(heat)
+  expect hours.map(hour => hour.oxygen[0].reading.map(value => Int(value)))
+    == model_without_stuck(air)
+}
