@@ -68,8 +68,7 @@ fn freezing_file(frozen: Int, blank: Int? = none) -> Text {
   text
 }
 
-const note_on_48_hours =
-  "Treated as dead where a value didn't change for 48 hours or more: temperature at 10 m (48 hours, first on 1 Jul 00:00)."
+const note_on_48_hours = "Treated as dead where a value didn't change for 48 hours or more: temperature at 10 m (48 hours, first on 1 Jul 00:00)."
 
 test "a probe that says the same for 48 hours is dead from the first of them, and not for 47" {
   tab = open_deep_farm(freezing_file(48))
@@ -95,7 +94,8 @@ fn largest_file() -> Text {
   var text = "time," + depths.map(depth => "temp {depth}m,o2 {depth}m").join(",")
   for hour in 0..400 * 24 {
     moment = Moment.checked_from_ms((494_518 + hour) * 3_600_000) else panic("it's in 2026")
-    text.add("\n{moment}" + (if hour % 10 == 0 { ",19.5,90" } else { ",12.5,90" }).repeat(40))
+    heat = if hour % 10 == 0 { 19.5 } else { 12.5 }
+    text.add("\n{moment}" + ",{heat},9{hour % 2}".repeat(40))
   }
 
   text

@@ -5,6 +5,7 @@ import ../rules/water { Hour }
 import ./clock
 import ./header { Header, Quantity, Unusable, read_depth, read_header, read_number }
 import ./season { Season }
+import ./stuck
 
 const most_days = 400
 const most_probes = 80
@@ -13,6 +14,9 @@ const most_title_lines = 30
 // No sea is this poor in oxygen all season, so such numbers are milligrams in a litre.
 const highest_by_weight = 2000
 
+// How many hours of a probe's values were set aside, and the clock's number for the first.
+pub data StuckProbe { quantity: Quantity, depth: Depth, hours: Size, first_hour: Int }
+
 // A season, and what had to be left out of it. `skipped_lines` are rows that couldn't be placed at
 // a time and a depth, and `bad_values` counts cells that held something other than a reading.
 pub data Loaded {
@@ -20,6 +24,7 @@ pub data Loaded {
   unused_columns: List<Text> = [],
   skipped_lines: List<Int> = [],
   bad_values: Int = 0,
+  stuck_probes: List<StuckProbe> = [],
 }
 
 pub fn load(text: Str) -> Loaded fails Unusable {
@@ -43,8 +48,10 @@ fn read_rows(text: Str) -> Loaded {
   }
 
   log.place_repeated_rows(header)
-  season = log.season()
-  if not header.says_percent and log.oxygen.is_doubtful() {
+  (first, last) = log.first_and_last_hours()
+  stuck_probes = log.blank_stuck_hours()
+  season = log.season(first, last)
+  if not header.says_percent and log.oxygen_clues().is_doubtful() {
     fail Unusable {
       reason: "Its oxygen doesn't look like percent saturation. If it is, put % in each oxygen column's name.",
     }
@@ -55,6 +62,7 @@ fn read_rows(text: Str) -> Loaded {
     unused_columns: header.unused,
     skipped_lines: log.skipped_lines.sorted(),
     bad_values: log.bad_values,
+    stuck_probes,
   }
 }
 
@@ -93,7 +101,12 @@ fn UnitClues.add(edit self, value: F64) {
 
 fn UnitClues.is_doubtful(self) -> Bool { @against > 0 and @against >= @for_percent }
 
-data Sum { total: Int = 0, count: Int = 0 }
+// One probe's readings in one hour. Its `clues` also take in numbers that were impossible.
+data Sum { total: Int = 0, count: Int = 0, clues: UnitClues = UnitClues {} }
+
+fn Sum.reading(self) -> Reading? {
+  if @count > 0 { @mean() } else { none }
+}
 
 // The mean, to the nearest hundredth. Half a hundredth goes up.
 fn Sum.mean(self) -> Reading {
@@ -106,7 +119,7 @@ fn Sum.mean(self) -> Reading {
 // A row in October's repeated hour, which can't be placed until the rest of the file has been seen.
 data HeldRow { row: List<Text>, line: Int, moment: Moment }
 
-// The rows so far. Each probe has the sum of its readings in each hour that it had any.
+// The rows so far. Each probe has a sum for each hour in which it wrote a number.
 data Logbook {
   probes: Map<(Quantity, Depth), Map<Int, Sum>> = Map(),
   hours: Set<Int> = Set(),
@@ -115,7 +128,6 @@ data Logbook {
   skipped_lines: List<Int> = [],
   skipped_depths: Set<Depth> = Set(),
   bad_values: Int = 0,
-  oxygen: UnitClues = UnitClues {},
 }
 
 // A row with cells to spare has been split in the wrong places, as by a decimal comma, so none of
@@ -190,22 +202,56 @@ fn cell(row: [Text], column: Size) -> Str {
 }
 
 fn Logbook.add_cell(edit self, text: Str, quantity: Quantity, depth: Depth, hour: Int) {
-  number = read_number(text)
-  if quantity == :oxygen and number is some(value) { @oxygen.add(value) }
-
   // A probe is listed even if it never reads, or the line would be drawn across it.
   @list_probe(quantity, depth)
   edit sums = @probes.get((quantity, depth)) else panic("it has just been listed")
-  if number is some(value) and as_reading(value, quantity) is some(reading) {
-    edit sum = sums.get_or_insert(hour, Sum {})
+  value = read_number(text) else {
+    if not text.is_empty() { @bad_values += 1 }
+    return
+  }
+
+  edit sum = sums.get_or_insert(hour, Sum {})
+  if quantity == :oxygen { sum.clues.add(value) }
+  if as_reading(value, quantity) is some(reading) {
     sum.total += reading
     sum.count += 1
-  } else if not text.is_empty() {
+  } else {
     @bad_values += 1
   }
 }
 
-fn Logbook.season(self) -> Season {
+// All that a probe wrote in those hours is forgotten, so that it can't sway the guess at the unit.
+fn Logbook.blank_stuck_hours(edit self) -> List<StuckProbe> {
+  var found = List<StuckProbe>()
+  for (quantity, depth) in @probes.keys().sorted_by(((kind, at)) => (Int(kind), at)) {
+    edit sums = @probes[(quantity, depth)]
+    values = sums.keys()
+      .sorted()
+      .filter_map(hour => stuck.Value { hour, reading: try sums[hour].reading() })
+    believed = stuck.believed(values)
+    if believed.size == values.size { continue }
+    kept = Set.of(believed.map(value => value.hour))
+    lost = values.filter(value => not kept.has(value.hour))
+    for value in lost { sums.swap_remove(value.hour) }
+    found.push(StuckProbe { quantity, depth, hours: lost.size, first_hour: lost[0].hour })
+  }
+
+  found
+}
+
+fn Logbook.oxygen_clues(self) -> UnitClues {
+  var all = UnitClues {}
+  for _, sums in @probes {
+    for _, sum in sums {
+      all.for_percent += sum.clues.for_percent
+      all.against += sum.clues.against
+    }
+  }
+
+  all
+}
+
+fn Logbook.first_and_last_hours(self) -> (Int, Int) {
   numbers = @hours.keys()
   (some(first), some(last)) = (numbers.min(), numbers.max())
     else fail Unusable { reason: "It has no row with a depth and a time such as 2026-07-14 13:00." }
@@ -215,6 +261,10 @@ fn Logbook.season(self) -> Season {
     fail Unusable { reason: "It runs from {dates}, and the most is {most_days} days." }
   }
 
+  (first, last)
+}
+
+fn Logbook.season(self, first: Int, last: Int) -> Season {
   keys = @probes.keys().sorted_by(((_, depth)) => depth)
   hours = List.filled_by(last - first + 1, index => Hour {
     temperature: @profile(keys, :temperature, first + index),
@@ -229,7 +279,7 @@ fn Logbook.profile(self, keys: [(Quantity, Depth)], quantity: Quantity, hour: In
   var found = List<Probe>()
   for key in keys {
     if key.0 == quantity and @probes.get(key) is some(sums) {
-      found.push(Probe { depth: key.1, reading: sums.get(hour)?.mean() })
+      found.push(Probe { depth: key.1, reading: sums.get(hour)?.reading() })
     }
   }
 

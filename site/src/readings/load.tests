@@ -514,3 +514,28 @@ test "a probe loses just its stuck hours, and the file is read as if those were 
   expect hours.map(hour => hour.oxygen[0].reading.map(value => Int(value)))
     == model_without_stuck(air)
 }
+
+fn stretch(level: Pick?, length: Length) -> Stretch { Stretch { level, length } }
+
+test "equal values on each side of a stuck run are one run, as they would be around blanks" {
+  heat = values_in([stretch(0, :day), stretch(1, :two_days), stretch(0, :day), stretch(2, :one)])
+  loaded = load(hourly_file(heat, List.filled(97, none), 9000))
+  expect loaded.season.hours.filter_map(hour => hour.temperature[0].reading) == [3000]
+  expect loaded.stuck_probes
+    == [StuckProbe { quantity: :temperature, depth: 50, hours: 96, first_hour: 495_238 }]
+}
+
+test "a stuck oxygen probe neither passes mg/L off as percent nor spoils a file in percent" {
+  nothing: List<Int?> = List.filled(48, none)
+  expect refusal(hourly_file(nothing, List.filled(48, 9999), 900).replace("o2", "o2 %"))
+    == header.oxygen_unit_advice
+  expect refusal(hourly_file(nothing, List.filled(48, 1), 9000)) == "none"
+}
+
+test "it's the hours' means that have to be equal, in the order of time" {
+  rows = List.filled_by(48, i => "{clock.format("%F %H", 495_238 + i * 7 % 48)}")
+  text = "time,depth,temp,o2\n"
+    + rows.map(at => "{at}:00,1,12,90\n{at}:30,1,13,\n{at}:45,1,-999,\n").join("")
+  expect load(text).stuck_probes.map(probe => (probe.hours, probe.first_hour))
+    == [(48, 495_238), (48, 495_238)]
+}

@@ -123,7 +123,9 @@ proof fn known_values_are_near_probes(profile: Profile, layer: Layer) {
   claim estimate(profile, layer) is none or is_near_a_live_probe(profile, layer)
 
   below = profile.partition_point(probe => probe.depth <= layer)
-  if 0 < below < profile.size { prove profile[below - 1].depth <= layer < profile[below].depth }
+  if 0 < below < profile.size {
+    prove profile[below - 1].depth <= layer < profile[below].depth
+  }
 }
 
 // Whether all of the layer, from its top to its bottom, is within 5 m of one.

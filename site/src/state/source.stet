@@ -1,7 +1,9 @@
 // Where the readings come from: the sample, or a file that is kept in this browser.
-import ../readings/load { Loaded, load }
+import ../readings/load { Loaded, StuckProbe, load }
 import ../readings/sample
 import ../readings/season { Season }
+import ../readings/stuck
+import ../words
 import ./farm
 import ./focus
 
@@ -89,5 +91,16 @@ fn warnings_about(loaded: Loaded) -> List<Text> {
     notes.push("Treated {values} as missing.")
   }
 
+  if not loaded.stuck_probes.is_empty() {
+    probes = loaded.stuck_probes.map(probe => describe(probe, loaded.season)).join(", ")
+    run = words.hours(stuck.shortest_run)
+    notes.push("Treated as dead where a value didn't change for {run} or more: {probes}.")
+  }
+
   notes
+}
+
+fn describe(probe: StuckProbe, season: Season) -> Text {
+  first = words.moment(season, probe.first_hour - season.first_hour)
+  "{probe.quantity.label} at {words.metres(probe.depth)} ({words.hours(probe.hours)}, first on {first})"
 }

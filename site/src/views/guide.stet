@@ -25,6 +25,11 @@ pub view Guide(on.close) {
       <li>"So do Norwegian names, semicolons, decimal commas and 14.07.2026 13:00."</li>
       <li>"Times are Norwegian unless they say otherwise. Readings in one hour are averaged."</li>
       <li>"A blank, or an impossible value such as -999, means that the probe was dead."</li>
+      <li>
+        "A probe whose hourly value is exactly the same 48 or more times in a row is stuck, and "
+        "counts as dead from the first of them. Blank hours don't count or break the run. "
+        "A coarse probe in still water can be taken for stuck."
+      </li>
     </ul>
     <h2>"How an hour is judged"</h2>
     <ul>
