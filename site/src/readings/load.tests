@@ -539,3 +539,34 @@ test "it's the hours' means that have to be equal, in the order of time" {
   expect load(text).stuck_probes.map(probe => (probe.hours, probe.first_hour))
     == [(48, 495_238), (48, 495_238)]
 }
+
+const pen_words: List<Text> = ["pen", "Cage", "MERD", " Pen"]
+const pen_endings: List<Text> = ["", "ID", "no", "Nr."]
+const pen_joints: List<Text> = ["", " ", "_", "-"]
+
+// The first two are one pen, and the last is blank.
+const pen_cells: List<Text> = ["7", " 7 ", "B", " "]
+
+// A row that starts an export has a row of names before it, and a row of means after it.
+data PenRow { pen: Pick, sensor: Slot, starts_export: Bool }
+
+test "readings are never mixed from two pens, and those of one are read as if it had no name" (
+  name: [Pick; 3],
+  first: PenRow,
+  others: List<PenRow>,
+) {
+  column = pen_words[name[0]] + pen_joints[name[1]] + pen_endings[name[2]]
+  names = "{column},time,depth,temp,o2\n"
+  var text = copy names, pens = Set<Text>()
+  for row in [first] + others {
+    line = "{pen_cells[row.pen]},2026-07-01 10:00,{row.sensor},1{row.pen},90\n"
+    text.add(if row.starts_export { "{names}{line}All,Mean,,12,90\n" } else { line })
+    if row.pen < 3 { pens.add(pen_cells[row.pen].trim()) }
+  }
+
+  if pens.keys() is [one, other, ..] {
+    expect refusal(text).contains("“{one}” and “{other}”")
+  } else {
+    expect load(text) == load(text.replace(column, "remark"))
+  }
+}
