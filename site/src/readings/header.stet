@@ -16,6 +16,7 @@ pub data Header {
   times: List<Size>,
   offset: UtcOffset?,
   depths: Size?,
+  pens: List<Int>,  // The columns that say which pen a row is from.
   sources: List<Source>,
   says_percent: Bool,  // Whether each column of oxygen has % in its name.
   unused: List<Text>,  // The names of the columns that look like a probe's, but aren't read.
@@ -31,6 +32,7 @@ type Role =
   | date
   | time
   | depth
+  | pen
   | reading(Quantity)
   | oxygen_in_other_unit
   | other_temperature
@@ -46,6 +48,7 @@ const other_lengths: List<Text> = ["ft", "feet", "fot", "dm", "cm", "mm"]
 fn role_of(name: Str) -> Role {
   lower = name.lower_ascii()
   if lower.contains("co2") { return :other }
+  if is_pen(lower) { return :pen }
   if is_other_temperature(lower) { return :other_temperature }
   if oxygen_words.any(word => lower.contains(word)) or first_word(lower) == "do" {
     return if other_units.any(unit => lower.contains(unit)) or has_word(lower, other_unit_words) {
@@ -69,6 +72,12 @@ fn is_other_temperature(lower: Str) -> Bool {
   if not lower.contains("temp") or lower.has('%') { return false }
   rest = lower.replace("temperature", " ").replace("temperatur", " ").replace("temp", " ")
   has_word(rest, ["air", "luft", "do"]) or oxygen_words.any(word => rest.contains(word))
+}
+
+// Spaces and signs don't matter, so "PenID" and "Merd nr." both count.
+fn is_pen(lower: Str) -> Bool {
+  bare = lower.bytes.filter(byte => letters.has(byte) or byte.is_digit()).utf8_lossy()
+  ["pen", "cage", "merd"].any(word => bare.strip_prefix(word) is some("" | "id" | "no" | "nr"))
 }
 
 const letters = ascii_set_where(c => c is 'a'..='z')
@@ -147,7 +156,8 @@ pub fn read_header(names: [Text]) -> Header? {
   offset = times.filter_map(column => offset_in(names[column])).first()
   says_percent = sources.all(source => source.quantity != :oxygen or names[source.column].has('%'))
   unused = unused_names(names, roles, sources)
-  Header { width: names.size, times, offset, depths, sources, says_percent, unused }
+  pens = List.filled_by(roles.size, column => column).filter(column => roles[column] == :pen)
+  Header { width: names.size, times, offset, depths, pens, sources, says_percent, unused }
 }
 
 fn unused_names(names: [Text], roles: [Role], sources: [Source]) -> List<Text> {
@@ -161,7 +171,7 @@ fn unused_names(names: [Text], roles: [Role], sources: [Source]) -> List<Text> {
         source => source.quantity == :oxygen and source.depth == depth_in(names[column])
       )
       :other_temperature => true
-      :date | :time | :depth | :other => false
+      :date | :time | :depth | :pen | :other => false
     }
 
     if is_lost { unused.push(names[column]) }

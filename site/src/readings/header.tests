@@ -64,6 +64,10 @@ test role_of {
   "Lufttemperatur"                 => :other_temperature
   "Temp, pair 2"                   => :reading(:temperature)
   "O2 % air sat., temp. corrected" => :reading(:oxygen)
+  "Cage_ID"                        => :pen
+  "Pen 2"                          => :other
+  "Pen depth"                      => :other
+  "Open"                           => :other
   "Door"                           => :other
 }
 

@@ -123,6 +123,7 @@ data HeldRow { row: List<Text>, line: Int, moment: Moment }
 data Logbook {
   probes: Map<(Quantity, Depth), Map<Int, Sum>> = Map(),
   hours: Set<Int> = Set(),
+  pen_by_column: Map<Int, Text> = Map(),
   trails: Map<Depth?, clock.Trail> = Map(),
   repeated: Map<(Depth?, Int), List<HeldRow>> = Map(),
   skipped_lines: List<Int> = [],
@@ -146,6 +147,7 @@ fn Logbook.add_row(edit self, row: [Text], line: Int, header: Header) {
     return
   }
 
+  @check_pen(row, header)
   (:once(moment) | :twice(moment, _)) = stamp
   hour = clock.hour_of(moment)
   @trails.get_or_insert(row_depth, clock.Trail()).follow(hour)
@@ -153,6 +155,20 @@ fn Logbook.add_row(edit self, row: [Text], line: Int, header: Header) {
     @repeated.get_or_insert((row_depth, hour), []).push(HeldRow { row, line, moment })
   } else {
     @add_readings(row, row_depth, hour, header)
+  }
+}
+
+// The mean of a warm pen and a cold one would pass for a comfortable pen.
+fn Logbook.check_pen(edit self, row: [Text], header: Header) {
+  for column in header.pens {
+    pen = cell(row, column)
+    if pen.is_empty() { continue }
+    first = @pen_by_column.get_or_insert(column, pen)
+    if pen != first {
+      fail Unusable {
+        reason: "It has readings from more than one pen, such as “{first}” and “{pen}”. Load one at a time.",
+      }
+    }
   }
 }
 

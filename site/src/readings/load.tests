@@ -570,3 +570,9 @@ test "readings are never mixed from two pens, and those of one are read as if it
     expect load(text) == load(text.replace(column, "remark"))
   }
 }
+
+test "each column for the pen is checked by itself, even in October's repeated hour" {
+  head = "time,pen,cage id,temp 1m,o2 1m\n2026-10-25 02:00,North,7,12,90\n"
+  expect refusal(head + "2026-10-25 02:00,North,7,12,90") == "none"
+  expect refusal(head + "2026-10-25 02:00,North,8,12,90").contains("“7” and “8”")
+}
