@@ -88,6 +88,16 @@ test "a blank hour neither breaks a stuck probe's run nor counts towards it" {
   expect text_of(tab, "#count dd, .notice") == "59 h | 0 h | 1 h"
 }
 
+test "“5m DO” is read as “DO 5m” is, and “Sat 5m” is named as left out" {
+  file = "time,temp 1m,temp 10m,temp 20m,DO 1m,5m DO,DO 10m,DO 20m\n2026-07-01 10:00,12,12,12,90,30,90,90"
+  tab = open_deep_farm(file)
+  expect text_of(tab, ".notice, .verdict, .figures dd")
+    == "Crowded | 0–2.3 m, 8.3–20 m | 11,141 m³ | 0 m³ | 26.9 kg/m³"
+  drop_file(tab, "sat.csv", file.replace("5m DO", "Sat 5m"))
+  expect text_of(tab, ".verdict") == "Roomy"
+  expect text_of(tab, ".notice").starts_with("Left out “Sat 5m”.")
+}
+
 // 400 days from 80 probes, in which every tenth hour is too warm all the way down.
 fn largest_file() -> Text {
   depths = List.filled_by(40, i => 2 * i + 1)
