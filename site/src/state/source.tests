@@ -31,3 +31,30 @@ test "each stuck probe is named once, with the hours of all its runs and the fir
       + "oxygen at 2.5 m (108 hours, first on 1 Jul 02:00).",
   ]
 }
+
+type Word = Int where 0 <= it <= 9
+
+const any_words: List<Text> = [
+  "DO", "Do %", "DO mg/L", "DO temp", "O2", "Temp", "Sat", "Salinity", "CO2", "Løst",
+]
+
+const any_depths: List<Text> = ["5m", "5,0 m", ".5m", "5 meter", "500 cm", "150m"]
+
+test "a column with a depth in its name is read or named, and alike at whichever end that is" (
+  word: Word,
+  gap: Choice,
+  depth: Choice,
+) {
+  names: List<Text> = [
+    "{any_words[word]} {any_depths[depth]}",
+    any_depths[depth] + gaps[gap] + any_words[word],
+  ]
+  files = names.map(name => load("time;temp 1m;o2 % 1m;{name}\n2026-07-01 10:00;12;90;30"))
+  for i, loaded in files {
+    is_read = loaded.season.sensor_depths().size == 2
+    expect is_read != warnings_about(loaded).any(note => note.contains("“{names[i]}”"))
+  }
+
+  // Where a word runs on from the depth, as in “5mDO”, it's enough that the column is named.
+  if gaps[gap] != "" { expect files[0].season == files[1].season }
+}
