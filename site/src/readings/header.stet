@@ -44,13 +44,14 @@ const other_units: List<Text> = ["mg", "mol", "ppm", "/l", "µm", "μm"]
 // These only count as whole words, since "um" is in "minimum" too.
 const other_unit_words: List<Text> = ["um", "ppb", "hpa", "kpa", "mbar", "torr", "mmhg"]
 const other_lengths: List<Text> = ["ft", "feet", "fot", "dm", "cm", "mm"]
+const lengths: List<Text> = ["m", "meter", "meters", "metre", "metres"] + other_lengths
 
 fn role_of(name: Str) -> Role {
   lower = name.lower_ascii()
   if lower.contains("co2") { return :other }
   if is_pen(lower) { return :pen }
   if is_other_temperature(lower) { return :other_temperature }
-  if oxygen_words.any(word => lower.contains(word)) or first_word(lower) == "do" {
+  if oxygen_words.any(word => lower.contains(word)) or starts_with_do(name) {
     return if other_units.any(unit => lower.contains(unit)) or has_word(lower, other_unit_words) {
       :oxygen_in_other_unit
     } else {
@@ -65,6 +66,35 @@ fn role_of(name: Str) -> Role {
     "time" | "timestamp" | "datetime" | "tid" | "tidspunkt" | "klokkeslett" => :time
     else => :other
   }
+}
+
+// "Do" is an everyday word too, so it only counts at the start of a name, or after a depth there.
+fn starts_with_do(name: Str) -> Bool {
+  if first_word(name.lower_ascii()) == "do" { return true }
+  parts = parts_of(name)
+  at = parts.find_where(part => not part[0].is_digit()) else return false
+  at > 0 and lengths.has(parts[at]) and parts.get(at + 1) == "do"
+}
+
+// This takes in depths that `depth_in` can't read, such as "5 meter" and "500 cm".
+fn mentions_depth(name: Str) -> Bool {
+  parts = parts_of(name)
+  any i in 1..parts.size { parts[i - 1][0].is_digit() and lengths.has(parts[i]) }
+}
+
+// A name's runs of digits and of letters, in lower case. "5mDO" has three.
+fn parts_of(name: Str) -> List<Text> {
+  var spaced = "", before = u8(' ')
+  for byte in name.bytes {
+    if byte.is_digit() != before.is_digit() or (letters.has(before) and byte is 'A'..='Z') {
+      spaced.push(' ')
+    }
+
+    spaced.push(if byte is '0'..='9' | 'a'..='z' | 'A'..='Z' { byte } else { ' ' })
+    before = byte
+  }
+
+  spaced.lower_ascii().words().list().map(part => Text(part))
 }
 
 // The air's temperature, or that of an oxygen probe, as in "Lufttemperatur" or "O2 sensor temp".
@@ -111,7 +141,7 @@ fn depth_in(name: Str) -> Depth? {
     }
 
     // A point belongs to the number in "2.5m" and "temp .5m", but not in "temp.5m".
-    is_point = byte is '.' | ',' and (from < at or bytes.get(at - 1) == ' ')
+    is_point = byte is '.' | ',' and (from < at or (bytes.get(at - 1) else ' ') == ' ')
     is_before_unit = byte == ' ' and from < at and bytes.get(at + 1) == 'm'
     is_in_number = byte.is_digit() or is_point or is_before_unit
     if not is_in_number { from = at + 1 }
@@ -171,7 +201,8 @@ fn unused_names(names: [Text], roles: [Role], sources: [Source]) -> List<Text> {
         source => source.quantity == :oxygen and source.depth == depth_in(names[column])
       )
       :other_temperature => true
-      :date | :time | :depth | :pen | :other => false
+      :other => mentions_depth(names[column])
+      :date | :time | :depth | :pen => false
     }
 
     if is_lost { unused.push(names[column]) }

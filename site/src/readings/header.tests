@@ -64,6 +64,10 @@ test role_of {
   "Lufttemperatur"                 => :other_temperature
   "Temp, pair 2"                   => :reading(:temperature)
   "O2 % air sat., temp. corrected" => :reading(:oxygen)
+  "2.5m_DO (%)"                    => :reading(:oxygen)
+  "5m DO mg/L"                     => :oxygen_in_other_unit
+  "5m Door"                        => :other
+  "To do"                          => :other
   "Cage_ID"                        => :pen
   "Pen 2"                          => :other
   "Pen depth"                      => :other
@@ -78,6 +82,16 @@ test depth_in {
   "Temp 5 m mean"         => 50
   "Temp 50 cm"            => none
   "O2 100m"               => 1000
+}
+
+test mentions_depth {
+  "Sat5m"           => true
+  "SAT_5_M"         => true
+  "Sat 16 ft"       => true
+  "CO2 mg/L"        => false
+  "Wind, 10 min"    => false
+  "Wave height (m)" => false
+  ""                => false
 }
 
 test offset_in {
