@@ -576,3 +576,14 @@ test "each column for the pen is checked by itself, even in October's repeated h
   expect refusal(head + "2026-10-25 02:00,North,7,12,90") == "none"
   expect refusal(head + "2026-10-25 02:00,North,8,12,90").contains("“7” and “8”")
 }
+
+test "an underscore isn't taken for a decimal point, or for the end of another number" {
+  text = "time,Temp_0_5m,Temp_10m,O2_1m,O2_10m\n2026-07-01 10:00,12,12,90,90"
+  expect refusal(text) == "“Temp_0_5m” doesn't give a clear depth. Write it like “Temp 0.5 m”."
+  expect load(text.replace("0_5m", "0.5m")).season.sensor_depths() == [5, 10, 100]
+}
+
+test "the first digit of a depth isn't taken for the 2 of O2" {
+  expect shown("time,temp 1m,DO2.5m,DO20m\n2026-07-01 10:00,12,90,30")
+    == ["10:1200 25:9000 200:3000"]
+}
