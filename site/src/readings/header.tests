@@ -105,3 +105,26 @@ test offset_in {
 
 expect offset_in("Time UTC+15") fails Unusable { .. }
 expect offset_in("Time UTC+99999999999999999999") fails Unusable { .. }
+
+type Pick = Int where 0 <= it <= 2
+type Decimetres = Int where 0 <= it <= 300
+
+test "a probe is never put at another depth than was meant, and only an underscore is refused" (
+  depth: Decimetres,
+  joint: Pick,
+  mark: Pick,
+  is_depth_first: Bool,
+) {
+  word = each("Temp", "O2", "O₂", "DO", "Dissolved_O2", "Oksygen")
+  (between, point) = ([" ", "_", ""][joint], [".", ",", "_"][mark])
+  metres = if depth % 10 == 0 { "{depth / 10}m" } else { "{depth / 10}{point}{depth % 10}m" }
+  name = if is_depth_first { "{metres} {word}" } else { "{word}{between}{metres}" }
+  names: List<Text> = ["time", name, "temp 99m", "o2 99m"]
+  if metres.has('_') {
+    expect read_header(names) fails Unusable {
+      reason: "“{name}” doesn't give a clear depth. Write it like “Temp 0.5 m”.",
+    }
+  } else {
+    expect read_header(names)?.sources[0].depth == depth
+  }
+}
