@@ -131,12 +131,20 @@ pub fn read_depth(text: Str) -> Depth? {
   Depth.of(try (metres.abs() * F64(layers_per_metre)).round().to_int())
 }
 
-// Finds the depth in a name such as "Temp 2,5 m" or "o2_10m".
+// Finds the depth in a name such as "Temp 2,5 m" or "o2_10m". "Temp_0_5m" could be at half a metre,
+// or be probe 0 at 5 m, so it's refused.
 fn depth_in(name: Str) -> Depth? {
-  bytes = name.lower_ascii().replace("o2", "oxygen").into_bytes()
+  // The 2 of "O2" is no part of a number, but that of "DO20m" is.
+  lower = name.lower_ascii()
+  plain = if lower.strip_prefix("do2") is some(rest) { "d2{rest}" } else { lower }
+  bytes = plain.replace("o2", "oxygen").into_bytes()
   var from = 0
   for at, byte in bytes {
     if byte == 'm' and from < at and not letters.has(bytes.get(at + 1) else ' ') {
+      if from >= 2 and bytes[from - 1] == '_' and bytes[from - 2].is_digit() {
+        fail Unusable { reason: "“{name}” doesn't give a clear depth. Write it like “Temp 0.5 m”." }
+      }
+
       return read_depth(bytes[from..at].utf8_lossy())
     }
 

@@ -81,8 +81,14 @@ test depth_in {
   "Temp 10 min mean, 3 m" => 30
   "Temp 5 m mean"         => 50
   "Temp 50 cm"            => none
+  "DO2 5m" => 50
+  "Probe1_temp_5m" => 50
   "O2 100m"               => 1000
 }
+
+expect depth_in("DO2_5m") fails Unusable { .. }
+expect read_header(["time", "temp 1m", "o2 5m", "o2_mg_0_5m"]) fails Unusable { .. }
+expect read_header(["time", "temp 1m", "o2 5m", "Sat_0_5m"])?.unused == ["Sat_0_5m"]
 
 test mentions_depth {
   "Sat5m"           => true
