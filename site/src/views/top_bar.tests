@@ -77,3 +77,12 @@ test "a file with two pens is refused, and two exports of one pen are loaded" {
   expect text_of(tab, ".notice span")
     == "two.csv wasn't loaded. It has readings from more than one pen, such as “A” and “B”. Load one at a time."
 }
+
+test "two files that are dropped at once are both refused" {
+  tab = open_tab("/")
+  tab.add_file("june.csv", "text/csv", logger_file("..").bytes)
+  tab.add_file("july.csv", "text/csv", logger_file("ww").bytes)
+  tab.drop_files(css(".app"), ["june.csv", "july.csv"])
+  expect text_of(tab, ".provenance strong, .notice span")
+    == "An invented sample | None of the 2 files was loaded. Join them into one file, or drop just one."
+}
