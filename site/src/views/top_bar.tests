@@ -86,3 +86,23 @@ test "two files that are dropped at once are both refused" {
   expect text_of(tab, ".provenance strong, .notice span")
     == "An invented sample | None of the 2 files was loaded. Join them into one file, or drop just one."
 }
+
+test "a drop replaces what is shown and kept just when it's one good file, and else says why not" {
+  set_time_limit(2m)
+
+  // Each letter is a file, which is good or bad.
+  kinds = each("g", "b", "gg", "gb", "bg", "ggg")
+  tab = open_tab("/")
+  drop_file(tab, "old.csv", logger_file("."))
+  names = List.filled_by(kinds.size, i => "{i}.csv")
+  for i, name in names {
+    tab.add_file(name, "text/csv", logger_file(if kinds[i] == 'g' { "w" } else { "" }).bytes)
+  }
+
+  tab.drop_files(css(".app"), names.map(name => name[..]))
+  showing = if kinds == "g" { "0.csv" } else { "old.csv" }
+  expect text_of(tab, ".provenance strong") == showing
+  expect tab.count(role(:alert)) == if kinds == "g" { 0 } else { 1 }
+  tab.reload()
+  expect text_of(tab, ".provenance strong") == showing
+}
