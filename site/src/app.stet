@@ -9,7 +9,7 @@ import ./views/squeeze_table { SqueezeTable }
 import ./views/top_bar { Notices, TopBar }
 
 view Page() {
-  <uploads.DropZone class="app" on.files={top_bar.open_first(value)}>
+  <uploads.DropZone class="app" on.files={source.change(:open(value))}>
     if source.is_ready {
       <TopBar/>
       <Notices/>

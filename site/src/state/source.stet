@@ -18,7 +18,7 @@ pub var refusal: Text? = none
 // Nothing is drawn until storage has answered, or the sample would flash before a kept file.
 pub var is_ready = false
 
-pub type Request = restore | open(File) | use_sample
+pub type Request = restore | open(List<File>) | use_sample
 
 task restore_last_file { change(:restore) }
 
@@ -31,7 +31,11 @@ pub action change(request: Request) {
       if await Storage.get_file(storage_key) is :found(file) { _ = await open(file) }
       @is_ready = true
     }
-    :open(file) => if await open(file) { await keep(file) }
+    :open(files) => if files is [file] {
+      if await open(file) { await keep(file) }
+    } else if files.size > 1 {
+      @refusal = "None of the {files.size} files was loaded. Join them into one file, or drop just one."
+    }
     :use_sample => {
       show(sample.summer(), none, [])
       _ = await Storage.set_file(storage_key, none)

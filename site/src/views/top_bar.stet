@@ -21,17 +21,13 @@ pub view TopBar() {
         class="primary"
         accept=".csv,.tsv,.txt,text/csv"
         multiple={false}
-        on.files={open_first(value)}
+        on.files={source.change(:open(value))}
       >
         <Icon name={icons.upload}/>"Load readings"
       </uploads.FileButton>
     </div>
   </header>
   if @is_guide_open { <Guide on.close={@is_guide_open = false}/> }
-}
-
-pub fn open_first(files: [File]) {
-  if files.first() is some(file) { source.change(:open(file)) }
 }
 
 view Provenance() {
