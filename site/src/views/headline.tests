@@ -1,4 +1,4 @@
-import test_tabs { open_tab }
+import test_tabs { css, open_tab }
 import ../helpers { open_deep_farm, open_small_farm, text_of }
 
 with test_tabs
@@ -30,4 +30,14 @@ test "a longest squeeze that meets an end of the readings is at least that long"
 test "the sample's longest squeeze is known in full, though a shorter one isn't" {
   expect text_of(open_tab("/"), ".headline h2")
     == "The fish were crowded for at least 803 hours, and for 15 days 16 hours without a break."
+}
+
+test "the headline gives the longest squeeze in the table's words, whatever is on each side of it" {
+  set_time_limit(2m)
+
+  (before, after) = (each("", ".", "?", ".w.", "w?."), each("", ".", "?", ".w"))
+  tab = open_small_farm("{before}www{after}")
+  length = tab.texts(css(".length"))[0]
+  ending = if tab.count(css(".length")) == 1 { ", in one squeeze." } else { " without a break." }
+  expect text_of(tab, ".headline h2").ends_with("for {length}{ending}")
 }
