@@ -1,4 +1,5 @@
 // The season's answer in a sentence.
+import ../rules/squeezes { may_be_longer }
 import ../rules/tally { tally }
 import ../state/farm
 import ../words
@@ -9,13 +10,17 @@ pub view Headline() {
   <div class="headline">
     <h2>
       if farm.ranked.first() is some(longest) {
+        is_open = may_be_longer(farm.outcome.verdicts, longest)
+
         "The fish were crowded for "
-        if @counts.undecided > 0 { "at least " }
+        if @counts.undecided > 0 or (is_open and farm.ranked.size == 1) { "at least " }
         <em>{words.hours(@counts.crowded)}</em>
         if farm.ranked.size == 1 {
           ", in one squeeze."
         } else {
-          ", and for {words.duration(longest.hours())} without a break."
+          ", and for "
+          if is_open { "at least " }
+          "{words.duration(longest.hours())} without a break."
         }
       } else if @counts.undecided == 0 {
         "The fish had room in every hour."
