@@ -1,4 +1,4 @@
-import test_tabs { BrowserTab, css }
+import test_tabs { BrowserTab, css, open_tab }
 import ../helpers { drop_file, fill_in, in_view, logger_file, open_small_farm, text_of }
 
 with test_tabs
@@ -128,4 +128,12 @@ test "a squeeze that may be longer may have been worse" {
   // In this net the third hour is roomy, but it may still be the tightest.
   tab.type("Extra depth", "40")
   expect listed(tab, from: 3, to: 4) == ["31.4 kg/m³ or more → 15.7 kg/m³ or more"]
+}
+
+test "on a phone, each figure on a squeeze's card has its label" {
+  tab = open_tab("/")
+  tab.resize(390, 800)
+  expect text_of(tab, ".squeezes tbody tr:nth-child(2) td")
+    == "Rank 2 | When 12 Jul 10:00 – 22 Jul 02:00 | Length 9 days 16 hours | At its worst 63.8 kg/m³ | "
+      + "Cause Warm water | Gone with a net of 29.5 m | With a deeper net Drag the net to see"
 }
