@@ -137,3 +137,21 @@ test "on a phone, each figure on a squeeze's card has its label" {
     == "Rank 2 | When 12 Jul 10:00 – 22 Jul 02:00 | Length 9 days 16 hours | At its worst 63.8 kg/m³ | "
       + "Cause Warm water | Gone with a net of 29.5 m | With a deeper net Drag the net to see"
 }
+
+test "at any width, a figure is under its column's heading or has those words beside it" {
+  set_time_limit(2m)
+  tab = open_small_farm(".ww.")
+  tab.type("Extra depth", "15")
+  tab.resize(1300, 800)
+  (headings, figures) = (tab.texts(css(".squeezes th")), tab.texts(css(".squeezes td")))
+  expect headings.last() == "With a net of 11.5 m" and figures.size == 7
+
+  // The table turns into cards between 800 and 801.
+  for width in [320, 390, 601, 768, 800, 801, 900] {
+    tab.resize(width, 800)
+    cells = tab.bounding_boxes(css(".squeezes td"))
+    is_card = cells[6].y > cells[0].y
+    expect tab.texts(css(".squeezes td"))
+      == List.filled_by(7, i => if is_card { "{headings[i]} {figures[i]}" } else { figures[i] })
+  }
+}
