@@ -183,7 +183,7 @@ span.deeper { color: var(--trial); font-size: .85em; line-height: 1 }
 
 /* The squeezes */
 
-.squeezes { grid-column: 1 / -1; min-width: 0; margin-top: 12px }
+.squeezes { grid-column: 1 / -1; min-width: 0; margin-top: 12px; container: squeezes / inline-size }
 .squeezes :is(th, td):nth-child(2) { text-align: start }
 .squeezes th:nth-child(2) button { flex-direction: row }
 .squeezes .row-link { white-space: nowrap }
@@ -197,6 +197,13 @@ span.deeper { color: var(--trial); font-size: .85em; line-height: 1 }
 .cause-oxygen { background: var(--low) }
 .cause-both { background: linear-gradient(var(--warm) 50%, var(--low) 50%) }
 .cause-overstocking { background: var(--crowded) }
+.card-label { display: none }
+
+/* At this width the data table turns its rows into cards, and hides the headings. */
+@container squeezes (max-width: 48rem) {
+  .card-line { display: grid; grid-template-columns: 9.5em minmax(0, 1fr); gap: 8px; align-items: baseline }
+  .card-label { display: block; color: var(--muted-foreground); font-weight: 400 }
+}
 
 /* The guide */
 

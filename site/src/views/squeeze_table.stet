@@ -61,7 +61,14 @@ pub view SqueezeTable() {
       class="in-pane"
       empty="No hour is known to be crowded. Try stricter limits or heavier fish."
     >
-      view cell(row, field) { <Cell row={row} field={field}/> }
+      view cell(row, field) {
+        <div class="card-line">
+          if @table.column_for(field) is some(column) {
+            <span class="card-label">{column.label}</span>
+          }
+          <div><Cell row={row} field={field}/></div>
+        </div>
+      }
     </data_table.Table>
     if @table.page_count > 1 { <data_table.Footer table={@table}/> }
     if farm.ranked.any(span => may_be_longer(farm.outcome.verdicts, span)) {

@@ -136,6 +136,11 @@ test "on a phone, each figure on a squeeze's card has its label" {
   expect text_of(tab, ".squeezes tbody tr:nth-child(2) td")
     == "Rank 2 | When 12 Jul 10:00 – 22 Jul 02:00 | Length 9 days 16 hours | At its worst 63.8 kg/m³ | "
       + "Cause Warm water | Gone with a net of 29.5 m | With a deeper net Drag the net to see"
+
+  // Each label is to the left of its figure, and on its line.
+  for pair in tab.bounding_boxes(css(".squeezes tr:nth-child(2) .card-line > *")).chunks(2) {
+    expect pair[0].x + pair[0].width <= pair[1].x and (pair[0].y - pair[1].y).abs() < 8.0
+  }
 }
 
 test "at any width, a figure is under its column's heading or has those words beside it" {
