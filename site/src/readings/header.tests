@@ -81,8 +81,8 @@ test depth_in {
   "Temp 10 min mean, 3 m" => 30
   "Temp 5 m mean"         => 50
   "Temp 50 cm"            => none
-  "DO2 5m" => 50
-  "Probe1_temp_5m" => 50
+  "DO2 5m"                => 50
+  "Probe1_temp_5m"        => 50
   "O2 100m"               => 1000
 }
 

@@ -43,6 +43,7 @@ fn without_runs(values: [Value]) -> List<Value> {
 
   var left = List<Value>(), from: Size = 0
   while from < values.size {
+    // Everything before `from` is dealt with, and the value changes there.
     invariant from <= values.size and left == outside_runs(values, from)
     invariant from == 0 or from == values.size or values[from - 1].reading != values[from].reading
 

@@ -115,17 +115,13 @@ pub proof fn comfortable_water_is_near_probes(hour: Hour, limits: Limits, layer:
     }
   }
 
+  // Comfortable water has a value from each kind of probe.
   known_values_are_near_probes(hour.temperature, layer)
   known_values_are_near_probes(hour.oxygen, layer)
 }
 
 proof fn known_values_are_near_probes(profile: Profile, layer: Layer) {
   claim estimate(profile, layer) is none or is_near_a_live_probe(profile, layer)
-
-  below = profile.partition_point(probe => probe.depth <= layer)
-  if 0 < below < profile.size {
-    prove profile[below - 1].depth <= layer < profile[below].depth
-  }
 }
 
 // Whether all of the layer, from its top to its bottom, is within 5 m of one.

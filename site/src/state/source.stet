@@ -34,7 +34,8 @@ pub action change(request: Request) {
     :open(files) => if files is [file] {
       if await open(file) { await keep(file) }
     } else if files.size > 1 {
-      @refusal = "None of the {files.size} files was loaded. Join them into one file, or drop just one."
+      @refusal =
+        "None of the {files.size} files was loaded. Join them into one file, or drop just one."
     }
     :use_sample => {
       show(sample.summer(), none, [])
