@@ -105,7 +105,7 @@ test "a selection is recounted in the deeper net, and the headline keeps to the 
   for key in ["home", "right", "shift+right", "shift+right"] { tab.press_in("Timeline", key) }
   expect text_of(tab, "#count dd") == "0 h → 1 h | 2 h → 1 h | 1 h → 1 h"
   expect text_of(tab, ".headline h2")
-    == "The fish were crowded for at least 4 hours, and for 2 hours without a break."
+    == "The fish were crowded for at least 4 hours, and for at least 2 hours without a break."
 }
 
 test "a season that can't be judged isn't said to have no squeezes" {
