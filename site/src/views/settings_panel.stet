@@ -3,6 +3,7 @@
 import ../settings {
   BottomRing, Celsius, Density, Draft, FishCount, Kilograms, Metres, Saturation, TopRing,
 }
+import ../spelling { plain_decimal, plain_whole }
 import ../state/farm
 import ../words
 
@@ -48,7 +49,7 @@ view Comfort(now: Draft) {
         form.reset()
       }
     >
-      <input name="warmest" inputmode="decimal" value={now.warmest}/>
+      <NumberInput name="warmest" in_use="{now.warmest}" has_decimals={true}/>
     </Field>
     <input
       type="range"
@@ -71,7 +72,7 @@ view Comfort(now: Draft) {
         form.reset()
       }
     >
-      <input name="least_oxygen" inputmode="numeric" value={now.least_oxygen}/>
+      <NumberInput name="least_oxygen" in_use="{now.least_oxygen}"/>
     </Field>
     <input
       type="range"
@@ -98,7 +99,7 @@ view Fish(now: Draft) {
         form.reset()
       }
     >
-      <input name="fish" inputmode="numeric" value={now.fish}/>
+      <NumberInput name="fish" in_use="{now.fish}"/>
     </Field>
     <Field
       label="Mean weight"
@@ -108,7 +109,7 @@ view Fish(now: Draft) {
         form.reset()
       }
     >
-      <input name="weight" inputmode="decimal" value={now.weight}/>
+      <NumberInput name="weight" in_use="{now.weight}" has_decimals={true}/>
     </Field>
     <Field
       label="Crowded above"
@@ -118,7 +119,7 @@ view Fish(now: Draft) {
         form.reset()
       }
     >
-      <input name="most_density" inputmode="numeric" value={now.most_density}/>
+      <NumberInput name="most_density" in_use="{now.most_density}"/>
     </Field>
     <p class="muted" id="needs">
       "{(F64(farm.stock.grams) / 1e6).to_fixed(1)} tonnes of fish need "
@@ -138,7 +139,7 @@ view NetShape(now: Draft) {
         form.reset()
       }
     >
-      <input name="ring" inputmode="numeric" value={now.ring}/>
+      <NumberInput name="ring" in_use="{now.ring}"/>
     </Field>
     <Field
       label="Straight wall"
@@ -148,7 +149,7 @@ view NetShape(now: Draft) {
         form.reset()
       }
     >
-      <input name="wall" inputmode="decimal" value={now.wall}/>
+      <NumberInput name="wall" in_use="{now.wall}" has_decimals={true}/>
     </Field>
     <Field
       label="Taper below it"
@@ -158,7 +159,7 @@ view NetShape(now: Draft) {
         form.reset()
       }
     >
-      <input name="taper" inputmode="decimal" value={now.taper}/>
+      <NumberInput name="taper" in_use="{now.taper}" has_decimals={true}/>
     </Field>
     <Field
       label="Bottom ring"
@@ -168,7 +169,7 @@ view NetShape(now: Draft) {
         form.reset()
       }
     >
-      <input name="bottom_ring" inputmode="numeric" value={now.bottom_ring}/>
+      <NumberInput name="bottom_ring" in_use="{now.bottom_ring}"/>
     </Field>
     if @problem is some(problem) { <p class="danger" role="alert">{problem}</p> }
     <p class="muted" id="holds">
@@ -188,4 +189,19 @@ view Field(label: Str, unit: Str, children: view(), ...form) {
       <span class="input">children()<span class="unit">{unit}</span></span>
     </label>
   </form>
+}
+
+// The form reads a plain spelling of what was typed, while the field keeps the person's own.
+view NumberInput(in_use: Text, has_decimals: Bool = false, ...input) {
+  var typed: Text? = none
+  live text = @typed else in_use
+
+  <input
+    inputmode={if has_decimals { "decimal" } else { "numeric" }}
+    value={@text}
+    form-value={if has_decimals { plain_decimal(@text) } else { plain_whole(@text) }}
+    on.input={@typed = value}
+    on.reset={@typed = none}
+    ...
+  />
 }

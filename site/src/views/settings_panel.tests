@@ -134,3 +134,22 @@ test "a field that was typed in still follows its slider, and another tab" {
   tab.store(:local, "settings", `{"warmest":12.5}`)
   expect tab.value("Warmest °C") == "12.5"
 }
+
+test "spaces between thousands and a decimal comma are read in any language" {
+  set_time_limit(2m)
+  tab = open_blank_tab()
+  tab.set_language(each("en", "nb", "de"))
+  tab.visit("/")
+  fill_in(tab, "Number fish", "180 000")
+  fill_in(tab, "Mean weight kg", "4,5")
+  expect text_of(tab, "#needs") == "810.0 tonnes of fish need 32,400 m³ of comfortable water."
+  for label in ["Warmest °C", "Straight wall m down", "Taper below it m down"] {
+    fill_in(tab, label, "17,5")
+    expect complaints(tab) == "" and tab.value(label) == "17.5"
+  }
+
+  fill_in(tab, "Number fish", "190,000")
+  fill_in(tab, "Number fish", "18 00")
+  expect complaints(tab) == "Enter a whole number." and tab.value("Number fish") == "18 00"
+  expect text_of(tab, "#needs").starts_with("855.0 tonnes")
+}
