@@ -1,7 +1,7 @@
 // What is said about each squeeze.
 import ./rules/net { Pen }
 import ./rules/outcome { Outcome }
-import ./rules/room { Stock, Verdict }
+import ./rules/room { Crowding, Stock, Verdict }
 import ./rules/squeezes { may_be_longer }
 import ./rules/tally { Span }
 import ./rules/water { Column, Water }
@@ -14,12 +14,13 @@ pub table Cause | label: Str {
 }
 
 // A limit is blamed if it ruled out at least a quarter as much of the net as the other did.
-pub fn cause(columns: [Column], pen: Pen, stock: Stock) -> Cause {
+pub fn cause(columns: [Column], pen: Pen, stocks: [Stock]) -> Cause {
   spec by_warmth = too_warm(columns, pen)
   spec by_oxygen = too_low(columns, pen)
 
-  // The fish are blamed just when they would be crowded with all of the net to swim in.
-  claim (result == :overstocking) == (stock.grams > stock.most_per_litre * pen.litres())
+  // The fish are blamed just when, in some hour, they'd be crowded with all of the net to swim in.
+  claim (result == :overstocking)
+    == any stock in stocks { stock.grams() > stock.most_per_litre * pen.litres() }
   claim if result != :overstocking {
     (result is :warmth | :both) == (4 * by_warmth >= by_oxygen)
       and (result is :oxygen | :both) == (4 * by_oxygen >= by_warmth)
@@ -29,7 +30,7 @@ pub fn cause(columns: [Column], pen: Pen, stock: Stock) -> Cause {
   claim if result == :warmth { by_warmth > by_oxygen }
   claim if result == :oxygen { by_oxygen > by_warmth }
 
-  if pen.litres() < stock.litres_needed() { return :overstocking }
+  if stocks.any(stock => pen.litres() < stock.litres_needed()) { return :overstocking }
   warm = litres_of(water => water is :warm | :warm_and_low | :unknown_but_warm, columns, pen)
   low = litres_of(water => water is :low_oxygen | :warm_and_low | :unknown_but_low, columns, pen)
   prove warm == by_warmth and low == by_oxygen
@@ -59,30 +60,41 @@ spec fn too_low(columns: [Column], pen: Pen) -> Int {
   }))
 }
 
-// The room in the tightest hour. If it isn't exact, unknown water may have made some hour tighter.
-pub data Worst { litres: Int, is_exact: Bool }
+// The crowding in the tightest hour. If it isn't exact, unknown water may have made some hour
+// tighter.
+pub data Worst { crowding: Crowding, is_exact: Bool }
 
 // `outcome` may be for a deeper net, but it's the verdicts `as_built` that say where a squeeze
 // ends.
 pub fn worst(outcome: Outcome, span: Span, as_built: [Verdict]) -> Worst {
   require span.to <= outcome.rooms.size
-  spec rooms = outcome.rooms[span.from..span.to]
+  spec rooms = outcome.rooms
+  spec stocks = outcome.stocks
 
-  // It never overstates the crowding, since some hour surely had no more room than this.
-  claim any room in rooms { room.comfortable + room.possible == result.litres }
-  claim every room in rooms { room.comfortable + room.possible >= result.litres }
+  // It never overstates the crowding, since some hour's fish surely had no more room than this.
+  claim any hour in span.from..span.to {
+    result.crowding.grams == stocks[hour].fish * stocks[hour].grams_each
+      and result.crowding.litres == rooms[hour].comfortable + rooms[hour].possible
+  }
+
+  claim every hour in span.from..span.to {
+    not stocks[hour].crowding_in(rooms[hour].at_most()).exceeds(result.crowding)
+  }
 
   // It's exact unless doubt could hide a tighter hour, in the squeeze or where it may have gone on.
   spec has_known_ends = as_built.get(span.from - 1) == :roomy and as_built.get(span.to) == :roomy
   claim result.is_exact
-    == ((every room in rooms { room.comfortable >= result.litres })
-      and (has_known_ends or result.litres <= 0))
+    == ((has_known_ends or result.crowding.litres == 0) and every hour in span.from..span.to {
+      not stocks[hour].crowding_in(rooms[hour].comfortable).exceeds(result.crowding)
+    })
 
-  litres = outcome.rooms[outcome.tightest(span)].at_most()
-  may_be_tighter_outside = litres > 0 and may_be_longer(as_built, span)
-  Worst {
-    litres,
-    is_exact: not may_be_tighter_outside
-      and outcome.rooms[span.from..span.to].all(room => room.comfortable >= litres),
+  crowding = outcome.sure_crowding(outcome.tightest(span))
+  for hour in span.from..span.to {
+    if outcome.stocks[hour].crowding_in(outcome.rooms[hour].comfortable).exceeds(crowding) {
+      return Worst { crowding, is_exact: false }
+    }
   }
+
+  may_be_tighter_outside = crowding.litres > 0 and may_be_longer(as_built, span)
+  Worst { crowding, is_exact: not may_be_tighter_outside }
 }

@@ -49,7 +49,11 @@ pub fn limits_of(settings: Settings) -> Limits {
 }
 
 pub fn stock_of(settings: Settings) -> Stock {
-  Stock { grams: settings.fish * settings.weight.units * 10, most_per_litre: settings.most_density }
+  Stock {
+    fish: settings.fish,
+    grams_each: settings.weight.units * 10,
+    most_per_litre: settings.most_density,
+  }
 }
 
 pub fn net_of(settings: Settings) -> Net {
@@ -66,7 +70,7 @@ pub fn net_of(settings: Settings) -> Net {
 expect limits_of(Draft { warmest: 16.5 }) == Limits { warmest: 1650, least_oxygen: 7000 }
 
 expect stock_of(Draft { fish: 1000, weight: 2.45 })
-  == Stock { grams: 2_450_000, most_per_litre: 25 }
+  == Stock { fish: 1000, grams_each: 2450, most_per_litre: 25 }
 
 expect net_of(Draft { wall: 7.5 }) == Net { ring: 160, wall: 75, taper: 120, bottom_ring: 20 }
 expect Draft { bottom_ring: 160 }.problem() is none

@@ -37,5 +37,5 @@ pub fn volume_height(litres: Int, most_litres: Int) -> Int {
 
 pub fn crowding_height(litres: Int, stock: Stock) -> Int {
   if litres <= 0 { return full_height }
-  min(stock.grams * full_height / (litres * stock.most_per_litre * crowding_range), full_height)
+  min(stock.grams() * full_height / (litres * stock.most_per_litre * crowding_range), full_height)
 }

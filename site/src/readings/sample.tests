@@ -10,7 +10,7 @@ import ./load { load }
 fn verdicts_of(season: Season) -> List<Verdict> {
   usual = Draft {}
   columns = season.hours.map(hour => Column(hour, limits_of(usual)))
-  Outcome(columns, Pen(net_of(usual)), stock_of(usual)).verdicts
+  Outcome(columns, Pen(net_of(usual)), List.filled(columns.size, stock_of(usual))).verdicts
 }
 
 test "the sample has squeezes to rank, and hours that can't be decided" {

@@ -1,34 +1,58 @@
 // A whole season in one net.
 import ./net { Pen }
-import ./room { Room, Stock, Verdict, judge, measure }
+import ./room { Crowding, Room, Stock, Verdict, judge, measure }
 import ./tally { Span }
 import ./water { Column }
 
 // Each list has one entry for each hour.
-pub data Outcome { rooms: List<Room>, verdicts: List<Verdict> } where rooms.size == verdicts.size
+pub data Outcome { rooms: List<Room>, stocks: List<Stock>, verdicts: List<Verdict> }
+  where rooms.size == stocks.size and rooms.size == verdicts.size
 
-pub fn Outcome.new(columns: [Column], pen: Pen, stock: Stock) -> Outcome {
-  claim result.rooms.size == columns.size
+pub fn Outcome.new(columns: [Column], pen: Pen, stocks: [Stock]) -> Outcome {
+  require stocks.size == columns.size
+  claim result.rooms.size == columns.size and result.stocks == stocks
   claim every hour, column in columns {
     result.rooms[hour] == measure(column, pen)
-      and result.verdicts[hour] == judge(result.rooms[hour], stock)
+      and result.verdicts[hour] == judge(result.rooms[hour], stocks[hour])
   }
 
   rooms = columns.map(column => measure(column, pen))
-  verdicts = rooms.map(each => judge(each, stock))
-  Outcome { rooms, verdicts }
+  verdicts = List.filled_by(rooms.size, hour => judge(rooms[hour], stocks[hour]))
+  Outcome { rooms, stocks, verdicts }
 }
 
-// The hour that surely had the least room, which is the first of them if there's a tie.
+// An hour has the verdict that it would have if its own number and weight held all season.
+pub proof fn only_its_own_stock_matters(
+  columns: [Column],
+  pen: Pen,
+  changing: [Stock],
+  steady: [Stock],
+  hour: Size,
+) {
+  require changing.size == columns.size and steady.size == columns.size and hour < columns.size
+  require every stock in steady { stock == changing[hour] }
+  claim Outcome(columns, pen, changing).verdicts[hour]
+    == Outcome(columns, pen, steady).verdicts[hour]
+}
+
+// How crowded an hour was, even if all of its unknown water was comfortable.
+pub fn Outcome.sure_crowding(self, hour: Size) -> Crowding {
+  @stocks[hour].crowding_in(@rooms[hour].at_most())
+}
+
+// The hour that is known to have had the most kg/m³, which is the first of them if there's a tie.
 pub fn Outcome.tightest(self, span: Span) -> Size {
   require span.to <= @rooms.size
   claim span.has(result)
-  claim every hour in span.from..span.to { @rooms[result].at_most() <= @rooms[hour].at_most() }
-  claim every hour in span.from..result { @rooms[result].at_most() < @rooms[hour].at_most() }
+  claim every hour in span.from..span.to {
+    not @sure_crowding(hour).exceeds(@sure_crowding(result))
+  }
+
+  claim every hour in span.from..result { @sure_crowding(result).exceeds(@sure_crowding(hour)) }
 
   var best = span.from
   for hour in span.from..span.to {
-    if @rooms[hour].at_most() < @rooms[best].at_most() { best = hour }
+    if @sure_crowding(hour).exceeds(@sure_crowding(best)) { best = hour }
   }
 
   best

@@ -53,10 +53,8 @@ fn model_room(hour: Hour) -> (F64, F64) {
 }
 
 fn outcome_of(hour: Hour, tonnes: Int) -> Outcome {
-  Outcome([Column(hour, limits)], Pen(tapering), Stock {
-    grams: tonnes * 1_000_000,
-    most_per_litre: 25,
-  })
+  stock = Stock { fish: tonnes * 250, grams_each: 4000, most_per_litre: 25 }
+  Outcome([Column(hour, limits)], Pen(tapering), [stock])
 }
 
 test "the room is within a cubic metre of the model's" (sensors: List<Sensor>) {

@@ -2,13 +2,20 @@ import ./net { Net }
 import ./probes { Probe, Profile }
 import ./water { Hour, Limits }
 
-const stock = Stock { grams: 500_000_000, most_per_litre: 25 }
+const stock = Stock { fish: 125_000, grams_each: 4000, most_per_litre: 25 }
 
 expect judge(Room { comfortable: 20_000_000 }, stock) == :roomy
 expect judge(Room { comfortable: 19_999_999 }, stock) == :crowded
 expect judge(Room { comfortable: 19_999_999, possible: 1 }, stock) == :undecided
 expect judge(Room { comfortable: 5, possible: 19_999_994 }, stock) == :crowded
 expect judge(Room {}, stock) == :crowded
+expect judge(Room {}, Stock { ..stock, fish: 0 }) == :roomy
+
+test "the heaviest fish in the largest net are compared to the gram" {
+  heaviest = Crowding { grams: 5_000_000 * 20_000, litres: 1_273_239_000 }
+  lighter = Crowding { ..heaviest, grams: heaviest.grams - 1 }
+  expect heaviest.exceeds(lighter) and not lighter.exceeds(heaviest)
+}
 
 fn profile(at_0m: Int, at_10m: Int, at_20m: Int?) -> Profile {
   [

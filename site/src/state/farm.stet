@@ -23,7 +23,8 @@ pub live calendar =
   List.filled_by(@season.hours.size, hour => clock.local(@season.first_hour + hour))
 
 pub live columns = @season.hours.map(hour => Column(hour, @limits))
-pub live outcome = Outcome(@columns, @pen, @stock)
+pub live stocks = List.filled(@season.hours.size, @stock)
+pub live outcome = Outcome(@columns, @pen, @stocks)
 pub live ranked = squeezes.ranked(@outcome.verdicts)
 
 pub fn set_season(loaded: Season) { @season = loaded }

@@ -9,7 +9,7 @@ pub var extra: Extra = 0
 pub live is_on = @extra > 0
 pub live shape = farm.shape.deepened(@extra)
 pub live pen = Pen(@shape)
-pub live outcome = Outcome(farm.columns, @pen, farm.stock)
+pub live outcome = Outcome(farm.columns, @pen, farm.stocks)
 pub live all_nets = Trials(farm.shape)
 
 // Takes the nearest step to this many layers.

@@ -122,7 +122,7 @@ view Fish(now: Draft) {
       <NumberInput name="most_density" in_use="{now.most_density}"/>
     </Field>
     <p class="muted" id="needs">
-      "{(F64(farm.stock.grams) / 1e6).to_fixed(1)} tonnes of fish need "
+      "{(F64(farm.stock.grams()) / 1e6).to_fixed(1)} tonnes of fish need "
       "{words.cubic_metres(farm.stock.litres_needed())} of comfortable water."
     </p>
   </section>

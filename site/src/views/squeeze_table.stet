@@ -12,7 +12,7 @@ import ../state/trial
 import ../words
 
 // The table sorts by these fields, so each is a number that rises with what its cell shows.
-data Row { rank: Int, start: Size, hours: Size, tightness: Int, cause: Cause, gone_at: Depth? }
+data Row { rank: Int, start: Size, hours: Size, tightness: F64, cause: Cause, gone_at: Depth? }
 
 Row is fields.Fields
 
@@ -21,14 +21,15 @@ fn Row.span(self) -> Span { Span { from: @start, to: @start + @hours } }
 live rows = List.filled_by(farm.ranked.size, i => row_for(farm.ranked[i], i + 1))
 
 fn row_for(span: Span, rank: Int) -> Row {
-  columns = farm.columns[span.from..span.to]
+  (columns, stocks) = (farm.columns[span.from..span.to], farm.stocks[span.from..span.to])
+  worst = report.worst(farm.outcome, span, farm.outcome.verdicts)
   Row {
     rank,
     start: span.from,
     hours: span.hours(),
-    tightness: -report.worst(farm.outcome, span, farm.outcome.verdicts).litres,
-    cause: report.cause(columns, farm.pen, farm.stock),
-    gone_at: trial.all_nets.depth_to_lift(columns, farm.stock),
+    tightness: worst.crowding.density() else F64.max_value(),
+    cause: report.cause(columns, farm.pen, stocks),
+    gone_at: trial.all_nets.depth_to_lift(columns, stocks),
   }
 }
 
@@ -112,9 +113,11 @@ view Length(span: Span) {
 }
 
 view GoneAt(depth: Depth?, span: Span) {
+  (columns, stocks) = (farm.columns[span.from..span.to], farm.stocks[span.from..span.to])
+
   if depth is some(needed) {
     "{words.metres(needed)}"
-  } else if trial.all_nets.are_all_in_vain(farm.columns[span.from..span.to], farm.stock) {
+  } else if trial.all_nets.are_all_in_vain(columns, stocks) {
     <span class="muted">"none up to {words.metres(trial.all_nets.deepest())}"</span>
   } else {
     <span class="muted">"the sensors can't tell"</span>
@@ -154,7 +157,7 @@ view Worst(span: Span) {
 
 fn at_its_worst(outcome: Outcome, span: Span) -> Text {
   worst = report.worst(outcome, span, farm.outcome.verdicts)
-  density = words.density(farm.stock.density_in(worst.litres))
+  density = words.density(worst.crowding.density())
   if worst.is_exact { density } else { "{density} or more" }
 }
 
