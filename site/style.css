@@ -145,10 +145,10 @@ path.crowded { fill: var(--crowded) }
 .fish { fill: #0c2f3d; stroke: #e9fffc; stroke-width: .5 }
 .fish.faint { opacity: .45 }
 .verdict { display: flex; align-items: center; gap: 8px; margin: 14px 0 4px; font-size: 1.15rem; font-weight: 600 }
-.figures dl { display: grid; grid-template-columns: auto 1fr; gap: 0; margin: 0; font-size: .88rem }
-.figures dl > * { margin: 0; padding-block: 6px; border-top: 1px solid var(--border) }
-.figures dt { color: var(--muted-foreground); font-weight: 400 }
-.figures dd { padding-inline-start: 8px; font-variant-numeric: tabular-nums; text-align: end }
+.hour dl { display: grid; grid-template-columns: auto 1fr; gap: 0; margin: 0; font-size: .88rem }
+.hour dl > * { margin: 0; padding-block: 6px; border-top: 1px solid var(--border) }
+.hour dt { color: var(--muted-foreground); font-weight: 400 }
+.hour dd { padding-inline-start: 8px; font-variant-numeric: tabular-nums; text-align: end }
 
 @media (prefers-reduced-motion: no-preference) {
   .fish { transition: translate .25s ease-out }
@@ -179,6 +179,7 @@ span.deeper { color: var(--trial); font-size: .85em; line-height: 1 }
 .selection dl { display: grid; grid-template-columns: repeat(3, 1fr); gap: 0 8px; margin: 0 }
 .selection dt { display: flex; align-items: center; gap: 6px; width: fit-content; margin: 0; color: var(--muted-foreground); font-size: .85rem; font-weight: 400; cursor: help }
 .selection dd { margin: 0; font-size: 1.2rem; font-weight: 600; font-variant-numeric: tabular-nums; line-height: 1.3; white-space: nowrap }
+#no-fish { grid-column: -2; margin: -4px 0 0; color: var(--muted-foreground); font-size: .8rem }
 .bar { grid-column: 1 / -1; display: flex; height: 6px; margin-inline: -16px }
 
 /* The squeezes */

@@ -3,7 +3,6 @@ import csv
 import ./readings/season { Season }
 import ./rules/outcome { Outcome }
 import ./rules/probes { Reading }
-import ./rules/room { Stock }
 import ./rules/tally { Span }
 import ./words
 
@@ -28,12 +27,15 @@ pub fn readings_csv(season: Season) -> Text {
 
 fn reading_text(reading: Reading?) -> Text { (F64(reading else return "") / 100.0).to_fixed(2) }
 
-// A row for each hour. A density is blank where there's no water to divide by.
-pub fn hours_csv(season: Season, outcome: Outcome, stock: Stock, span: Span) -> Text {
+// A row for each hour. A density is blank where there are fish and no water for them.
+pub fn hours_csv(season: Season, outcome: Outcome, span: Span) -> Text {
   var out = csv.Writer.for_programs(',')
-  out.write_row(["time", "verdict", "comfortable_m3", "in_doubt_m3", "least_kg_m3", "most_kg_m3"])
+  out.write_row([
+    "time", "verdict", "comfortable_m3", "in_doubt_m3", "least_kg_m3", "most_kg_m3", "fish",
+    "mean_kg",
+  ])
   for hour in span.from..span.to {
-    room = outcome.rooms[hour]
+    (room, stock) = (outcome.rooms[hour], outcome.stocks[hour])
     out.write_row([
       season.format(time_pattern, hour),
       outcome.verdicts[hour].name,
@@ -41,6 +43,8 @@ pub fn hours_csv(season: Season, outcome: Outcome, stock: Stock, span: Span) -> 
       (F64(room.possible) / 1000.0).to_fixed(0),
       stock.density_in(room.at_most())?.to_fixed(1) else "",
       stock.density_in(room.comfortable)?.to_fixed(1) else "",
+      "{stock.fish}",
+      words.in_kilograms(stock.grams_each),
     ])
   }
 

@@ -3,6 +3,7 @@
 // The net is a cylinder 100 m round and 10 m deep, so each metre of it holds 795.77 m³. Its 100
 // tonnes of fish need 4,000 m³ at 25 kg/m³, which is a little over 5 m of it.
 import test_tabs { BrowserTab, css, open_blank_tab }
+import time
 
 const small_farm = """
   \{"warmest":16.0,"least_oxygen":70,"fish":25000,"weight":4.0,"most_density":25,
@@ -68,6 +69,62 @@ pub fn open_deep_farm(file: Str) -> BrowserTab {
   tab.visit("/")
   drop_file(tab, "deep.csv", file)
   tab
+}
+
+// Saves records, each of which is written as "2026-07-01 100000 3.9".
+pub fn store_records(tab: BrowserTab, records: [Str]) {
+  objects = records.map(record => {
+    [date, fish, weight] = record.split(' ').list() else panic("a record has three parts")
+    "\{\"date\":\"{date}\",\"fish\":{fish},\"weight\":{weight}}"
+  })
+
+  tab.store(:local, "stock", "[{objects.join(",")}]")
+}
+
+// Each hour has temperatures and then oxygen, at 1, 10 and 20 m.
+pub fn deep_file(start: Str, hours: [Str]) -> Text {
+  first = time.parse("{start}:00+02:00") else panic("it's a time")
+  var text = "time,temp 1m,temp 10m,temp 20m,o2 1m,o2 10m,o2 20m\n"
+  for hour, cells in hours { text.add("{first + 1h * hour},{cells}\n") }
+
+  text
+}
+
+pub fn cool(hours: Size) -> List<Str> {
+  List.filled_by(hours, hour => if hour % 2 == 0 {
+    "12,12,12,90,90,90"
+  } else {
+    "12.1,12.1,12.1,91,91,91"
+  })
+}
+
+// Three cool days, in which the fish outgrow the net.
+pub fn open_growing_farm() -> BrowserTab {
+  tab = open_deep_farm(deep_file("2026-07-01T00:00", cool(72)))
+  store_records(tab, ["2026-07-01 100000 3.9", "2026-07-03 100000 4.14"])
+  tab
+}
+
+// The same, but the third day has no fish and no readings.
+pub fn open_emptied_farm() -> BrowserTab {
+  tab = open_deep_farm(deep_file("2026-07-01T00:00", cool(48) + List<Str>.filled(24, ",,,,,")))
+  store_records(tab, ["2026-07-01 100000 3.9", "2026-07-03 0 4.14"])
+  tab
+}
+
+// Four hours, with 20, 10, 5 and 20 m of comfortable water. There are 30,000 fish in the last two.
+pub fn open_thinned_farm(fish_at_first: Int = 90_000) -> BrowserTab {
+  hours = ["12,12,12,90,90,90", "20,16,12,90,90,90", "20,18,14,90,90,90", "12,12,12,90,90,90"]
+  tab = open_deep_farm(deep_file("2026-07-01T22:00", hours))
+  store_records(tab, ["2026-07-01 {fish_at_first} 4", "2026-07-02 30000 4"])
+  tab
+}
+
+// Moves the cursor to an hour, counted from the first.
+pub fn go_to_hour(tab: BrowserTab, hour: Int) {
+  tab.press_in("Timeline", "home")
+  for _ in 0..hour / 24 { tab.press("pagedown") }
+  for _ in 0..hour % 24 { tab.press("right") }
 }
 
 pub fn text_of(tab: BrowserTab, selector: Str) -> Text { tab.texts(css(selector)).join(" | ") }

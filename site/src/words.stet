@@ -24,6 +24,10 @@ pub fn duration(count: Int) -> Text {
 
 pub fn cubic_metres(litres: Int) -> Text { "{((litres + 500) / 1000).with_commas()} m³" }
 
+pub fn in_kilograms(grams: Int) -> Text { "{grams / 1000}.{(grams % 1000).zero_pad(3)}" }
+
+pub fn in_tonnes(grams: Int) -> Text { (F64(grams) / 1e6).to_fixed(1) }
+
 pub fn density(kilograms: F64?) -> Text {
   known = kilograms else return "no room"
   if known < 999.95 { "{known.to_fixed(1)} kg/m³" } else { "over 1,000 kg/m³" }

@@ -1,4 +1,5 @@
 // The hourly figures as SVG paths, in which x is in hours and y runs down from 0 to `full_height`.
+import ../rules/outcome { Outcome }
 import ../rules/room { Room, Stock, Verdict }
 import ./water_paths { rectangle }
 
@@ -20,15 +21,15 @@ pub fn verdict_path(verdicts: [Verdict], kind: Verdict) -> Text {
 }
 
 // A staircase with a level step for each hour. It starts and ends on the axis, so it can be filled.
-pub fn staircase(rooms: [Room], height_of: fn(Room) -> Int) -> Text {
+pub fn staircase(outcome: Outcome, height_of: fn(Room, Stock) -> Int) -> Text {
   var path = "M0 {full_height}", level = 0
-  for hour, room in rooms {
-    height = height_of(room)
+  for hour, room in outcome.rooms {
+    height = height_of(room, outcome.stocks[hour])
     if height != level { path.add("H{hour}V{full_height - height}") }
     level = height
   }
 
-  path + "H{rooms.size}V{full_height}"
+  path + "H{outcome.rooms.size}V{full_height}"
 }
 
 pub fn volume_height(litres: Int, most_litres: Int) -> Int {
@@ -36,6 +37,7 @@ pub fn volume_height(litres: Int, most_litres: Int) -> Int {
 }
 
 pub fn crowding_height(litres: Int, stock: Stock) -> Int {
+  if stock.fish == 0 { return 0 }
   if litres <= 0 { return full_height }
   min(stock.grams() * full_height / (litres * stock.most_per_litre * crowding_range), full_height)
 }

@@ -1,5 +1,6 @@
 // Hours are numbered in UTC, so that a change of the clocks never doubles or skips one. They are
 // read and shown in Norwegian time, wherever the reader is.
+import time
 import zone { Zone }
 
 const norway: Zone = zone.parse_posix("CET-1CEST,M3.5.0,M10.5.0/3") else panic("the rule is valid")
@@ -8,6 +9,8 @@ const hour_ms = 3_600_000
 
 // The number of the hour that a moment falls in.
 pub fn hour_of(moment: Moment) -> Int { moment.ms().floor_div(hour_ms) }
+
+pub fn first_hour_of(date: time.Date) -> Int { hour_of(norway.start_of_day(date)) }
 
 fn start_of(hour: Int) -> Moment {
   Moment.checked_from_ms(hour * hour_ms) else panic("hours come from moments")

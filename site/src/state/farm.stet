@@ -3,8 +3,11 @@ import storage
 import ../readings/clock
 import ../readings/sample
 import ../readings/season { Season }
+import ../records { Records }
+import ../rules/growth { Censuses, stock_at }
 import ../rules/net { Pen }
 import ../rules/outcome { Outcome }
+import ../rules/room { Stock }
 import ../rules/squeezes
 import ../rules/water { Column }
 import ../settings { Draft, Settings, limits_of, net_of, stock_of }
@@ -12,10 +15,11 @@ import ../settings { Draft, Settings, limits_of, net_of, stock_of }
 pub var season = sample.summer()
 
 live saved = storage.slot<Settings>("settings", Draft {})
+live saved_records = storage.slot<Records>("stock", [])
 
 pub live entered: Settings = @saved.value
+pub live records: Records = @saved_records.value
 pub live limits = limits_of(@entered)
-pub live stock = stock_of(@entered)
 pub live shape = net_of(@entered)
 pub live pen = Pen(@shape)
 
@@ -23,9 +27,33 @@ pub live calendar =
   List.filled_by(@season.hours.size, hour => clock.local(@season.first_hour + hour))
 
 pub live columns = @season.hours.map(hour => Column(hour, @limits))
-pub live stocks = List.filled(@season.hours.size, @stock)
+pub live stocks = stock_in_each_hour()
 pub live outcome = Outcome(@columns, @pen, @stocks)
 pub live ranked = squeezes.ranked(@outcome.verdicts)
+
+// The first of the hours in which the fish weighed the most in all.
+pub live heaviest_hour: Size = List
+    .filled_by(@stocks.size, hour => hour)
+    .min_by(hour => (-@stocks[hour].grams(), hour))
+  else panic("a season has an hour")
+
+pub live heaviest = @stocks[@heaviest_hour]
+
+// How many hours are before the first record's date, or after the last one's.
+pub live hours_beyond_records = if @records.first() is some(first)
+    and @records.last() is some(last) {
+  @calendar.count(hour => hour.date < first.date or hour.date > last.date)
+} else {
+  0
+}
+
+fn stock_in_each_hour() -> List<Stock> {
+  if @records.is_empty() { return List.filled(@season.hours.size, stock_of(@entered)) }
+  censuses: Censuses = @records.map(record => record.census())
+  List.filled_by(@season.hours.size, hour => {
+    stock_at(censuses, @season.first_hour + hour, @entered.most_density)
+  })
+}
 
 pub fn set_season(loaded: Season) { @season = loaded }
 

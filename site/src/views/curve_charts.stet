@@ -10,37 +10,36 @@ import ./water_chart { Hatch }
 const chart_pixels = 68.0
 
 pub view VolumeChart() {
-  live most = max(trial.pen.litres(), farm.stock.litres_needed()) * 5 / 4
-  live known = staircase(farm.outcome.rooms, room => volume_height(room.comfortable, @most))
-  live at_most = staircase(farm.outcome.rooms, room => volume_height(room.at_most(), @most))
+  live most = max(trial.pen.litres(), farm.heaviest.litres_needed()) * 5 / 4
+  live known = staircase(farm.outcome, (room, _) => volume_height(room.comfortable, @most))
+  live at_most = staircase(farm.outcome, (room, _) => volume_height(room.at_most(), @most))
 
   <Curves
     id="volume"
     title="Comfortable water in the net"
-    limit={volume_height(farm.stock.litres_needed(), @most)}
-    limit_label="needs {words.cubic_metres(farm.stock.litres_needed())}"
+    limit={volume_height(farm.heaviest.litres_needed(), @most)}
+    limit_label="needs {words.cubic_metres(farm.heaviest.litres_needed())}"
   >
     <path class="doubt" d={@at_most}/>
     <path class="known" d={@known}/>
     if trial.is_on {
       <path
         class="deeper"
-        d={staircase(trial.outcome.rooms, room => volume_height(room.comfortable, @most))}
+        d={staircase(trial.outcome, (room, _) => volume_height(room.comfortable, @most))}
       />
     }
   </Curves>
 }
 
 pub view CrowdingChart() {
-  live at_least = staircase(farm.outcome.rooms, room => crowding_height(room.at_most(), farm.stock))
-  live at_most =
-    staircase(farm.outcome.rooms, room => crowding_height(room.comfortable, farm.stock))
+  live at_least = staircase(farm.outcome, (room, stock) => crowding_height(room.at_most(), stock))
+  live at_most = staircase(farm.outcome, (room, stock) => crowding_height(room.comfortable, stock))
 
   <Curves
     id="crowding"
-    title="Crowding, shown up to {farm.stock.most_per_litre * crowding_range} kg/m³"
+    title="Crowding, shown up to {farm.entered.most_density * crowding_range} kg/m³"
     limit={full_height / crowding_range}
-    limit_label="limit {farm.stock.most_per_litre} kg/m³"
+    limit_label="limit {farm.entered.most_density} kg/m³"
   >
     <linearGradient id="over-limit" gradientUnits="userSpaceOnUse" x2="0" y2={full_height}>
       <stop class="over" offset={1.0 - 1.0 / F64(crowding_range)}/>
@@ -51,7 +50,7 @@ pub view CrowdingChart() {
     if trial.is_on {
       <path
         class="deeper"
-        d={staircase(trial.outcome.rooms, room => crowding_height(room.comfortable, farm.stock))}
+        d={staircase(trial.outcome, (room, stock) => crowding_height(room.comfortable, stock))}
       />
     }
   </Curves>

@@ -1,6 +1,6 @@
 // One hour in detail, and a button that plays through the hours.
 import icons { Icon }
-import ../rules/room { Room }
+import ../rules/room { Room, Stock }
 import ../state/farm
 import ../state/focus
 import ../state/trial
@@ -41,6 +41,7 @@ fn toggle_play() {
 
 pub view HourPanel() {
   live room = trial.outcome.rooms[focus.hour]
+  live stock = farm.stocks[focus.hour]
   live verdict = trial.outcome.verdicts[focus.hour]
 
   <div class="hour">
@@ -64,9 +65,14 @@ pub view HourPanel() {
         <dt>"Comfortable at"</dt><dd>{comfortable_depths()}</dd>
         <dt>"Volume"</dt><dd>{words.cubic_metres(@room.comfortable)}</dd>
         <dt>"Water in doubt"</dt><dd>{words.cubic_metres(@room.possible)}</dd>
-        <dt>"Crowding"</dt><dd>{crowding(@room)}</dd>
+        <dt>"Crowding"</dt><dd>{crowding(@room, @stock)}</dd>
       </dl>
     </div>
+    <dl id="hour-stock">
+      <dt>"Fish"</dt>
+      <dd>"{@stock.fish.with_commas()} of {words.in_kilograms(@stock.grams_each)} kg"</dd>
+      <dt>"Total weight"</dt><dd>"{words.in_tonnes(@stock.grams())} tonnes"</dd>
+    </dl>
     <TrialControls/>
   </div>
 }
@@ -79,8 +85,9 @@ fn comfortable_depths() -> Text {
   bands.map(band => words.depths(band.top, min(band.bottom, bottom))).join(", ")
 }
 
-fn crowding(room: Room) -> Text {
-  (least, most) = (farm.stock.density_in(room.at_most()), farm.stock.density_in(room.comfortable))
+fn crowding(room: Room, stock: Stock) -> Text {
+  if stock.fish == 0 { return "no fish" }
+  (least, most) = (stock.density_in(room.at_most()), stock.density_in(room.comfortable))
   if room.possible == 0 { return words.density(most) }
   if least is some(low) and most is some(high) and high < 999.0 {
     return "{low.to_fixed(1)} to {words.density(high)}"

@@ -16,6 +16,7 @@ const fish_drawn = 84
 
 pub view PenPicture() {
   live column = farm.columns[focus.hour]
+  live shoal_size = if farm.stocks[focus.hour].fish == 0 { 0 } else { fish_drawn }
 
   <svg class="pen" width="268" height={height} role="img" aria-label="The pen from the side">
     <defs>
@@ -35,7 +36,7 @@ pub view PenPicture() {
       }
     }
     <path class="veil" d="M0 0H{water_width}V{height}H0z{outline(trial.shape)}z"/>
-    for i, fish in shoal(@column, trial.pen, fish_drawn) key i {
+    for i, fish in shoal(@column, trial.pen, @shoal_size) key i {
       <path
         class="fish"
         class.faint={fish.is_faint}

@@ -12,6 +12,8 @@ import ../words
 pub view SelectionPanel() {
   live counts = tally(farm.outcome.verdicts, focus.counted)
   live deeper = tally(trial.outcome.verdicts, focus.counted)
+  live is_ever_empty = farm.stocks.any(stock => stock.fish == 0)
+  live empty = farm.stocks[focus.counted.from..focus.counted.to].count(stock => stock.fish == 0)
 
   <section class="panel selection" id="selection">
     <header>
@@ -44,6 +46,9 @@ pub view SelectionPanel() {
         </div>
       }
     </dl>
+    if @is_ever_empty {
+      <p id="no-fish">"Roomy includes {@empty.with_commas()} h with no fish."</p>
+    }
     <div class="bar" aria-hidden="true">
       for verdict in Verdict.all {
         <i class={verdict.name} style.flex-grow={@counts.of(verdict)}></i>
@@ -53,7 +58,7 @@ pub view SelectionPanel() {
 }
 
 fn download() {
-  text = downloads.hours_csv(farm.season, farm.outcome, farm.stock, focus.counted)
+  text = downloads.hours_csv(farm.season, farm.outcome, focus.counted)
   Files.download(File([text], "room-by-hour.csv"))
 }
 

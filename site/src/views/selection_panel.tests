@@ -9,10 +9,10 @@ test "the selected hours are downloaded as they were in the net as built" {
   for key in ["home", "right", "shift+right", "shift+right"] { tab.press_in("Timeline", key) }
   tab.click("Download")
   expect tab.downloads()[0].text().lines() == [
-    "time,verdict,comfortable_m3,in_doubt_m3,least_kg_m3,most_kg_m3",
-    "2026-07-01T01:00+02:00,crowded,3183,0,31.4,31.4",
-    "2026-07-01T02:00+02:00,undecided,1592,6366,12.6,62.8",
-    "2026-07-01T03:00+02:00,crowded,0,0,,",
+    "time,verdict,comfortable_m3,in_doubt_m3,least_kg_m3,most_kg_m3,fish,mean_kg",
+    "2026-07-01T01:00+02:00,crowded,3183,0,31.4,31.4,25000,4.000",
+    "2026-07-01T02:00+02:00,undecided,1592,6366,12.6,62.8,25000,4.000",
+    "2026-07-01T03:00+02:00,crowded,0,0,,,25000,4.000",
   ]
 }
 

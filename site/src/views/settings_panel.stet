@@ -91,26 +91,33 @@ view Comfort(now: Draft) {
 view Fish(now: Draft) {
   <section>
     <h2>"The fish"</h2>
-    <Field
-      label="Number"
-      unit="fish"
-      on.submit={
-        set_fish(form)
-        form.reset()
-      }
-    >
-      <NumberInput name="fish" in_use="{now.fish}"/>
-    </Field>
-    <Field
-      label="Mean weight"
-      unit="kg"
-      on.submit={
-        set_weight(form)
-        form.reset()
-      }
-    >
-      <NumberInput name="weight" in_use="{now.weight}" has_decimals={true}/>
-    </Field>
+    if farm.records.is_empty() {
+      <Field
+        label="Number"
+        unit="fish"
+        on.submit={
+          set_fish(form)
+          form.reset()
+        }
+      >
+        <NumberInput name="fish" in_use="{now.fish}"/>
+      </Field>
+      <Field
+        label="Mean weight"
+        unit="kg"
+        on.submit={
+          set_weight(form)
+          form.reset()
+        }
+      >
+        <NumberInput name="weight" in_use="{now.weight}" has_decimals={true}/>
+      </Field>
+    } else {
+      <p id="in-use">
+        "Using " <strong>{farm.records.size.with_noun("stock record", "stock records")}</strong>
+        " instead of Number and Mean weight."
+      </p>
+    }
     <Field
       label="Crowded above"
       unit="kg/m³"
@@ -122,8 +129,15 @@ view Fish(now: Draft) {
       <NumberInput name="most_density" in_use="{now.most_density}"/>
     </Field>
     <p class="muted" id="needs">
-      "{(F64(farm.stock.grams()) / 1e6).to_fixed(1)} tonnes of fish need "
-      "{words.cubic_metres(farm.stock.litres_needed())} of comfortable water."
+      if farm.heaviest.fish == 0 {
+        "There are no fish in any hour of these readings."
+      } else {
+        if not farm.records.is_empty() {
+          "In the heaviest hour ({words.moment(farm.season, farm.heaviest_hour)}), "
+        }
+        "{words.in_tonnes(farm.heaviest.grams())} tonnes of fish need "
+        "{words.cubic_metres(farm.heaviest.litres_needed())} of comfortable water."
+      }
     </p>
   </section>
 }
@@ -173,8 +187,11 @@ view NetShape(now: Draft) {
     </Field>
     if @problem is some(problem) { <p class="danger" role="alert">{problem}</p> }
     <p class="muted" id="holds">
-      "It's {words.metres(farm.shape.depth())} deep and holds {words.cubic_metres(farm.pen.litres())}. "
-      "Spread through all of it, the fish are at {words.density(farm.stock.density_in(farm.pen.litres()))}."
+      "It's {words.metres(farm.shape.depth())} deep and holds {words.cubic_metres(farm.pen.litres())}."
+      if farm.heaviest.fish > 0 {
+        " Spread through all of it, the fish are at {words.density(farm.heaviest.density_in(farm.pen.litres()))}"
+        if farm.records.is_empty() { "." } else { " in the heaviest hour." }
+      }
     </p>
   </section>
 }

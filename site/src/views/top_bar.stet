@@ -52,4 +52,10 @@ pub view Notices() {
   if not source.warnings.is_empty() {
     <p class="alert warning notice" role="status">{source.warnings.join(" ")}</p>
   }
+  if farm.hours_beyond_records > 0 {
+    <p class="alert notice" role="status">
+      "The nearest stock record is used for {words.hours(farm.hours_beyond_records)} of readings "
+      "before the first record's date or after the last's."
+    </p>
+  }
 }
