@@ -54,6 +54,19 @@ main h2 { margin: 0; font-family: var(--font-heading); font-size: 1.2rem }
 .settings [type=range] { width: 100%; margin: 0 }
 .settings p { margin: 0; font-size: .82rem }
 
+/* The stock records. The dialog hangs from the top, so that its form holds still as the list grows. */
+
+.records { width: min(42rem, 100vw - 1rem); max-width: none; margin-top: min(6vh, 1rem + 2vw) }
+.records > * { flex: none }
+.records h2 { margin: 0; font-size: 1.25rem; outline: none }
+.records h3 { margin: 0; font-size: 1rem }
+.records p { margin: 0; font-size: .88rem }
+.records td { white-space: nowrap }
+.records > .link { align-self: start }
+#record-form { display: grid; grid-template-columns: minmax(0, 5fr) repeat(2, minmax(0, 4fr)) auto; gap: 8px; align-items: end; max-width: none; outline: none }
+#record-form > :is(h3, p) { grid-column: 1 / -1 }
+#record-form input { width: 100%; min-width: 0 }
+
 /* The key */
 
 .legend { display: flex; flex-wrap: wrap; gap: 0 14px; margin: 0; padding: 0; list-style: none; font-size: .85rem }
@@ -252,4 +265,7 @@ span.deeper { color: var(--trial); font-size: .85em; line-height: 1 }
   .selection h2 { font-size: 1.05rem }
   .selection dd { font-size: .95rem }
   .length i { margin-inline-start: 0 }
+  .records { padding-inline: 12px }
+  .records :is(th, td) { padding-inline: 3px; font-size: .85rem }
+  #record-form { grid-template-columns: repeat(2, minmax(0, 1fr)) }
 }

@@ -1,8 +1,12 @@
 // The manager's stock records, in the units that they're entered in.
+import fields
 import json { Json }
 import time { Date }
+import unicode
 import ./readings/clock
 import ./rules/growth { Census }
+import ./spelling { plain_decimal, plain_whole }
+import ./words
 
 pub type Headcount = Int where 0 <= it <= 5_000_000
 pub type Thousandths = Decimal(3)
@@ -11,6 +15,7 @@ pub type MeanWeight = Thousandths where 0.01 <= it <= 20
 pub data Record { date: Date, fish: Headcount, weight: MeanWeight }
 
 Record is Json
+pub Record is fields.Fields
 
 pub const most_records = 400
 
@@ -23,4 +28,61 @@ fn is_by_date(records: [Record]) -> Bool {
 
 pub fn Record.census(self) -> Census {
   Census { hour: clock.first_hour_of(@date), fish: @fish, grams_each: @weight.units }
+}
+
+pub data Refusal { reason: Text }
+
+pub fn with_record(records: Records, record: Record) -> Records {
+  claim fails == (records.size == 400 or any other in records { other.date == record.date })
+  claim if succeeds { is_permutation(result, records + [record]) }
+
+  at = records.partition_point(other => other.date < record.date)
+  if records.get(at)?.date == record.date {
+    fail Refusal { reason: "There's already a record for {words.date(record.date)}." }
+  }
+
+  if records.size == most_records {
+    fail Refusal { reason: "There can't be more than {most_records} records." }
+  }
+
+  var longer: List<Record> = records
+  longer.insert(at, record)
+  longer
+}
+
+pub fn without_date(records: Records, date: Date?) -> Records {
+  records.filter(record => record.date != date)
+}
+
+pub fn read_record(date: Str, fish: Str, weight: Str) -> Record {
+  Record { date: read_date(unicode.trim(date)), fish: read_fish(fish), weight: read_weight(weight) }
+}
+
+fn read_date(text: Str) -> Date {
+  if text.is_empty() { fail Refusal { reason: "The date is missing." } }
+  year_first = match text.split('.').list() {
+    [day, month, year] => "{year}-{month.pad_start(2, '0')}-{day.pad_start(2, '0')}"
+    else => Text(text)
+  }
+
+  Date.parse(year_first) else fail Refusal {
+    reason: "The date must be a real one, written as 2026-07-14 or 14.07.2026.",
+  }
+}
+
+fn read_fish(text: Str) -> Headcount {
+  if plain_whole(text).to_int() is some(number) and Headcount.of(number) is some(fish) {
+    return fish
+  }
+
+  fail Refusal { reason: "The number of fish must be a whole number from 0 to 5,000,000." }
+}
+
+fn read_weight(text: Str) -> MeanWeight {
+  if Thousandths.read(plain_decimal(text)) is some(number)
+      and MeanWeight.of(number) is some(weight) {
+    return weight
+  }
+
+  fail Refusal { reason: "The mean weight must be 0.01 to 20 kg, with at most three decimals." }
 }

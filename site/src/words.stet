@@ -1,4 +1,6 @@
 // How amounts and times are written on the page.
+import time { Date }
+import zone
 import ./readings/season { Season }
 import ./rules/probes { layers_per_metre }
 import ./rules/tally { Span }
@@ -32,6 +34,8 @@ pub fn density(kilograms: F64?) -> Text {
   known = kilograms else return "no room"
   if known < 999.95 { "{known.to_fixed(1)} kg/m³" } else { "over 1,000 kg/m³" }
 }
+
+pub fn date(day: Date) -> Text { zone.format("%-d %b %Y", day.start_of_day()) }
 
 pub fn moment(season: Season, hour: Int) -> Text { season.format("%-d %b %H:%M", hour) }
 

@@ -1,9 +1,10 @@
 // The readings and the settings, and what follows from them in the net as it is.
 import storage
+import time { Date }
 import ../readings/clock
 import ../readings/sample
 import ../readings/season { Season }
-import ../records { Records }
+import ../records { Record, Records, with_record, without_date }
 import ../rules/growth { Censuses, stock_at }
 import ../rules/net { Pen }
 import ../rules/outcome { Outcome }
@@ -63,3 +64,12 @@ pub fn enter(draft: Draft) -> Text? {
   @saved.set(draft)
   none
 }
+
+// If the record is refused, the one that it would have replaced stays.
+pub fn save_record(record: Record, replacing: Date?) {
+  @saved_records.change(it => it = with_record(without_date(it, replacing), record))
+}
+
+pub fn remove_record(date: Date) { @saved_records.change(it => it = without_date(it, date)) }
+
+pub fn replace_records(all: Records) { @saved_records.set(all) }

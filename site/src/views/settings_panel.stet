@@ -6,6 +6,7 @@ import ../settings {
 import ../spelling { plain_decimal, plain_whole }
 import ../state/farm
 import ../words
+import ./stock_records { StockRecords }
 
 var problem: Text? = none
 
@@ -27,11 +28,14 @@ fn set_taper(taper: Metres) { enter(Draft { ..farm.entered, taper }) }
 fn set_bottom_ring(bottom_ring: BottomRing) { enter(Draft { ..farm.entered, bottom_ring }) }
 
 pub view SettingsPanel() {
+  var are_records_open = false
+
   <aside class="settings" aria-label="Settings">
     <Comfort now={farm.entered}/>
-    <Fish now={farm.entered}/>
+    <Fish now={farm.entered} on.open_records={@are_records_open = true}/>
     <NetShape now={farm.entered}/>
   </aside>
+  if @are_records_open { <StockRecords on.close={@are_records_open = false}/> }
 }
 
 view Comfort(now: Draft) {
@@ -88,7 +92,7 @@ view Comfort(now: Draft) {
   </section>
 }
 
-view Fish(now: Draft) {
+view Fish(now: Draft, on.open_records) {
   <section>
     <h2>"The fish"</h2>
     if farm.records.is_empty() {
@@ -118,6 +122,9 @@ view Fish(now: Draft) {
         " instead of Number and Mean weight."
       </p>
     }
+    <button on.click={on.open_records()}>
+      if farm.records.is_empty() { "Add stock records" } else { "Edit stock records" }
+    </button>
     <Field
       label="Crowded above"
       unit="kg/m³"
