@@ -63,8 +63,11 @@ main h2 { margin: 0; font-family: var(--font-heading); font-size: 1.2rem }
 .records p { margin: 0; font-size: .88rem }
 .records td { white-space: nowrap }
 .records > .link { align-self: start }
-#record-form { display: grid; grid-template-columns: minmax(0, 5fr) repeat(2, minmax(0, 4fr)) auto; gap: 8px; align-items: end; max-width: none; outline: none }
-#record-form > :is(h3, p) { grid-column: 1 / -1 }
+.records form { display: grid; gap: 8px; align-items: end; max-width: none; outline: none }
+.records form > :is(h3, p) { grid-column: 1 / -1 }
+#paste-form { grid-template-columns: minmax(0, 1fr) auto }
+#paste-form textarea { max-height: 10em }
+#record-form { grid-template-columns: minmax(0, 5fr) repeat(2, minmax(0, 4fr)) auto }
 #record-form input { width: 100%; min-width: 0 }
 
 /* The key */
@@ -267,5 +270,6 @@ span.deeper { color: var(--trial); font-size: .85em; line-height: 1 }
   .length i { margin-inline-start: 0 }
   .records { padding-inline: 12px }
   .records :is(th, td) { padding-inline: 3px; font-size: .85rem }
+  #paste-form { grid-template-columns: minmax(0, 1fr) }
   #record-form { grid-template-columns: repeat(2, minmax(0, 1fr)) }
 }

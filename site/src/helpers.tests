@@ -81,6 +81,13 @@ pub fn store_records(tab: BrowserTab, records: [Str]) {
   tab.store(:local, "stock", "[{objects.join(",")}]")
 }
 
+// The dialog of stock records has to be open.
+pub fn paste_records(tab: BrowserTab, lines: Str) {
+  tab.type(css("textarea"), "")
+  tab.paste(css("textarea"), lines)
+  tab.click("Replace the list")
+}
+
 // Each hour has temperatures and then oxygen, at 1, 10 and 20 m.
 pub fn deep_file(start: Str, hours: [Str]) -> Text {
   first = time.parse("{start}:00+02:00") else panic("it's a time")

@@ -54,8 +54,46 @@ pub fn without_date(records: Records, date: Date?) -> Records {
   records.filter(record => record.date != date)
 }
 
+// Reads lines from a spreadsheet. One bad line refuses them all.
+pub fn read_paste(text: Str) -> Records {
+  var records: Records = [], is_first = true
+  for index, line in text.lines() {
+    cells = cells_of(line)
+    if cells.is_empty() { continue }
+    is_heading = is_first and not line.bytes.any(byte => byte.is_digit())
+    is_first = false
+    if is_heading { continue }
+    records = with_record(records, read_cells(cells)) catch refusal {
+      fail Refusal { reason: "Line {index + 1}: {refusal.reason}" }
+    }
+  }
+
+  // A slip mustn't wipe out the list.
+  if records.is_empty() {
+    fail Refusal { reason: "There are no records in these lines." }
+  }
+
+  records
+}
+
+// A spreadsheet writes the separators of empty cells too, so those at the end are dropped.
+fn cells_of(line: Str) -> List<Text> {
+  var cells = line.replace("\t", ";").split(';').list().map(cell => Text(unicode.trim(cell)))
+  while cells.last() == "" { _ = cells.pop() }
+
+  cells
+}
+
+fn read_cells(cells: [Text]) -> Record {
+  [date, fish, weight] = cells else fail Refusal {
+    reason: "It must have a date, a number and a weight, separated by tabs or semicolons.",
+  }
+
+  read_record(date, fish, weight)
+}
+
 pub fn read_record(date: Str, fish: Str, weight: Str) -> Record {
-  Record { date: read_date(unicode.trim(date)), fish: read_fish(fish), weight: read_weight(weight) }
+  Record { date: read_date(date), fish: read_fish(fish), weight: read_weight(weight) }
 }
 
 fn read_date(text: Str) -> Date {

@@ -54,3 +54,37 @@ test "adding and removing records matches a plain model" (steps: List<(Day, Head
     expect records == by_day.filter_map(each => each)
   }
 }
+
+fn paste_problem(text: Str) -> Text {
+  _ = read_paste(text) catch refusal { return refusal.reason }
+  "none"
+}
+
+test "a paste gives all its records by date, unless two share one" (records: List<Record>) {
+  (mark, end) = (each(";", "\t"), each("\n", "\r\n\r\n"))
+  text = records.map(it => "{it.date}{mark}{it.fish}{mark}{it.weight}{end}").join("")
+  if 1 <= records.size <= 400 and Set.of(records.map(it => it.date)).size == records.size {
+    expect read_paste(text) == records.sorted_by(it => it.date)
+  } else {
+    expect read_paste(text) fails Refusal { .. }
+  }
+}
+
+test "only blank lines and a first line without digits are skipped, and they count as lines" {
+  good = "1.7.2026;5;4"
+  expect read_paste("\n \nDato;Antall\n;;\n{good};\n\t\t\n") == read_paste(good)
+  expect paste_problem("\nDato\n\nAntall\n{good}").starts_with("Line 4:")
+  expect paste_problem("{good}\nSum").starts_with("Line 2:")
+  expect paste_problem("Merd 7;Antall;Vekt\n{good}").starts_with("Line 1:")
+  for line in ["1.7.2026;5;4;20", "1.7.2026;;4", ";5;4", "1.7.2026,5,4"] {
+    expect paste_problem(line).starts_with("Line 1:")
+  }
+
+  expect paste_problem(each("", "Dato;Antall\n")) == "There are no records in these lines."
+}
+
+test "a paste may have 400 records, and no more" {
+  lines = List.filled_by(401, day => "{Date.from_day_number(20_000 + day)};5;4")
+  expect read_paste(lines[..400].join("\n")).size == 400
+  expect paste_problem(lines.join("\n")) == "Line 401: There can't be more than 400 records."
+}

@@ -1,8 +1,8 @@
-// A dialog that lists the stock records, and adds, changes and removes them.
+// A dialog that lists the stock records, and adds, changes, removes and pastes them.
 import icons { Icon }
 import extra/data_table
 import widgets/dialog
-import ../records { Record, read_record }
+import ../records { Record, read_paste, read_record }
 import ../state/farm
 import ../words
 
@@ -21,7 +21,13 @@ pub view StockRecords(on.close) {
     Window.focus("record-form")
   }
 
-  <dialog.Dialog class="records" aria-label="Stock records" on.close={on.close()}>
+  // A spreadsheet copies a picture of its cells too, which the page mustn't take for readings.
+  <dialog.Dialog
+    class="records"
+    aria-label="Stock records"
+    on.close={on.close()}
+    on.paste={event.stop_propagation()}
+  >
     <header class="row">
       <h2 tabindex="-1" autofocus>"Stock records"</h2>
       <button class="end" on.click={on.close()}>"Close"</button>
@@ -31,6 +37,7 @@ pub view StockRecords(on.close) {
       "from 00:00 until the next record, and the weight follows a straight line between them."
     </p>
     <RecordForm key={@changing} before={@changing} on.done={fill_form(none)}/>
+    <PasteForm on.done={@changing = none}/>
     <RecordTable on.change={fill_form(value)}/>
   </dialog.Dialog>
 }
@@ -70,6 +77,35 @@ view RecordForm(before: Record?, on.done) {
         <button type="button" on.click={on.done()}>"Cancel"</button>
       }
     </div>
+    if @problem is some(problem) { <p class="danger" role="alert">{problem}</p> }
+  </form>
+}
+
+view PasteForm(on.done) {
+  var lines = ""
+  var problem: Text? = none
+
+  fn replace_list() {
+    farm.replace_records(read_paste(@lines)) catch refusal {
+      @problem = "Nothing was replaced. {refusal.reason}"
+      return
+    }
+
+    (@lines, @problem) = ("", none)
+    on.done()
+  }
+
+  <form id="paste-form" on.submit={replace_list()}>
+    <h3>"Or paste from a spreadsheet"</h3>
+    <label>
+      "A date, number and weight on each line"
+      <textarea
+        placeholder="14.07.2026;180 000;4,5"
+        spellcheck="false"
+        value={edit @lines}
+      ></textarea>
+    </label>
+    <button>"Replace the list"</button>
     if @problem is some(problem) { <p class="danger" role="alert">{problem}</p> }
   </form>
 }

@@ -1,5 +1,7 @@
 import test_tabs { BrowserTab, css, open_tab }
-import ../helpers { drop_file, logger_file, open_growing_farm, open_small_farm, text_of }
+import ../helpers {
+  drop_file, logger_file, open_growing_farm, open_small_farm, paste_records, text_of,
+}
 
 with test_tabs
 
@@ -92,4 +94,40 @@ test "two tabs that edit at once keep each other's records" {
   for tab in [one, other] {
     expect listed(tab) == ["1 Jul 2026 | 1 | 1.000", "2 Jul 2026 | 2 | 2.000", growing[1]]
   }
+}
+
+const pasted = "Dato;Antall;Snittvekt\n03.07.2026;100 000;4,14\n2026-07-01;100000;3.9"
+
+test "pasted lines replace the list, and are there after a reload" {
+  set_time_limit(2m)
+  tab = open_small_farm(".")
+  tab.click("Add stock records")
+  send(tab, "Add", "2026-07-02", "1", "1")
+  paste_records(tab, pasted.replace(";", each(";", "\t")).replace(" ", each(" ", "\u{a0}")))
+  expect listed(tab) == growing
+  tab.reload()
+  tab.click("Edit stock records")
+  expect listed(tab) == growing
+}
+
+test "one bad line refuses a whole paste, and is named with the reason" {
+  tab = open_small_farm(".")
+  tab.click("Add stock records")
+  send(tab, "Add", "2026-07-02", "1", "1")
+  for (line, reason) in [
+    ("01.07.2026;90000;4", "There's already a record for 1 Jul 2026."),
+    ("31.06.2026;90000;4", "The date must be a real one, written as 2026-07-14 or 14.07.2026."),
+    ("04.07.2026;90000;21", "The mean weight must be 0.01 to 20 kg, with at most three decimals."),
+    (
+      "04.07.2026;90000",
+      "It must have a date, a number and a weight, separated by tabs or semicolons.",
+    ),
+  ] {
+    paste_records(tab, "{pasted}\n{line}")
+    expect problems(tab) == "Nothing was replaced. Line 4: {reason}"
+    expect listed(tab) == ["2 Jul 2026 | 1 | 1.000"]
+  }
+
+  paste_records(tab, pasted)
+  expect problems(tab) == ""
 }
