@@ -215,6 +215,7 @@ span.deeper { color: var(--trial); font-size: .85em; line-height: 1 }
 .cause-both { background: linear-gradient(var(--warm) 50%, var(--low) 50%) }
 .cause-overstocking { background: var(--crowded) }
 .card-label { display: none }
+.squeezes td:last-child { white-space: normal }
 
 /* At this width the data table turns its rows into cards, and hides the headings. */
 @container squeezes (max-width: 48rem) {
@@ -229,7 +230,7 @@ span.deeper { color: var(--trial); font-size: .85em; line-height: 1 }
 .guide ul { display: grid; gap: 4px; margin: 0 0 16px; padding-inline-start: 1.2em; list-style: disc }
 .guide pre { flex: none }
 
-@media (max-width: 1280px) {
+@media (max-width: 1500px) {
   .squeezes table { font-size: .88rem }
   .squeezes :is(th, td) { padding-inline: 6px }
   .squeezes :is(th, td, th *) { white-space: normal }

@@ -13,7 +13,7 @@ test "the page opens on the whole of the sample summer" {
 test "nothing is cut off, and the chart holds still when hours are selected or the net is moved" {
   set_time_limit(2m)
   tab = open_tab("/")
-  tab.resize(each(360, 768, 1000, 1300), 800)
+  tab.resize(each(360, 768, 801, 900, 1000, 1300, 1501), 800)
   gap = tab.bounding_box(css(".water")).y - tab.bounding_box(css("h1")).y
   tab.press_in("Timeline", "shift+end")
   tab.type("Extra depth", "200")

@@ -2,6 +2,7 @@
 import fields
 import extra/data_table
 import ../report { Cause }
+import ../rules/harvest { harvest_to_end }
 import ../rules/outcome { Outcome }
 import ../rules/probes { Depth }
 import ../rules/squeezes { may_be_longer, relief }
@@ -12,7 +13,15 @@ import ../state/trial
 import ../words
 
 // The table sorts by these fields, so each is a number that rises with what its cell shows.
-data Row { rank: Int, start: Size, hours: Size, tightness: F64, cause: Cause, gone_at: Depth? }
+data Row {
+  rank: Int,
+  start: Size,
+  hours: Size,
+  tightness: F64,
+  cause: Cause,
+  gone_at: Depth?,
+  harvest: Int,
+}
 
 Row is fields.Fields
 
@@ -23,6 +32,7 @@ live rows = List.filled_by(farm.ranked.size, i => row_for(farm.ranked[i], i + 1)
 fn row_for(span: Span, rank: Int) -> Row {
   (columns, stocks) = (farm.columns[span.from..span.to], farm.stocks[span.from..span.to])
   worst = report.worst(farm.outcome, span, farm.outcome.verdicts)
+  harvest = harvest_to_end(farm.outcome, span)
   Row {
     rank,
     start: span.from,
@@ -30,6 +40,7 @@ fn row_for(span: Span, rank: Int) -> Row {
     tightness: worst.crowding.density() else F64.max_value(),
     cause: report.cause(columns, farm.pen, stocks),
     gone_at: trial.all_nets.depth_to_lift(columns, stocks),
+    harvest: if harvest.takes_all { Int.max_value() } else { harvest.fish },
   }
 }
 
@@ -48,6 +59,7 @@ pub view SqueezeTable() {
     data_table.column("cause", "Cause"),
     data_table.column("gone_at", "Gone with a net of"),
     data_table.column("trial", @trial_heading, has_data: false),
+    data_table.column("harvest", "Gone with a harvest of"),
   ]
   live table = data_table.table(@rows, row => "{row.start}", @columns, default_sort: "rank")
 
@@ -96,6 +108,7 @@ view Cell(row: Row, field: Str) {
     "tightness" => <Worst span={@span}/>
     "gone_at" => <GoneAt depth={row.gone_at} span={@span}/>
     "trial" => <Eased span={@span}/>
+    "harvest" => <Harvest span={@span}/>
     else => <span class="cause">
       <i class="swatch cause-{row.cause.name}"></i>{row.cause.label}
     </span>
@@ -159,6 +172,25 @@ fn at_its_worst(outcome: Outcome, span: Span) -> Text {
   worst = report.worst(outcome, span, farm.outcome.verdicts)
   density = words.density(worst.crowding.density())
   if worst.is_exact { density } else { "{density} or more" }
+}
+
+view Harvest(span: Span) {
+  "{harvest_in(farm.outcome, span)}"
+  if trial.is_on {
+    <small class="deeper">" → {harvest_in(trial.outcome, span)}"</small>
+  }
+}
+
+fn harvest_in(outcome: Outcome, span: Span) -> Text {
+  harvest = harvest_to_end(outcome, span)
+  if harvest.fish == 0 { return "none needed" }
+  amount: Text = if harvest.takes_all {
+    "all the fish"
+  } else {
+    "{harvest.fish.with_commas()} fish ({words.in_tonnes(harvest.grams)} t)"
+  }
+
+  if harvest.may_be_fewer { "{amount} or fewer" } else { amount }
 }
 
 fn go_to(span: Span) {

@@ -1,5 +1,8 @@
 import test_tabs { BrowserTab, css, open_tab }
-import ../helpers { drop_file, fill_in, in_view, logger_file, open_small_farm, text_of }
+import ../helpers {
+  drop_file, fill_in, in_view, logger_file, open_deep_farm, open_emptied_farm, open_growing_farm,
+  open_small_farm, open_thinned_farm, store_records, text_of,
+}
 
 with test_tabs
 
@@ -135,7 +138,8 @@ test "on a phone, each figure on a squeeze's card has its label" {
   tab.resize(390, 800)
   expect text_of(tab, ".squeezes tbody tr:nth-child(2) td")
     == "Rank 2 | When 12 Jul 10:00 – 22 Jul 02:00 | Length 9 days 16 hours | At its worst 63.8 kg/m³ | "
-      + "Cause Warm water | Gone with a net of 29.5 m | With a deeper net Drag the net to see"
+      + "Cause Warm water | Gone with a net of 29.5 m | With a deeper net Drag the net to see | "
+      + "Gone with a harvest of 91,188 fish (273.6 t)"
 
   // Each label is to the left of its figure, and on its line.
   for pair in tab.bounding_boxes(css(".squeezes tr:nth-child(2) .card-line > *")).chunks(2) {
@@ -149,7 +153,7 @@ test "at any width, a figure is under its column's heading or has those words be
   tab.type("Extra depth", "15")
   tab.resize(1300, 800)
   (headings, figures) = (tab.texts(css(".squeezes th")), tab.texts(css(".squeezes td")))
-  expect headings.last() == "With a net of 11.5 m" and figures.size == 7
+  expect headings[6] == "With a net of 11.5 m" and figures.size == 8
 
   // The table turns into cards between 800 and 801.
   for width in [320, 390, 601, 768, 800, 801, 900] {
@@ -157,6 +161,53 @@ test "at any width, a figure is under its column's heading or has those words be
     cells = tab.bounding_boxes(css(".squeezes td"))
     is_card = cells[6].y > cells[0].y
     expect tab.texts(css(".squeezes td"))
-      == List.filled_by(7, i => if is_card { "{headings[i]} {figures[i]}" } else { figures[i] })
+      == List.filled_by(8, i => if is_card { "{headings[i]} {figures[i]}" } else { figures[i] })
   }
+}
+
+fn harvests(tab: BrowserTab) -> List<Text> { listed(tab, from: 7, to: 8) }
+
+test "a harvest is enough for the fish at their heaviest, and is weighed in the first hour" {
+  expect harvests(open_growing_farm()) == ["3,893 fish (15.5 t)"]
+  expect harvests(open_emptied_farm()) == ["3,777 fish (15.0 t)"]
+}
+
+test "a deeper net needs a smaller harvest, but its unknown water earns no credit" {
+  tab = open_thinned_farm()
+  expect harvests(tab) == ["40,265 fish (161.1 t)"]
+  tab.type("Extra depth", "10")
+  expect harvests(tab) == ["40,265 fish (161.1 t) → 35,291 fish (141.2 t)"]
+  tab.type("Extra depth", "50")
+  expect harvests(tab) == ["40,265 fish (161.1 t) → 35,291 fish (141.2 t) or fewer"]
+}
+
+test "a dead sensor may hide a smaller harvest, and with no known room it's all the fish" {
+  names = "time,temp 1m,temp 10m,temp 15m,temp 20m,o2 1m,o2 10m,o2 15m,o2 20m\n2026-07-01 10:00"
+  tab = open_deep_farm("{names},20,16,12,,90,90,90,90")
+  expect harvests(tab) == ["50,133 fish (200.5 t) or fewer"]
+  drop_file(tab, "warm.csv", "{names},20,20,20,20,90,90,90,90")
+  expect harvests(tab) == ["all the fish"]
+  drop_file(tab, "doubt.csv", "{names},20,20,20,,90,90,90,90")
+  expect harvests(tab) == ["all the fish or fewer"]
+}
+
+test "the sample's squeezes have their harvests, as built and in a deeper net" {
+  tab = open_tab("/")
+  expect text_of(tab, "#count dd") == "2,056 h | 803 h | 69 h"
+  expect harvests(tab)[..2] == ["109,283 fish (327.8 t)", "91,188 fish (273.6 t)"]
+  tab.type("Extra depth", "55")
+  expect harvests(tab)[..2]
+    == ["109,283 fish (327.8 t) → 61,011 fish (183.0 t)", "91,188 fish (273.6 t) → none needed"]
+}
+
+test "harvests sort by their fish with “all the fish” last, and worst hours by their own kg/m³" {
+  // The last squeeze has the fewest fish, and the one before it has less water than the first.
+  tab = open_small_farm("w.W.....................o.X")
+  store_records(tab, ["2026-07-01 25000 4", "2026-07-02 10000 4"])
+  tab.click("Gone with a harvest of")
+  expect harvests(tab)
+    == ["53 fish (0.2 t)", "5,106 fish (20.4 t)", "10,080 fish (40.3 t)", "all the fish"]
+  tab.click("At its worst")
+  expect listed(tab, from: 3, to: 4)
+    == ["25.1 kg/m³", "31.4 kg/m³ or more", "41.9 kg/m³", "no room"]
 }
