@@ -117,7 +117,8 @@ path.crowded { fill: var(--crowded) }
 .caption .deeper-key::before { border-top: 2px solid var(--trial) }
 .curves .deeper { fill: none; stroke: var(--trial); stroke-width: 1; vector-effect: non-scaling-stroke }
 .curves { border-bottom: 1px solid var(--input) }
-.limit { position: absolute; inset-inline: 0; border-top: 1px dashed var(--foreground); opacity: .6 }
+.limit { fill: none; stroke: var(--foreground); stroke-dasharray: 4 3; opacity: .8; vector-effect: non-scaling-stroke }
+.scale span { position: absolute; right: calc(100% + 6px); color: var(--muted-foreground); font-size: .75rem; line-height: 1; translate: 0 50%; pointer-events: none }
 #volume .known { fill: var(--comfortable) }
 #volume .doubt { fill: url(#volume-hatch) }
 #crowding .known { fill: url(#over-limit) }

@@ -1,5 +1,7 @@
 // Volume, crowding and the verdict, hour by hour. Hatching is what unknown water leaves in doubt.
-import ../drawing/curves { crowding_height, crowding_range, full_height, staircase, volume_height }
+import ../drawing/curves {
+  Level, crowding_height, crowding_range, full_height, staircase, step_line, volume_height,
+}
 import ../rules/room { Verdict }
 import ../state/farm
 import ../state/focus
@@ -7,18 +9,21 @@ import ../state/trial
 import ../words
 import ./water_chart { Hatch }
 
-const chart_pixels = 68.0
+const chart_pixels = 88.0
 
 pub view VolumeChart() {
   live most = max(trial.pen.litres(), farm.heaviest.litres_needed()) * 5 / 4
   live known = staircase(farm.outcome, (room, _) => volume_height(room.comfortable, @most))
   live at_most = staircase(farm.outcome, (room, _) => volume_height(room.at_most(), @most))
+  live is_steady = farm.stocks.all(stock => stock.grams() == farm.heaviest.grams())
+  live most_needed = words.cubic_metres(farm.heaviest.litres_needed())
 
   <Curves
     id="volume"
-    title="Comfortable water in the net"
-    limit={volume_height(farm.heaviest.litres_needed(), @most)}
-    limit_label="needs {words.cubic_metres(farm.heaviest.litres_needed())}"
+    title="Comfortable water in the net, m³"
+    scale={curves.volume_scale(@most)}
+    limit={step_line(farm.stocks.map(stock => volume_height(stock.litres_needed(), @most)))}
+    limit_label={if @is_steady { "needs {@most_needed}" } else { "needs up to {@most_needed}" }}
   >
     <path class="doubt" d={@at_most}/>
     <path class="known" d={@known}/>
@@ -38,7 +43,8 @@ pub view CrowdingChart() {
   <Curves
     id="crowding"
     title="Crowding, shown up to {farm.entered.most_density * crowding_range} kg/m³"
-    limit={full_height / crowding_range}
+    scale={curves.crowding_scale(farm.entered.most_density)}
+    limit={step_line(List.filled(farm.stocks.size, full_height / crowding_range))}
     limit_label="limit {farm.entered.most_density} kg/m³"
   >
     <linearGradient id="over-limit" gradientUnits="userSpaceOnUse" x2="0" y2={full_height}>
@@ -56,7 +62,14 @@ pub view CrowdingChart() {
   </Curves>
 }
 
-view Curves(id: HtmlName, title: Str, limit: Int, limit_label: Str, children: view()) {
+view Curves(
+  id: HtmlName,
+  title: Str,
+  scale: [Level],
+  limit: Str,
+  limit_label: Str,
+  children: view(),
+) {
   <p class="caption">
     <strong>{title}</strong>
     if trial.is_on { <span class="deeper-key">"deeper net"</span> }
@@ -71,8 +84,13 @@ view Curves(id: HtmlName, title: Str, limit: Int, limit_label: Str, children: vi
     >
       <Hatch id="{id}-hatch" down={F64(full_height) / chart_pixels}/>
       children()
+      <path class="limit" d={limit}/>
     </svg>
-    <div class="limit" style.bottom="{F64(100 * limit) / F64(full_height)}%"></div>
+    <div class="scale" aria-hidden="true">
+      for level in scale {
+        <span style.bottom="{F64(100 * level.height) / F64(full_height)}%">{level.label}</span>
+      }
+    </div>
   </div>
 }
 

@@ -51,6 +51,39 @@ pub view Guide(on.close) {
         "If unknown water could put that on either side of your limit, the hour is undecided."
       </li>
     </ul>
+    <h2>"The stock"</h2>
+    <ul>
+      <li>
+        "Number and Mean weight hold all season, unless you add stock records. You can type up to 400, "
+        "or paste lines such as 14.07.2026;180 000;4,5 from a spreadsheet, which replace the list."
+      </li>
+      <li>
+        "A record starts at 00:00 Norwegian time, and its number holds until the next. So deaths show "
+        "only at the next record. The weight follows a straight line between records, so give a true "
+        "one even with 0 fish."
+      </li>
+      <li>
+        "Before the first record's date and after the last's, the nearest holds. An hour with no fish "
+        "is roomy, whatever the sensors say."
+      </li>
+      <li>
+        "A squeeze's worst hour has the most kg/m³. Its cause is “Too many fish” if, in any of its "
+        "hours, they'd be crowded in the whole net."
+      </li>
+    </ul>
+    <h2>"The harvest"</h2>
+    <ul>
+      <li>
+        "It's the fewest fish that, taken off each hour's number, make all of a squeeze's hours roomy. "
+        "That is on top of any harvest in your records. Its tonnes are at the weight in the squeeze's "
+        "first hour."
+      </li>
+      <li>
+        "Unknown water earns no credit, and “or fewer” means that it could make a smaller harvest "
+        "enough. Undecided hours beside the squeeze may still be crowded."
+      </li>
+      <li>"A harvest is taken to change neither the water nor the mean weight."</li>
+    </ul>
     <footer class="row">
       <button on.click={download_sample()}>"Download the sample"</button>
       <button class="primary end" on.click={on.close()}>"Close"</button>
