@@ -57,15 +57,13 @@ main h2 { margin: 0; font-family: var(--font-heading); font-size: 1.2rem }
 /* The stock records. The dialog hangs from the top, so that its form holds still as the list grows. */
 
 .records { width: min(42rem, 100vw - 1rem); max-width: none; margin-top: min(6vh, 1rem + 2vw) }
-.records > * { flex: none }
 .records h2 { margin: 0; font-size: 1.25rem; outline: none }
-.records h3 { margin: 0; font-size: 1rem }
-.records p { margin: 0; font-size: .88rem }
+.records h3 { font-size: 1rem }
+.records p { font-size: .88rem }
 .records td { white-space: nowrap }
-.records > .link { align-self: start }
 .records form { display: grid; gap: 8px; align-items: end; max-width: none; outline: none }
-.records form > :is(h3, p) { grid-column: 1 / -1 }
-#paste-form { grid-template-columns: minmax(0, 1fr) auto }
+.records form > :is(h3, p) { grid-column: 1 / -1; margin: 0 }
+#paste-form { grid-template-columns: minmax(0, 1fr) }
 #paste-form textarea { max-height: 10em }
 #record-form { grid-template-columns: minmax(0, 5fr) repeat(2, minmax(0, 4fr)) auto }
 #record-form input { width: 100%; min-width: 0 }
@@ -215,6 +213,7 @@ span.deeper { color: var(--trial); font-size: .85em; line-height: 1 }
 .cause-oxygen { background: var(--low) }
 .cause-both { background: linear-gradient(var(--warm) 50%, var(--low) 50%) }
 .cause-overstocking { background: var(--crowded) }
+.tonnes { white-space: nowrap }
 .card-label { display: none }
 .squeezes td:last-child { white-space: normal }
 
@@ -272,6 +271,6 @@ span.deeper { color: var(--trial); font-size: .85em; line-height: 1 }
   .length i { margin-inline-start: 0 }
   .records { padding-inline: 12px }
   .records :is(th, td) { padding-inline: 3px; font-size: .85rem }
-  #paste-form { grid-template-columns: minmax(0, 1fr) }
   #record-form { grid-template-columns: repeat(2, minmax(0, 1fr)) }
+  #record-form button { padding-inline: 8px }
 }

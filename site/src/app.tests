@@ -1,5 +1,8 @@
 import test_tabs { css, open_tab }
-import ./helpers { drop_file, open_deep_farm, open_small_farm, text_of }
+import time { Date }
+import ./helpers {
+  drop_file, open_deep_farm, open_emptied_farm, open_small_farm, paste_records, text_of,
+}
 
 with test_tabs
 
@@ -120,4 +123,39 @@ test "the largest season is counted in full" {
   expect text_of(tab, ".trial p") == "With 10 m more wall, of 960 squeezes: 960 no shorter."
   tab.type("Slide the temperature limit", "20")
   expect text_of(tab, ".headline h2") == "The fish had room in every hour."
+}
+
+test "the largest season takes the most records of the heaviest fish, and they fit a phone" {
+  set_time_limit(4m)
+  tab = open_tab("/")
+  tab.resize(320, 700)
+  drop_file(tab, "long.csv", largest_file())
+  tab.click("Add stock records")
+
+  // From 1 June 2026, the pen is empty on every second day.
+  lines = List.filled_by(
+    400,
+    day => "{Date.from_day_number(20_605 + day)};{5_000_000 * (1 - day % 2)};20",
+  )
+  paste_records(tab, lines.join("\n"))
+  expect not tab.overflows_horizontally(css(".records"))
+  expect tab.bounding_box(css(".records table")).width <= tab.bounding_box(css(".records")).width
+  tab.click("Close")
+
+  // The day with 25 hours has fish, and so does the one with 23.
+  expect text_of(tab, "#count dd, #no-fish, .notice")
+    == "4,800 h | 4,800 h | 0 h | Roomy includes 4,800 h with no fish."
+  tab.type("Extra depth", "100")
+  expect text_of(tab, ".trial p") == "With 10 m more wall, of 200 squeezes: 200 no shorter."
+  expect not tab.overflows_horizontally(css("html"))
+}
+
+test "the chart holds still whether or not a selection has hours with no fish" {
+  set_time_limit(2m)
+  tab = open_emptied_farm()
+  tab.resize(each(360, 1300), 800)
+  gap = tab.bounding_box(css(".water")).y - tab.bounding_box(css("h1")).y
+  for key in ["home", "shift+right"] { tab.press_in("Timeline", key) }
+  expect text_of(tab, "#no-fish") == "Roomy includes 0 h with no fish."
+  expect tab.bounding_box(css(".water")).y - tab.bounding_box(css("h1")).y == gap
 }

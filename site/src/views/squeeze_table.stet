@@ -2,7 +2,7 @@
 import fields
 import extra/data_table
 import ../report { Cause }
-import ../rules/harvest { harvest_to_end }
+import ../rules/harvest { Harvest, harvest_to_end }
 import ../rules/outcome { Outcome }
 import ../rules/probes { Depth }
 import ../rules/squeezes { may_be_longer, relief }
@@ -108,7 +108,7 @@ view Cell(row: Row, field: Str) {
     "tightness" => <Worst span={@span}/>
     "gone_at" => <GoneAt depth={row.gone_at} span={@span}/>
     "trial" => <Eased span={@span}/>
-    "harvest" => <Harvest span={@span}/>
+    "harvest" => <Harvests span={@span}/>
     else => <span class="cause">
       <i class="swatch cause-{row.cause.name}"></i>{row.cause.label}
     </span>
@@ -174,23 +174,23 @@ fn at_its_worst(outcome: Outcome, span: Span) -> Text {
   if worst.is_exact { density } else { "{density} or more" }
 }
 
-view Harvest(span: Span) {
-  "{harvest_in(farm.outcome, span)}"
+view Harvests(span: Span) {
+  <Amount harvest={harvest_to_end(farm.outcome, span)}/>
   if trial.is_on {
-    <small class="deeper">" → {harvest_in(trial.outcome, span)}"</small>
+    <small class="deeper">" → "<Amount harvest={harvest_to_end(trial.outcome, span)}/></small>
   }
 }
 
-fn harvest_in(outcome: Outcome, span: Span) -> Text {
-  harvest = harvest_to_end(outcome, span)
-  if harvest.fish == 0 { return "none needed" }
-  amount: Text = if harvest.takes_all {
+view Amount(harvest: Harvest) {
+  if harvest.fish == 0 {
+    "none needed"
+  } else if harvest.takes_all {
     "all the fish"
   } else {
-    "{harvest.fish.with_commas()} fish ({words.in_tonnes(harvest.grams)} t)"
+    "{harvest.fish.with_commas()} fish "
+    <span class="tonnes">"({words.in_tonnes(harvest.grams)} t)"</span>
   }
-
-  if harvest.may_be_fewer { "{amount} or fewer" } else { amount }
+  if harvest.may_be_fewer { " or fewer" }
 }
 
 fn go_to(span: Span) {
