@@ -220,6 +220,7 @@ span.deeper { color: var(--trial); font-size: .85em; line-height: 1 }
 /* At this width the data table turns its rows into cards, and hides the headings. */
 @container squeezes (max-width: 48rem) {
   .card-line { display: grid; grid-template-columns: 9.5em minmax(0, 1fr); gap: 8px; align-items: baseline }
+  .squeezes td::before { visibility: hidden } /* Its own label would peep out at the left. */
   .card-label { display: block; color: var(--muted-foreground); font-weight: 400 }
 }
 
