@@ -35,6 +35,24 @@ pub fn harvest_to_end(outcome: Outcome, span: Span) -> Harvest {
 
   var fish = 0, fewest = 0, most_in_pen = 0
   for hour in span.from..span.to {
+    // `fewest` is the harvest that would do so far, if all the unknown water was comfortable.
+    invariant fewest >= 0 and every each in span.from..hour {
+      every taken: Int {
+        if taken >= fewest {
+          is_enough(taken, stocks[each], rooms[each].comfortable + rooms[each].possible)
+        }
+      }
+    }
+
+    invariant every taken in 0..fewest {
+      any each in span.from..hour {
+        not is_enough(taken, stocks[each], rooms[each].comfortable + rooms[each].possible)
+      }
+    }
+
+    invariant every each in span.from..hour { stocks[each].fish <= most_in_pen }
+    invariant most_in_pen == 0 or any each in span.from..hour { stocks[each].fish == most_in_pen }
+
     (room, stock) = (outcome.rooms[hour], outcome.stocks[hour])
     fish = max(fish, surplus(stock, room.comfortable))
     fewest = max(fewest, surplus(stock, room.at_most()))
@@ -51,6 +69,12 @@ pub fn harvest_to_end(outcome: Outcome, span: Span) -> Harvest {
 
 // How many of the fish this much water has no room for.
 fn surplus(stock: Stock, litres: Int) -> Int {
+  require litres >= 0
+  claim 0 <= result <= stock.fish
+  claim every taken: Int {
+    if taken >= 0 { is_enough(taken, stock, litres) == (taken >= result) }
+  }
+
   max(stock.fish - stock.most_per_litre * litres / stock.grams_each, 0)
 }
 

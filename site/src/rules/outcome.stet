@@ -52,8 +52,49 @@ pub fn Outcome.tightest(self, span: Span) -> Size {
 
   var best = span.from
   for hour in span.from..span.to {
-    if @sure_crowding(hour).exceeds(@sure_crowding(best)) { best = hour }
+    invariant every each in span.from..hour {
+      not @sure_crowding(each).exceeds(@sure_crowding(best))
+    }
+
+    invariant every each in span.from..best { @sure_crowding(best).exceeds(@sure_crowding(each)) }
+
+    if @sure_crowding(hour).exceeds(@sure_crowding(best)) {
+      // An hour that is worse than the worst so far is worse than all of those before it.
+      prove every each in span.from..hour {
+        @sure_crowding(hour).exceeds(@sure_crowding(each))
+      } by {
+        crowding_is_ordered(self, hour, best, each)
+      }
+
+      best = hour
+    }
   }
 
   best
+}
+
+proof fn crowding_is_ordered(outcome: Outcome, high: Size, middle: Size, low: Size) {
+  require high < outcome.rooms.size and middle < outcome.rooms.size and low < outcome.rooms.size
+  require outcome.sure_crowding(high).exceeds(outcome.sure_crowding(middle))
+  require not outcome.sure_crowding(low).exceeds(outcome.sure_crowding(middle))
+  claim outcome.sure_crowding(high).exceeds(outcome.sure_crowding(low))
+
+  (stocks, rooms) = (outcome.stocks, outcome.rooms)
+  fractions_are_ordered(
+    (stocks[high].fish * stocks[high].grams_each, rooms[high].comfortable + rooms[high].possible),
+    (
+      stocks[middle].fish * stocks[middle].grams_each,
+      rooms[middle].comfortable + rooms[middle].possible,
+    ),
+    (stocks[low].fish * stocks[low].grams_each, rooms[low].comfortable + rooms[low].possible),
+  )
+}
+
+// Each is a numerator and a denominator.
+proof fn fractions_are_ordered(high: (Int, Int), middle: (Int, Int), low: (Int, Int)) {
+  claim if high.1 >= 0 and middle.1 > 0 and low.1 > 0 {
+    if high.0 * middle.1 > middle.0 * high.1 and middle.0 * low.1 >= low.0 * middle.1 {
+      high.0 * low.1 > low.0 * high.1
+    }
+  }
 }
