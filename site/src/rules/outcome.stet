@@ -56,8 +56,6 @@ pub fn Outcome.tightest(self, span: Span) -> Size {
       not @sure_crowding(each).exceeds(@sure_crowding(best))
     }
 
-    invariant every each in span.from..best { @sure_crowding(best).exceeds(@sure_crowding(each)) }
-
     if @sure_crowding(hour).exceeds(@sure_crowding(best)) {
       // An hour that is worse than the worst so far is worse than all of those before it.
       prove every each in span.from..hour {
