@@ -21,6 +21,7 @@ live saved_records = storage.slot<Records>("stock", [])
 pub live entered: Settings = @saved.value
 pub live records: Records = @saved_records.value
 pub live limits = limits_of(@entered)
+live steady_stock = stock_of(@entered)
 pub live shape = net_of(@entered)
 pub live pen = Pen(@shape)
 
@@ -49,10 +50,10 @@ pub live hours_beyond_records = if @records.first() is some(first)
 }
 
 fn stock_in_each_hour() -> List<Stock> {
-  if @records.is_empty() { return List.filled(@season.hours.size, stock_of(@entered)) }
+  if @records.is_empty() { return List.filled(@season.hours.size, @steady_stock) }
   censuses: Censuses = @records.map(record => record.census())
   List.filled_by(@season.hours.size, hour => {
-    stock_at(censuses, @season.first_hour + hour, @entered.most_density)
+    stock_at(censuses, @season.first_hour + hour, @steady_stock.most_per_litre)
   })
 }
 
