@@ -2,7 +2,7 @@
 import math { pi }
 import ./net { Net }
 import ./probes { Probe, Profile }
-import ./water { Hour, Limits }
+import ./water { Cold, Hour, Limits }
 
 type Gap = Int where 1 <= it <= 120
 type Offset = Int where -300 <= it <= 300
@@ -10,8 +10,16 @@ type Offset = Int where -300 <= it <= 300
 // The readings are drawn close to the limits, so that most strings cross them.
 data Sensor { gap: Gap, heat: Offset?, air: Offset? }
 
-const limits = Limits { warmest: 1600, least_oxygen: 7000 }
+// So are the cold limits, whose temperature may be on either side of the warmest.
+type Drop = Int where 1 <= it <= 300
+data Allowance { heat: Offset, air: Drop }
+
 const tapering = Net { ring: 160, wall: 120, taper: 150, bottom_ring: 30 }
+
+fn limits_from(allowance: Allowance?) -> Limits {
+  cold = allowance.map(by => Cold { up_to: 1600 + by.heat, least_oxygen: 7000 - by.air })
+  Limits { warmest: 1600, least_oxygen: 7000, cold }
+}
 
 fn hour_from(sensors: [Sensor]) -> Hour {
   var temperature = List<Probe>(), oxygen = List<Probe>(), depth = -1
@@ -37,14 +45,20 @@ fn model_value(probes: Profile, at: F64) -> F64? {
   if (F64(nearest.depth) - at).abs() > 10.0 { none } else { F64(try nearest.reading) }
 }
 
-// The litres that are comfortable, and those that may be.
-fn model_room(hour: Hour) -> (F64, F64) {
+// The litres that are comfortable, and those that may be. An unknown value is given its best
+// chance.
+fn model_room(hour: Hour, allowance: Allowance?) -> (F64, F64) {
   var comfortable = 0.0, possible = 0.0
   for layer in 0..270 {
     at = F64(layer) + 0.5
     radius = (1600.0 - 1300.0 * max(at - 120.0, 0.0) / 150.0) / (2.0 * pi)
     (heat, air) = (model_value(hour.temperature, at), model_value(hour.oxygen, at))
-    if (heat else 0.0) > 1600.0 + 1e-9 or (air else 1e4) < 7000.0 - 1e-9 { continue }
+    var needed = 7000.0
+    if allowance is some(by) and (heat else 0.0) <= F64(1600 + by.heat) + 1e-9 {
+      needed -= F64(by.air)
+    }
+
+    if (heat else 0.0) > 1600.0 + 1e-9 or (air else 1e4) < needed - 1e-9 { continue }
     litres = pi * radius * radius
     if heat is none or air is none { possible += litres } else { comfortable += litres }
   }
@@ -52,16 +66,19 @@ fn model_room(hour: Hour) -> (F64, F64) {
   (comfortable, possible)
 }
 
-fn outcome_of(hour: Hour, tonnes: Int) -> Outcome {
+fn outcome_of(hour: Hour, allowance: Allowance?, tonnes: Int) -> Outcome {
   stock = Stock { fish: tonnes * 250, grams_each: 4000, most_per_litre: 25 }
-  Outcome([Column(hour, limits)], Pen(tapering), [stock])
+  Outcome([Column(hour, limits_from(allowance))], Pen(tapering), [stock])
 }
 
-test "the room is within a cubic metre of the model's" (sensors: List<Sensor>) {
+test "the room is within a cubic metre of the model's" (sensors: List<Sensor>, allowed: Allowance) {
   hour = hour_from(sensors)
-  (room, (comfortable, possible)) = (outcome_of(hour, 1).rooms[0], model_room(hour))
-  expect (F64(room.comfortable) - comfortable).abs() < 1000.0
-  expect (F64(room.possible) - possible).abs() < 1000.0
+  for allowance in [none, some(allowed)] {
+    room = outcome_of(hour, allowance, 1).rooms[0]
+    (comfortable, possible) = model_room(hour, allowance)
+    expect (F64(room.comfortable) - comfortable).abs() < 1000.0
+    expect (F64(room.possible) - possible).abs() < 1000.0
+  }
 }
 
 test "a probe's death can leave an hour undecided, but never changes it otherwise" (
@@ -69,12 +86,16 @@ test "a probe's death can leave an hour undecided, but never changes it otherwis
   which: u8,
   is_oxygen: Bool,
   load: u8,
+  allowed: Allowance,
 ) {
   if sensors.is_empty() { return }
   var damaged = copy sensors
   edit sensor = damaged[Int(which) % min(sensors.size, 8)]
   if is_oxygen { sensor.air = none } else { sensor.heat = none }
   tonnes = 1 + 4 * Int(load)
-  after = outcome_of(hour_from(damaged), tonnes).verdicts[0]
-  expect after == :undecided or after == outcome_of(hour_from(sensors), tonnes).verdicts[0]
+  for allowance in [none, some(allowed)] {
+    before = outcome_of(hour_from(sensors), allowance, tonnes).verdicts[0]
+    after = outcome_of(hour_from(damaged), allowance, tonnes).verdicts[0]
+    expect after == :undecided or after == before
+  }
 }

@@ -6,8 +6,19 @@ import ./probes {
 
 pub data Hour { temperature: Profile, oxygen: Profile }
 
-// A value that is exactly on its limit is comfortable.
-pub data Limits { warmest: Reading, least_oxygen: Reading }
+// Water that is no warmer than `up_to` needs only this much oxygen.
+pub data Cold { up_to: Reading, least_oxygen: Reading }
+
+// A value that is exactly on its limit is comfortable. A cold limit can only ask for less oxygen.
+pub data Limits { warmest: Reading, least_oxygen: Reading, cold: Cold? = none }
+  where cold is not some(lower) or lower.least_oxygen < least_oxygen
+
+// Water of unknown temperature may be cold, so only the cold limit can rule it out.
+fn Limits.oxygen_needed(self, heat: Estimate?) -> Reading {
+  cold = @cold else return @least_oxygen
+  is_warmer = heat is some(known) and not known.is_at_most(cold.up_to)
+  if is_warmer { @least_oxygen } else { cold.least_oxygen }
+}
 
 // Where only one kind of probe is dead, the layer is still shown as unknown. But if the other kind
 // rules it out, it can't be room for the fish, whatever the dead one would have said.
@@ -42,7 +53,7 @@ pub fn water_at(hour: Hour, limits: Limits, layer: Layer) -> Water {
   spec heat = estimate(hour.temperature, layer)
   spec air = estimate(hour.oxygen, layer)
   spec is_too_warm = heat is some(t) and t.total > limits.warmest * t.weight
-  spec is_too_low = air is some(o) and o.total < limits.least_oxygen * o.weight
+  spec is_too_low = air is some(o) and is_surely_low(o, heat, limits)
 
   // Water is comfortable just when both limits are known to be met at this one depth.
   claim result.is_unknown == (heat is none or air is none)
@@ -51,10 +62,21 @@ pub fn water_at(hour: Hour, limits: Limits, layer: Layer) -> Water {
   claim (result is :warm | :warm_and_low | :unknown_but_warm) == is_too_warm
   claim (result is :low_oxygen | :warm_and_low | :unknown_but_low) == is_too_low
 
+  temperature = estimate(hour.temperature, layer)
+  needed = limits.oxygen_needed(temperature)
   combine(
-    check(estimate(hour.temperature, layer), value => value.is_at_most(limits.warmest)),
-    check(estimate(hour.oxygen, layer), value => value.is_at_least(limits.least_oxygen)),
+    check(temperature, value => value.is_at_most(limits.warmest)),
+    check(estimate(hour.oxygen, layer), value => value.is_at_least(needed)),
   )
+}
+
+// Oxygen under the usual limit is low, unless it meets a cold limit in water that is or may be
+// cold.
+spec fn is_surely_low(air: Estimate, heat: Estimate?, limits: Limits) -> Bool {
+  is_excused = limits.cold is some(cold)
+    and air.total >= cold.least_oxygen * air.weight
+    and (heat is not some(t) or t.total <= cold.up_to * t.weight)
+  air.total < limits.least_oxygen * air.weight and not is_excused
 }
 
 pub proof fn uncovered_water_is_unknown(hour: Hour, limits: Limits, layer: Layer) {
@@ -132,14 +154,14 @@ spec fn is_near_a_live_probe(profile: Profile, layer: Layer) -> Bool {
 }
 
 // Skips layers that hold the same water as `top`, so that a slider can redraw a season as it moves.
-// Between probes, each value follows a straight line, and crosses its limit at most once. So if two
-// layers there are alike, so is every layer between them.
+// Between probes, each value follows a straight line, and crosses a limit at most once. So if two
+// layers there are alike, and on the same side of the cold's edge, so is every layer between them.
 fn end_of_run(hour: Hour, limits: Limits, top: Layer, water: Water) -> Depth {
   proved require water == water_at(hour, limits, top)
   claim result > top and every layer in top..result { water_at(hour, limits, layer) == water }
 
   var end = min(end_of_line(hour.temperature, top), end_of_line(hour.oxygen, top))
-  while water_at(hour, limits, end - 1) != water {
+  while water_at(hour, limits, end - 1) != water or crosses_cold_edge(hour, limits, top, end - 1) {
     decreases end - top
 
     end = top + (end - top) / 2
@@ -148,7 +170,18 @@ fn end_of_run(hour: Hour, limits: Limits, top: Layer, water: Water) -> Depth {
   prove every layer in top..end { water_at(hour, limits, layer) == water } by {
     crosses_once(hour.temperature, limits.warmest, top, layer, end - 1)
     crosses_once(hour.oxygen, limits.least_oxygen, top, layer, end - 1)
+    if limits.cold is some(cold) {
+      crosses_once(hour.temperature, cold.up_to, top, layer, end - 1)
+      crosses_once(hour.oxygen, cold.least_oxygen, top, layer, end - 1)
+    }
   }
 
   end
+}
+
+// Whether one of two layers needs less oxygen than the other.
+fn crosses_cold_edge(hour: Hour, limits: Limits, upper: Layer, lower: Layer) -> Bool {
+  if limits.cold is none { return false }
+  limits.oxygen_needed(estimate(hour.temperature, upper))
+    != limits.oxygen_needed(estimate(hour.temperature, lower))
 }

@@ -1,6 +1,7 @@
 import ./probes { Probe }
 
 const usual = Limits { warmest: 1600, least_oxygen: 7000 }
+const with_cold = Limits { ..usual, cold: Cold { up_to: 1200, least_oxygen: 5500 } }
 
 // Probes at 1, 5, 10 and 20 m, with readings in whole degrees or percent.
 fn profile(readings: [Int?]) -> Profile {
@@ -8,9 +9,9 @@ fn profile(readings: [Int?]) -> Profile {
   List.filled_by(4, i => Probe { depth: depths[i], reading: readings[i].map(n => n * 100) })
 }
 
-fn bands(temperature: [Int?], oxygen: [Int?]) -> List<Text> {
+fn bands(temperature: [Int?], oxygen: [Int?], limits: Limits = usual) -> List<Text> {
   hour = Hour { temperature: profile(temperature), oxygen: profile(oxygen) }
-  Column(hour, usual).bands.map(band => "{band.top}-{band.bottom} {band.water.name}")
+  Column(hour, limits).bands.map(band => "{band.top}-{band.bottom} {band.water.name}")
 }
 
 test "the comfortable layer lies between the warm water and the low oxygen" {
@@ -68,4 +69,32 @@ test "each kind of probe has its own gaps, and keeps its line for 5 m from each 
     "210 low_oxygen",
     "1000 unknown",
   ]
+}
+
+test "water that is exactly cold enough needs only the cold limit, and may be exactly on it" {
+  expect bands([14, 12, 12, 12], [55, 55, 55, 54], limits: with_cold)
+    == ["0-50 low_oxygen", "50-100 comfortable", "100-210 low_oxygen", "210-1000 unknown"]
+}
+
+test "between two probes, the water can be comfortable, then low, then comfortable again" {
+  // The oxygen falls to 70% at 12 m, and the temperature to 12 °C at 15 m.
+  expect bands([14, 14, 14, 10], [72, 72, 72, 62], limits: with_cold)
+    == ["0-120 comfortable", "120-150 low_oxygen", "150-210 comfortable", "210-1000 unknown"]
+}
+
+test "between two probes, a thin layer can be comfortable with low oxygen above and below it" {
+  // The temperature falls to 12 °C at 15 m, and the oxygen to 55% at 16 m.
+  expect bands([14, 14, 14, 10], [61, 61, 61, 51], limits: with_cold)
+    == ["0-150 low_oxygen", "150-160 comfortable", "160-210 low_oxygen", "210-1000 unknown"]
+}
+
+test "water of unknown temperature may be cold, so only the cold limit rules it out" {
+  expect bands([14, 14, 14, none], [60, 60, 60, 50], limits: with_cold)
+    == ["0-100 low_oxygen", "100-150 unknown", "150-210 unknown_but_low", "210-1000 unknown"]
+}
+
+test "water can be too warm, and yet cold enough for its oxygen" {
+  limits = Limits { ..usual, cold: Cold { up_to: 1800, least_oxygen: 5500 } }
+  expect bands([20, 20, 20, 15], [60, 60, 60, 60], limits: limits)
+    == ["0-140 warm_and_low", "140-180 warm", "180-210 comfortable", "210-1000 unknown"]
 }
