@@ -48,6 +48,7 @@ main h2 { margin: 0; font-family: var(--font-heading); font-size: 1.2rem }
 .settings h2 { padding-bottom: 4px; border-bottom: 1px solid var(--border); font-size: 1.05rem }
 .settings label > .input { grid-area: 1 / 2 }
 .settings label { display: grid; grid-template-columns: 1fr 124px; align-items: center; gap: 8px; font-size: .88rem; font-weight: 400; line-height: 1.2 }
+.settings label.tick { grid-template-columns: auto 1fr; padding-block: 6px 2px }
 .settings .input input { width: 100%; min-width: 0; text-align: end; font-variant-numeric: tabular-nums }
 .settings .unit { flex: none; color: var(--muted-foreground); font-size: .8rem }
 .settings .input:has([aria-invalid=true]) { border-color: var(--crowded) }
@@ -237,6 +238,11 @@ span.deeper { color: var(--trial); font-size: .85em; line-height: 1 }
   .squeezes :is(th, td, th *) { white-space: normal }
   .length { min-width: 6em }
   .squeezes td small { display: block }
+}
+
+/* Beside the pen, three lines of the key have to fit in the toolbar's height. */
+@media (min-width: 821px) {
+  .legend { min-height: 42px; align-content: space-evenly; line-height: 14px }
 }
 
 @media (min-width: 900px) {

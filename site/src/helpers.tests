@@ -71,6 +71,15 @@ pub fn open_deep_farm(file: Str) -> BrowserTab {
   tab
 }
 
+pub const cold_box = "Less will do in cold water"
+
+// The deep farm from 1 July at 23:00, in which 55% oxygen will do up to 12 °C.
+pub fn open_cold_farm(hours: [Str]) -> BrowserTab {
+  tab = open_deep_farm(deep_file("2026-07-01T23:00", hours))
+  tab.click(cold_box)
+  tab
+}
+
 // Saves records, each of which is written as "2026-07-01 100000 3.9".
 pub fn store_records(tab: BrowserTab, records: [Str]) {
   objects = records.map(record => {

@@ -3,7 +3,7 @@ import json { Json }
 import ./rules/net { Net }
 import ./rules/probes { layer_count }
 import ./rules/room { Stock }
-import ./rules/water { Limits }
+import ./rules/water { Cold, Limits }
 
 pub type Tenths = Decimal(1)
 pub type Hundredths = Decimal(2)
@@ -21,6 +21,9 @@ pub type Metres = Tenths where 0 <= it <= 80, "Enter 0 to 80 m."
 pub data Draft {
   warmest: Celsius = 16.0,
   least_oxygen: Saturation = 70,
+  allows_less_when_cold: Bool = false,
+  cold_up_to: Celsius = 12.0,
+  least_when_cold: Saturation = 55,
   fish: FishCount = 150_000,
   weight: Kilograms = 3.0,
   most_density: Density = 25,
@@ -45,7 +48,17 @@ pub fn Draft.problem(self) -> Text? {
 }
 
 pub fn limits_of(settings: Settings) -> Limits {
-  Limits { warmest: settings.warmest.units * 10, least_oxygen: settings.least_oxygen * 100 }
+  cold = Cold {
+    up_to: settings.cold_up_to.units * 10,
+    least_oxygen: settings.least_when_cold * 100,
+  }
+
+  is_in_use = settings.allows_less_when_cold and settings.least_when_cold < settings.least_oxygen
+  Limits {
+    warmest: settings.warmest.units * 10,
+    least_oxygen: settings.least_oxygen * 100,
+    cold: if is_in_use { cold } else { none },
+  }
 }
 
 pub fn stock_of(settings: Settings) -> Stock {
@@ -68,6 +81,10 @@ pub fn net_of(settings: Settings) -> Net {
 }
 
 expect limits_of(Draft { warmest: 16.5 }) == Limits { warmest: 1650, least_oxygen: 7000 }
+expect limits_of(Draft { allows_less_when_cold: true, least_when_cold: 70 }).cold is none
+
+expect limits_of(Draft { allows_less_when_cold: true, cold_up_to: 10.5, least_when_cold: 69 }).cold
+  == Cold { up_to: 1050, least_oxygen: 6900 }
 
 expect stock_of(Draft { fish: 1000, weight: 2.45 })
   == Stock { fish: 1000, grams_each: 2450, most_per_litre: 25 }

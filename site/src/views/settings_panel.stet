@@ -19,6 +19,12 @@ fn enter(draft: Draft) {
 // can't.
 fn set_warmest(warmest: Celsius) { enter(Draft { ..farm.entered, warmest }) }
 fn set_least_oxygen(least_oxygen: Saturation) { enter(Draft { ..farm.entered, least_oxygen }) }
+fn set_cold_up_to(cold_up_to: Celsius) { enter(Draft { ..farm.entered, cold_up_to }) }
+
+fn set_least_when_cold(least_when_cold: Saturation) {
+  enter(Draft { ..farm.entered, least_when_cold })
+}
+
 fn set_fish(fish: FishCount) { enter(Draft { ..farm.entered, fish }) }
 fn set_weight(weight: Kilograms) { enter(Draft { ..farm.entered, weight }) }
 fn set_most_density(most_density: Density) { enter(Draft { ..farm.entered, most_density }) }
@@ -89,7 +95,41 @@ view Comfort(now: Draft) {
         @slides += 1
       }
     />
+    <ColdWater now={now}/>
   </section>
+}
+
+view ColdWater(now: Draft) {
+  <label class="tick">
+    <input
+      type="checkbox"
+      checked={now.allows_less_when_cold}
+      on.change={enter(Draft { ..farm.entered, allows_less_when_cold: checked })}
+    />
+    "Less will do in cold water"
+  </label>
+  if now.allows_less_when_cold {
+    <Field
+      label="Cold up to"
+      unit="°C"
+      on.submit={
+        set_cold_up_to(form)
+        form.reset()
+      }
+    >
+      <NumberInput name="cold_up_to" in_use="{now.cold_up_to}" has_decimals={true}/>
+    </Field>
+    <Field
+      label="Least when cold"
+      unit="% sat."
+      on.submit={
+        set_least_when_cold(form)
+        form.reset()
+      }
+    >
+      <NumberInput name="least_when_cold" in_use="{now.least_when_cold}"/>
+    </Field>
+  }
 }
 
 view Fish(now: Draft, on.open_records) {

@@ -1,5 +1,5 @@
 import test_tabs { BrowserTab, css, open_blank_tab, open_tab }
-import ../helpers { fill_in, open_small_farm, path_of, text_of }
+import ../helpers { cold_box, fill_in, open_small_farm, path_of, text_of }
 
 with test_tabs
 
@@ -61,16 +61,18 @@ test "the sample follows the temperature slider" {
 }
 
 // The two ends of a field's range, the nearest value beyond each, and what it says about those.
-table Entry | label: Str              | accepted: Str | refused: Str   | message: Str {
-  warmest   | "Warmest °C"            | "5.0 25.0"    | "4.9 25.1"     | "Enter 5 to 25 °C."
-  oxygen    | "Least oxygen % sat."   | "30 110"      | "29 111"       | "Enter a whole number from 30 to 110."
-  fish      | "Number fish"           | "1 5000000"   | "0 5000001"    | "Enter 1 to 5,000,000 fish."
-  weight    | "Mean weight kg"        | "0.01 20.00"  | "0 20.01 3500" | "Enter 0.01 to 20 kg."
-  density   | "Crowded above kg/m³"   | "1 200"       | "0 201"        | "Enter a whole number from 1 to 200."
-  ring      | "Top ring m round"      | "10 400"      | "9 401"        | "Enter 10 to 400 whole metres."
-  wall      | "Straight wall m down"  | "1.0 80.0"    | "-0.1 80.1"    | "Enter 0 to 80 m."
-  taper     | "Taper below it m down" | "70.0 0.0"    | "-0.1 80.1"    | "Enter 0 to 80 m."
-  bottom    | "Bottom ring m round"   | "100 0"       | "-1 401"       | "Enter 0 to 400 whole metres."
+table Entry | label: Str               | accepted: Str | refused: Str   | message: Str {
+  warmest   | "Warmest °C"             | "5.0 25.0"    | "4.9 25.1"     | "Enter 5 to 25 °C."
+  oxygen    | "Least oxygen % sat."    | "30 110"      | "29 111"       | "Enter a whole number from 30 to 110."
+  cold      | "Cold up to °C"          | "5.0 25.0"    | "4.9 25.1"     | "Enter 5 to 25 °C."
+  when_cold | "Least when cold % sat." | "30 110"      | "29 111"       | "Enter a whole number from 30 to 110."
+  fish      | "Number fish"            | "1 5000000"   | "0 5000001"    | "Enter 1 to 5,000,000 fish."
+  weight    | "Mean weight kg"         | "0.01 20.00"  | "0 20.01 3500" | "Enter 0.01 to 20 kg."
+  density   | "Crowded above kg/m³"    | "1 200"       | "0 201"        | "Enter a whole number from 1 to 200."
+  ring      | "Top ring m round"       | "10 400"      | "9 401"        | "Enter 10 to 400 whole metres."
+  wall      | "Straight wall m down"   | "1.0 80.0"    | "-0.1 80.1"    | "Enter 0 to 80 m."
+  taper     | "Taper below it m down"  | "70.0 0.0"    | "-0.1 80.1"    | "Enter 0 to 80 m."
+  bottom    | "Bottom ring m round"    | "100 0"       | "-1 401"       | "Enter 0 to 400 whole metres."
 }
 
 fn complaints(tab: BrowserTab) -> Text { text_of(tab, ".field-error, .danger, #notices") }
@@ -78,6 +80,7 @@ fn complaints(tab: BrowserTab) -> Text { text_of(tab, ".field-error, .danger, #n
 test "each field refuses a value beyond its range in its own words, and takes one at its end" {
   set_time_limit(2m)
   tab = open_small_farm("w")
+  tab.click(cold_box)
   for entry in Entry.all {
     (before, saved) = (tab.value(entry.label), tab.stored(:local, "settings"))
     for typed in entry.refused.words() {
@@ -143,7 +146,8 @@ test "spaces between thousands and a decimal comma are read in any language" {
   fill_in(tab, "Number fish", "180 000")
   fill_in(tab, "Mean weight kg", "4,5")
   expect text_of(tab, "#needs") == "810.0 tonnes of fish need 32,400 m³ of comfortable water."
-  for label in ["Warmest °C", "Straight wall m down", "Taper below it m down"] {
+  tab.click(cold_box)
+  for label in ["Warmest °C", "Cold up to °C", "Straight wall m down", "Taper below it m down"] {
     fill_in(tab, label, "17,5")
     expect complaints(tab) == "" and tab.value(label) == "17.5"
   }
@@ -152,4 +156,53 @@ test "spaces between thousands and a decimal comma are read in any language" {
   fill_in(tab, "Number fish", "18 00")
   expect complaints(tab) == "Enter a whole number." and tab.value("Number fish") == "18 00"
   expect text_of(tab, "#needs").starts_with("855.0 tonnes")
+}
+
+fn cold_values(tab: BrowserTab) -> Text {
+  "{tab.value("Cold up to °C")} {tab.value("Least when cold % sat.")}"
+}
+
+test "the cold water's fields show while its box is ticked, and all three are remembered" {
+  tab = open_tab("/")
+  expect not tab.is_checked(cold_box)
+  expect not tab.is_visible("Cold up to °C") and not tab.is_visible("Least when cold % sat.")
+  tab.click(cold_box)
+  expect cold_values(tab) == "12.0 55" and tab.count(css(".settings [type=range]")) == 2
+  fill_in(tab, "Cold up to °C", "10,5")
+  fill_in(tab, "Least when cold % sat.", "60")
+  fill_in(tab, "Least when cold % sat.", "111")
+  tab.click(cold_box)
+  expect complaints(tab) == "" and not tab.is_visible("Cold up to °C")
+  tab.reload()
+  expect not tab.is_checked(cold_box)
+  tab.click(cold_box)
+  expect cold_values(tab) == "10.5 60"
+  tab.reload()
+  expect tab.is_checked(cold_box) and cold_values(tab) == "10.5 60"
+  expect tab.is_visible("Oxygen below 70% (60% up to 10.5 °C)")
+}
+
+test "settings from before the cold water's box keep their values, and leave it unticked" {
+  saved = """
+    \{"warmest":17.5,"least_oxygen":65,"fish":25000,"weight":4.50,"most_density":20,
+    "ring":100,"wall":10.0,"taper":2.5,"bottom_ring":30}
+    """
+  tab = open_blank_tab()
+  tab.store(:local, "settings", saved)
+  tab.visit("/")
+  expect not tab.is_checked(cold_box)
+  tab.click(cold_box)
+  expect Entry.all.map(entry => tab.value(entry.label)).join(" ")
+    == "17.5 65 12.0 55 25000 4.50 20 100 10.0 2.5 30"
+}
+
+test "two tabs share the cold water's settings, and a value still being typed survives unticking" {
+  (first, second) = (open_small_farm("o"), open_tab("/"))
+  first.click(cold_box)
+  fill_in(second, "Cold up to °C", "13")
+  first.type("Least when cold % sat.", "60")
+  first.click(cold_box)
+  expect not second.is_checked(cold_box)
+  second.click(cold_box)
+  expect cold_values(first) == "13.0 60" and cold_values(second) == "13.0 60"
 }

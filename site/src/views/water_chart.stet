@@ -50,7 +50,12 @@ pub view Legend() {
   <ul class="legend" aria-label="Key">
     <li><i class="swatch comfortable"></i>"Comfortable"</li>
     <li><i class="swatch warm"></i>"Above {farm.entered.warmest} °C"</li>
-    <li><i class="swatch low"></i>"Oxygen below {farm.entered.least_oxygen}%"</li>
+    <li>
+      <i class="swatch low"></i>"Oxygen below {farm.entered.least_oxygen}%"
+      if farm.limits.cold is not none {
+        " ({farm.entered.least_when_cold}% up to {farm.entered.cold_up_to} °C)"
+      }
+    </li>
     <li><i class="swatch both"></i>"Both"</li>
     <li><i class="swatch undecided"></i>"Unknown"</li>
   </ul>

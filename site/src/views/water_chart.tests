@@ -1,5 +1,5 @@
-import test_tabs
-import ../helpers { open_small_farm, path_of, style_of, text_of, fill_in }
+import test_tabs { css }
+import ../helpers { cold_box, open_cold_farm, open_small_farm, path_of, style_of, text_of, fill_in }
 
 with test_tabs
 
@@ -34,4 +34,33 @@ test "the depth axis and the net's bottom are on the chart's scale" {
   expect style_of(tab, ".as-built") == "top: 125px;"
   expect style_of(tab, ".outside") == "top: 155px;"
     and style_of(tab, "#chart-grip") == "top: 155px;"
+}
+
+test "the key and the paint have the cold limit just while it's ticked and the lower" {
+  tab = open_cold_farm(["14,14,10,60,60,60"])
+  key = ".legend li:nth-child(3)"
+  expect text_of(tab, key) == "Oxygen below 70% (55% up to 12.0 °C)"
+  expect path_of(tab, ".water .coat-low") == "M0 0h1v150h-1z"
+  for (typed, shown) in [("69", " (69% up to 12.0 °C)"), ("70", ""), ("71", "")] {
+    fill_in(tab, "Least when cold % sat.", typed)
+    expect text_of(tab, key) == "Oxygen below 70%{shown}"
+  }
+
+  fill_in(tab, "Least when cold % sat.", "55")
+  tab.click(cold_box)
+  expect text_of(tab, key) == "Oxygen below 70%"
+  expect path_of(tab, ".water .coat-low") == "M0 0h1v210h-1z"
+}
+
+test "the longest key fits a phone, and leaves the chart level with the pen" {
+  set_time_limit(2m)
+  tab = open_cold_farm(["14,14,10,60,60,60"])
+  fill_in(tab, "Least oxygen % sat.", "110")
+  fill_in(tab, "Least when cold % sat.", "109")
+  tab.resize(320, 800)
+  for part in ["html", ".toolbar", ".settings"] { expect not tab.overflows_horizontally(css(part)) }
+  for width in [821, 900, 1141, 1300] {
+    tab.resize(width, 800)
+    expect tab.bounding_box(css(".water")).y == tab.bounding_box(css(".pen")).y
+  }
 }
