@@ -1,7 +1,7 @@
 // Which water is comfortable, in each hour.
 import ./probes {
-  Depth, Estimate, Layer, Profile, Reading, crosses_once, end_of_line, estimate, is_uncovered,
-  layer_count,
+  Depth, Estimate, Layer, Profile, Reading, crosses_once, end_of_line, estimate, estimate_at_depth,
+  is_uncovered, layer_count,
 }
 
 pub data Hour { temperature: Profile, oxygen: Profile }
@@ -68,6 +68,17 @@ pub fn water_at(hour: Hour, limits: Limits, layer: Layer) -> Water {
     check(temperature, value => value.is_at_most(limits.warmest)),
     check(estimate(hour.oxygen, layer), value => value.is_at_least(needed)),
   )
+}
+
+// Whether an oxygen probe's reading is low for the temperature at its depth.
+pub fn is_low_reading(oxygen: Reading, depth: Depth, temperature: Profile, limits: Limits) -> Bool {
+  claim result == is_surely_low(
+    Estimate { total: oxygen, weight: 1 },
+    estimate_at_depth(temperature, depth),
+    limits,
+  )
+
+  oxygen < limits.oxygen_needed(estimate_at_depth(temperature, depth))
 }
 
 // Oxygen under the usual limit is low, unless it meets a cold limit in water that is or may be

@@ -98,3 +98,22 @@ test "water can be too warm, and yet cold enough for its oxygen" {
   expect bands([20, 20, 20, 15], [60, 60, 60, 60], limits: limits)
     == ["0-140 warm_and_low", "140-180 warm", "180-210 comfortable", "210-1000 unknown"]
 }
+
+// The depths, of these, at which 60% is a low reading.
+fn low_depths(depths: [Depth], temperature: Profile) -> List<Depth> {
+  depths.filter(depth => is_low_reading(6000, depth, temperature, with_cold))
+}
+
+test "a reading goes by the temperature at its very depth, and not by a layer beside it" {
+  expect low_depths([99, 100, 101], profile([14, 14, 12, 14])) == [99, 101]
+  expect low_depths([149, 150, 151], profile([14, 14, 14, 10])) == [149]
+  expect low_depths([149, 150, 151], profile([10, 10, 10, 14])) == [151]
+}
+
+test "where the temperature is unknown, a reading is low only if it's below both limits" {
+  expect low_depths([10, 11, 50, 99, 100, 101, 200], profile([14, none, 14, none])) == [10, 100]
+  far_apart: Profile = [20, 220].map(depth => Probe { depth, reading: 1400 })
+  expect low_depths([9, 10, 70, 71, 169, 170, 230, 231], far_apart) == [10, 70, 170, 230]
+  expect is_low_reading(5499, 0, [], with_cold) and not is_low_reading(5500, 0, [], with_cold)
+  expect is_low_reading(6999, 0, [], usual) and not is_low_reading(7000, 0, [], usual)
+}

@@ -1,5 +1,7 @@
 import test_tabs { BrowserTab, css, wait }
-import ../helpers { fill_in, open_small_farm, path_of, text_of, x_of }
+import ../helpers {
+  cold_box, drop_file, fill_in, open_cold_farm, open_small_farm, path_of, text_of, x_of,
+}
 
 with test_tabs
 
@@ -84,4 +86,17 @@ test "a reading that is exactly on its limit isn't marked" {
   fill_in(tab, "Least oxygen % sat.", "75")
   expect text_of(tab, ".too-warm") == "19.0°"
   expect text_of(tab, ".too-low") == "55% | 55% | 55%"
+}
+
+test "an oxygen reading is marked by the limit for the temperature at its depth" {
+  tab = open_cold_farm(["12.01,12,10,60,61,54"])
+  expect text_of(tab, ".too-low") == "60% | 54%"
+  tab.click(cold_box)
+  expect text_of(tab, ".too-low") == "60% | 61% | 54%"
+  tab.click(cold_box)
+
+  // It's 13 °C at 3 m and 11 °C at 7 m, and the temperature at 15 m is unknown.
+  names = "time,temp 1m,temp 9m,temp 15m,o2 3m,o2 7m,o2 15m"
+  drop_file(tab, "apart.csv", "{names}\n2026-07-01 10:00,14,10,,60,61,62")
+  expect text_of(tab, ".too-low") == "60%"
 }

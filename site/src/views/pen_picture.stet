@@ -2,7 +2,8 @@
 import ../drawing/shoal { shoal }
 import ../drawing/water_paths { Coat }
 import ../rules/net { Net }
-import ../rules/probes { Depth, Profile, Reading }
+import ../rules/probes { Depth }
+import ../rules/water { Hour, is_low_reading }
 import ../state/farm
 import ../state/focus
 import ../state/trial
@@ -74,8 +75,8 @@ view SensorString() {
   }
   for depth in @labelled {
     <g class="reading" transform="translate({string_x} {max(pixels(depth), 5.0)})">
-      <Value x={40.0} probes={@hour.temperature} depth={depth} is_oxygen={false}/>
-      <Value x={80.0} probes={@hour.oxygen} depth={depth} is_oxygen={true}/>
+      <Value x={40.0} hour={@hour} depth={depth} is_oxygen={false}/>
+      <Value x={80.0} hour={@hour} depth={depth} is_oxygen={true}/>
     </g>
   }
 }
@@ -91,12 +92,13 @@ fn spaced_out(depths: [Depth]) -> List<Depth> {
   kept
 }
 
-view Value(x: F64, probes: Profile, depth: Depth, is_oxygen: Bool) {
+view Value(x: F64, hour: Hour, depth: Depth, is_oxygen: Bool) {
+  probes = if is_oxygen { hour.oxygen } else { hour.temperature }
   probe = probes.first_where(each => each.depth == depth) else return
 
   match probe.reading {
     none => <text x={x} class="dead">"dead"</text>
-    some(reading) if is_oxygen => <text x={x} class.too-low={reading < farm.limits.least_oxygen}>
+    some(reading) if is_oxygen => <text x={x} class.too-low={is_low_reading(reading, depth, hour.temperature, farm.limits)}>
       "{reading / 100}%"
     </text>
     some(reading) => <text x={x} class.too-warm={reading > farm.limits.warmest}>
