@@ -51,6 +51,20 @@ pub view Guide(on.close) {
         "If unknown water could put that on either side of your limit, the hour is undecided."
       </li>
     </ul>
+    <h2>"Less oxygen in cold water"</h2>
+    <ul>
+      <li>
+        "Salmon need less oxygen in the cold. With “Less will do in cold water” ticked, water at or "
+        "below “Cold up to” needs only the lower of “Least when cold” and Least oxygen. Warmer water "
+        "needs Least oxygen, and Warmest applies as before."
+      </li>
+      <li>
+        "Every 10 cm goes by its own temperature, and so does each oxygen reading beside the pen. "
+        "Where the temperature is unknown, only oxygen below both limits counts as low. Between them, "
+        "the water is in doubt."
+      </li>
+      <li>"The starting values, 12.0 °C and 55%, are examples and not advice."</li>
+    </ul>
     <h2>"The stock"</h2>
     <ul>
       <li>
