@@ -1,7 +1,8 @@
 import test_tabs { css, open_tab }
 import time { Date }
 import ./helpers {
-  drop_file, open_deep_farm, open_emptied_farm, open_small_farm, paste_records, text_of,
+  cold_box, drop_file, fill_in, open_deep_farm, open_emptied_farm, open_small_farm, paste_records,
+  text_of,
 }
 
 with test_tabs
@@ -123,6 +124,12 @@ test "the largest season is counted in full" {
   expect text_of(tab, ".trial p") == "With 10 m more wall, of 960 squeezes: 960 no shorter."
   tab.type("Slide the temperature limit", "20")
   expect text_of(tab, ".headline h2") == "The fish had room in every hour."
+
+  // Now only the cold limit can be met, and the warm hours aren't cold enough for it.
+  tab.click(cold_box)
+  fill_in(tab, "Cold up to °C", "12.5")
+  tab.type("Slide the oxygen limit", "95")
+  expect text_of(tab, "#count dd") == "8,640 h → 8,640 h | 960 h → 960 h | 0 h → 0 h"
 }
 
 test "the largest season takes the most records of the heaviest fish, and they fit a phone" {
