@@ -48,6 +48,17 @@ pub fn Draft.problem(self) -> Text? {
 }
 
 pub fn limits_of(settings: Settings) -> Limits {
+  claim result.warmest == settings.warmest.units * 10
+  claim result.least_oxygen == settings.least_oxygen * 100
+
+  // Unticked, or with a limit that is no lower, the rules are told nothing of cold water.
+  claim (result.cold is none)
+    == (not settings.allows_less_when_cold or settings.least_when_cold >= settings.least_oxygen)
+  claim if result.cold is some(lower) {
+    lower.up_to == settings.cold_up_to.units * 10
+      and lower.least_oxygen == settings.least_when_cold * 100
+  }
+
   cold = Cold {
     up_to: settings.cold_up_to.units * 10,
     least_oxygen: settings.least_when_cold * 100,

@@ -107,16 +107,26 @@ fn between(upper: Probe, lower: Probe, layer: Layer) -> Estimate? {
   }
 }
 
-// The value at exactly this depth, where another kind of probe may hang. A probe that is there speaks
-// for itself, even if its neighbours are dead.
+// The value at exactly this depth, where another kind of probe may hang. A probe that is there
+// speaks for itself, even if its neighbours are dead.
 pub fn estimate_at_depth(profile: Profile, depth: Depth) -> Estimate? {
+  claim every probe in profile {
+    if probe.depth == depth { result == alone(probe) }
+  }
+
   if profile.is_empty() { return none }
   below = profile.partition_point(probe => probe.depth <= depth)
-  if below == 0 { return if profile[0].depth - depth <= reach { alone(profile[0]) } else { none } }
+  if below == 0 {
+    return if profile[0].depth - depth <= reach { alone(profile[0]) } else { none }
+  }
+
   upper = profile[below - 1]
   to_upper = depth - upper.depth
   if to_upper == 0 { return alone(upper) }
-  if below == profile.size { return if to_upper <= reach { alone(upper) } else { none } }
+  if below == profile.size {
+    return if to_upper <= reach { alone(upper) } else { none }
+  }
+
   lower = profile[below]
   to_lower = lower.depth - depth
   if min(to_upper, to_lower) > line_reach { return none }

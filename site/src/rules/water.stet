@@ -90,6 +90,20 @@ spec fn is_surely_low(air: Estimate, heat: Estimate?, limits: Limits) -> Bool {
   air.total < limits.least_oxygen * air.weight and not is_excused
 }
 
+// Fish are never counted on to live with less than the usual oxygen in water that may not be cold,
+// nor with less than the cold limit anywhere.
+pub proof fn comfortable_water_has_its_oxygen(hour: Hour, limits: Limits, layer: Layer) {
+  claim if water_at(hour, limits, layer) == :comfortable {
+    estimate(hour.temperature, layer) is some(heat)
+      and estimate(hour.oxygen, layer) is some(air)
+      and heat.total <= limits.warmest * heat.weight
+      and (air.total >= limits.least_oxygen * air.weight
+        or (limits.cold is some(cold)
+          and heat.total <= cold.up_to * heat.weight
+          and air.total >= cold.least_oxygen * air.weight))
+  }
+}
+
 pub proof fn uncovered_water_is_unknown(hour: Hour, limits: Limits, layer: Layer) {
   claim if is_uncovered(hour.temperature, layer) or is_uncovered(hour.oxygen, layer) {
     water_at(hour, limits, layer).is_unknown

@@ -98,7 +98,10 @@ view Value(x: F64, hour: Hour, depth: Depth, is_oxygen: Bool) {
 
   match probe.reading {
     none => <text x={x} class="dead">"dead"</text>
-    some(reading) if is_oxygen => <text x={x} class.too-low={is_low_reading(reading, depth, hour.temperature, farm.limits)}>
+    some(reading) if is_oxygen => <text
+      x={x}
+      class.too-low={is_low_reading(reading, depth, hour.temperature, farm.limits)}
+    >
       "{reading / 100}%"
     </text>
     some(reading) => <text x={x} class.too-warm={reading > farm.limits.warmest}>
