@@ -34,8 +34,5 @@ proof fn room_only_grows(hour: Hour, limits: Limits, net: Net, depth: Depth) {
   claim plain_litres(:unknown, hour, limits, net, depth)
     >= plain_litres(:unknown, hour, without_cold(limits), net, depth)
 
-  if depth > 0 {
-    room_only_grows(hour, limits, net, depth - 1)
-    cold_limit_spoils_no_layer(hour, limits, depth - 1)
-  }
+  if depth > 0 { room_only_grows(hour, limits, net, depth - 1) }
 }
