@@ -1,0 +1,40 @@
+// The whole page, with files whose readings could be taken from the wrong column, depth or hour.
+import test_tabs { BrowserTab, css }
+import ./helpers { go_to_hour, open_deep_farm, text_of }
+
+with test_tabs
+
+const usual_names = "time,temp 1m,temp 10m,temp 20m,o2 1m,o2 10m,o2 20m"
+
+// The hour's verdict, its comfortable depths and their volume.
+fn figures(tab: BrowserTab) -> Text { tab.texts(css(".verdict, .figures dd"))[..3].join(" | ") }
+
+fn refusal(file: Str) -> Text {
+  Text(
+    text_of(open_deep_farm(file), ".notice span").strip_prefix("deep.csv wasn't loaded. ")
+      else "none"
+  )
+}
+
+const mark = "\u{feff}"
+const first_export = "{usual_names}\n2026-07-01 10:00,12,12,12,90,90,90"
+
+test "a join is refused at the line where a table with other columns starts" {
+  rest = ",temp 10m,temp 20m,temp 30m,o2 10m,o2 20m,o2 30m\n2026-07-01 11:00,19,12,12,90,90,90"
+  (file, line) = each(
+    ("{mark}{first_export}\n{mark}time{rest}", 3),
+    ("{first_export}\nLogged at{rest}", 3),
+    ("{first_export}time{rest}", 2),
+  )
+  expect refusal(file)
+    == "Line {line} starts a table with other columns. Give the whole file the same ones."
+}
+
+test "exports with the same columns are joined, though each has a byte-order mark" {
+  tab = open_deep_farm(
+    "{mark}{first_export}\n{mark}{usual_names}\n2026-07-01 11:00,19,19,12,90,90,90"
+  )
+  expect figures(tab) == "Crowded | 14.3–20 m | 4,536 m³"
+  go_to_hour(tab, 0)
+  expect figures(tab) == "Roomy | 0–20 m | 15,915 m³"
+}
