@@ -68,6 +68,35 @@ fn role_of(name: Str) -> Role {
   }
 }
 
+// This finds a time's name even where it has run into other text, as in "90time".
+pub fn mentions_time(text: Str) -> Bool {
+  lower = text.lower_ascii()
+  ["time", "tid", "date", "dato", "klokkeslett"].any(word => lower.contains(word))
+}
+
+// How many different things a row's cells name. Each quantity counts, and so do a time, a date, a
+// column of depths and each probe's depth.
+pub fn count_things_named(row: [Text]) -> Int {
+  var roles = Set<Role>(), depths = Set<Depth>()
+  for cell in row {
+    role = role_within(cell.trim())
+    if role is :date | :time | :depth | :reading(_) { roles.add(role) }
+    if role is :reading(_) and (depth_in(cell) catch Unusable(_) { none }) is some(depth) {
+      depths.add(depth)
+    }
+  }
+
+  roles.size + depths.size
+}
+
+// A depth's name or "DO" may have run into other text too.
+fn role_within(text: Str) -> Role {
+  (role, lower) = (role_of(text), text.lower_ascii())
+  if role != :other { return role }
+  if ["depth", "dybde", "dyp"].any(word => lower.contains(word)) { return :depth }
+  if lower.contains("do") and mentions_depth(text) { :reading(:oxygen) } else { :other }
+}
+
 // "Do" is an everyday word too, so it only counts at the start of a name, or after a depth there.
 fn starts_with_do(name: Str) -> Bool {
   if first_word(name.lower_ascii()) == "do" { return true }
@@ -172,10 +201,12 @@ fn offset_in(name: Str) -> UtcOffset? {
     else fail Unusable { reason: "“{name}” doesn't name an offset from UTC that exists." }
 }
 
-// Returns none for a row that isn't a header, such as a logger's title line.
-pub fn read_header(names: [Text]) -> Header? {
+// Returns none for a row that isn't a header, such as a logger's title line. If it names no time,
+// that's taken to be in the columns `usual_times`.
+pub fn read_header(names: [Text], usual_times: [Size] = []) -> Header? {
   roles = names.map(name => role_of(name.trim()))
-  times: List<Size> = [roles.find(:date), roles.find(:time)].filter_map(column => column)
+  named: List<Size> = [roles.find(:date), roles.find(:time)].filter_map(column => column)
+  times: List<Size> = if named.is_empty() { usual_times } else { named }
   if times.is_empty() or not roles.any(role => role is :reading(_) | :oxygen_in_other_unit) {
     return none
   }

@@ -11,12 +11,13 @@ table Columns           | kind: Int | names: Str                      | cells: S
   moved                 | 3         | "@,temp 9m,o2 9m"               | "@,26,31"
   wider                 | 4         | "@,temp 9m,o2 9m,temp 1m,o2 1m" | "@,26,31,27,32"
   numbered              | 5         | "@,id,temp 1m,o2 1m"            | "@,7,26,"
-  by_depth              | 6         | "depth,@,temp,o2"               | "1,@,26,31"
-  by_depth_swapped      | 7         | "depth,@,o2,temp"               | "1,@,31,26"
-  oxygen_first          | 8         | "DO 1m,@,temp 1m"               | "31,@,26"
-  deep_oxygen_first     | 9         | "DO 9m,@,temp 1m"               | "31,@,26"
-  with_remarks          | 10        | "@,temp 1m,o2 1m,a,b,c"         | "@,26,31,,,OK"
-  with_remarks_left_off | 10        | "@,temp 1m,o2 1m,a,b,c"         | "@,26,31"
+  time_last             | 6         | "temp 1m,o2 1m,@"               | "26,31,@"
+  by_depth              | 7         | "depth,@,temp,o2"               | "1,@,26,31"
+  by_depth_swapped      | 8         | "depth,@,o2,temp"               | "1,@,31,26"
+  oxygen_first          | 9         | "DO 1m,@,temp 1m"               | "31,@,26"
+  deep_oxygen_first     | 10        | "DO 9m,@,temp 1m"               | "31,@,26"
+  with_remarks          | 11        | "@,temp 1m,o2 1m,a,b,c"         | "@,26,31,,,OK"
+  with_remarks_left_off | 11        | "@,temp 1m,o2 1m,a,b,c"         | "@,26,31"
 }
 
 table Ending | text: Str {
@@ -62,12 +63,16 @@ test "a join loads just when its columns are the same, and then moves no reading
     Export { ..first, is_time_odd: false },
     Export { ..second, columns: each(first.columns, second.columns) },
   ] + [third].filter_map(export => export)
-  var text = "", alone = List<Text>(), others_lines = List<Int>()
+  var text = "", alone = List<Text>(), other_line: Int? = none
   for place, export in exports {
-    if export.columns.kind != first.columns.kind {
-      others_lines.push(
-        text.bytes.count(byte => byte == '\n') + if export.has_title { 2 } else { 1 }
-      )
+    line = text.bytes.count(byte => byte == '\n') + if export.has_title { 2 } else { 1 }
+
+    // Nothing shows whether “End of reportdepth” is the name of a column of depths.
+    is_garbled = text.ends_with("report")
+      and not export.has_title
+      and (export.columns.names.starts_with("depth") or export.columns.names.starts_with("DO"))
+    if other_line is none and (is_garbled or export.columns.kind != first.columns.kind) {
+      other_line = line
     }
 
     text.add(export.text(place))
@@ -75,11 +80,11 @@ test "a join loads just when its columns are the same, and then moves no reading
   }
 
   joined = readings_in(text) catch problem {
-    expect others_lines.first() is some(line) and problem.reason.starts_with("Line {line} starts a")
+    expect other_line is some(line) and problem.reason.starts_with("Line {line} starts a table")
     return
   }
 
-  expect others_lines.is_empty()
+  expect other_line is none
   if exports.all(export => export.ending is :line_break | :windows) { expect joined == alone }
   expect joined.all(reading => alone.has(reading)) and 2 * joined.size >= alone.size
 }
@@ -99,4 +104,48 @@ test "byte-order marks never change a file's hours, even before quoted names" (
   }
 
   expect load(marked) == load(plain)
+}
+
+test "remarks, units and summaries that mention probes start no table" {
+  rows = ["2026-07-01 10:00,26,31,", "2026-07-01 11:00,26,31,"]
+  names = "time,temp 1m,o2 1m,remark"
+  between = each(
+    "2026-07-01 10:30,26,31,Cleaned temp 1m and o2 1m in good time",
+    "2026-07-01 10:30,Temp error,O2 error,",
+    ",Temp °C,O2 % saturation,",
+    "Oxygen probe at 1 m replaced",
+    "Statistic,temp 1m,o2 1m,\nMean,26,31,",
+  )
+  expect readings_in("{names}\n{rows[0]}\n{between}\n{rows[1]}\nProbes:,temp 1m,temp 9m,o2 1m")
+    == readings_in("{names}\n{rows.join("\n")}")
+}
+
+test "names that could end the same in another table are refused after a missing line break" {
+  for (names, cells, other_names) in [
+    ("1m temp,time,o2 1m", "26,@,31", "11m temp,time,o2 1m"),
+    ("o2 1m,time,temp 1m", "31,@,26", "co2 1m,time,temp 1m"),
+    ("time,id,temp 1m,o2 1m", "@,7,26,", "Logged at,temp 1m,o2 1m"),
+    ("time,temp 1m,o2 1m", "@,NaN", "time,id,temp 1m,o2 1m"),
+  ] {
+    row = cells.replace("@", "2026-07-01 10:00")
+    expect load("{names}\n{row}\n{row}{other_names}\n{row}") fails header.Unusable {
+      reason: "Line 3 starts a table with other columns. Give the whole file the same ones.",
+    }
+  }
+}
+
+test "a wider table isn't taken for the first one's names after a row of readings" {
+  names = each("Logged at,id,temp 1m,o2 1m", "id,time,temp 1m,o2 1m")
+  expect load(
+    "time,temp 1m,o2 1m\n2026-07-01 10:00,26,31\n{names}\n2026-07-01 11:00,7,26,"
+  ) fails header.Unusable { .. }
+}
+
+test "an unknown name is taken for the time where the first has it, and rows without one are left out" {
+  first = "id,time,temp 1m,o2 1m\n7,2026-07-01 10:00,26,31\n"
+  text = first + "Logged at,id,temp 1m,o2 1m\n2026-07-01 11:00,7,27,32"
+  expect readings_in(text) == readings_in(first) and load(text).skipped_lines == [3, 4]
+  expect load(
+    first + "id,Logged at (UTC),temp 1m,o2 1m\n7,2026-07-01 11:00,27,32"
+  ) fails header.Unusable { .. }
 }

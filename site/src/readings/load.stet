@@ -4,6 +4,7 @@ import ../rules/probes { Depth, Probe, Profile, Reading }
 import ../rules/water { Hour }
 import ./clock
 import ./header { Header, Quantity, Unusable, read_depth, read_header, read_number }
+import ./joins { Seams }
 import ./season { Season }
 import ./stuck
 
@@ -28,7 +29,8 @@ pub data Loaded {
 }
 
 pub fn load(text: Str) -> Loaded fails Unusable {
-  read_rows(text) catch csv.ParseError(problem) {
+  // Each of the exports in a file may have brought a byte-order mark.
+  read_rows(text.replace("\u{feff}", "")) catch csv.ParseError(problem) {
     fail Unusable { reason: "It can't be read as CSV at line {problem.line}." }
   }
 }
@@ -36,15 +38,11 @@ pub fn load(text: Str) -> Loaded fails Unusable {
 fn read_rows(text: Str) -> Loaded {
   var reader = csv.reader(text, csv.guess_separator(text))
   header = find_header(edit reader)
-  var log = Logbook {}
+  var log = Logbook {}, seams = Seams(header)
   while reader.next() {
     if reader.row.all(cell => cell.is_blank()) { continue }
     log.add_row(reader.row, reader.line, header)
-    if log.skipped_lines.last() == reader.line and starts_other_table(reader.row, header) {
-      fail Unusable {
-        reason: "Line {reader.line} starts a table with other columns. Give the whole file the same ones.",
-      }
-    }
+    seams.follow(reader.row, reader.line, is_left_out: log.skipped_lines.last() == reader.line)
   }
 
   log.place_repeated_rows(header)
@@ -75,13 +73,6 @@ fn find_header(edit reader: csv.Reader) -> Header {
   fail Unusable {
     reason: "It has no row of column names such as time, depth, temperature, oxygen.",
   }
-}
-
-// Exports that were joined each bring a row of names, and the rest of the file is read by the
-// first.
-fn starts_other_table(row: [Text], first: Header) -> Bool {
-  found = read_header(row) catch Unusable(_) { return true }
-  found is some(header) and header != first
 }
 
 // Loggers write codes such as -999 for a failed probe, and a failed oxygen probe often says 0.

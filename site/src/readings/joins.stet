@@ -1,0 +1,60 @@
+// Exports that were joined each bring a row of names, and the whole file is read by the first. So
+// a table with other columns has to be noticed, or its readings would be put in the wrong places.
+import ./clock
+import ./header { Header, Unusable, count_things_named, mentions_time, read_header, read_number }
+
+// Follows the rows after the first names. `unclear_line` names probes, but isn't plainly a header.
+// It starts a table only if readings follow it, since a title or a footer can list probes too.
+pub type Seams { first: Header, unclear_line: Int? = none }
+
+pub fn Seams.new(first: Header) -> Seams { Seams { first } }
+
+// Fails once the rows are known to be those of a table with other columns.
+pub fn Seams.follow(edit self, row: [Text], line: Int, is_left_out: Bool) {
+  if @unclear_line is some(start)
+      and (not is_left_out or row.count(cell => read_number(cell) is not none) >= 2) {
+    refuse(start)
+  }
+
+  // A row that was read can still end in names, if it left off its last cells and its line break.
+  if not is_left_out and not row.any(cell => cell.lower_ascii().contains("temp")) { return }
+  if ends_in_names_of(@first, row) {
+    @unclear_line = none
+  } else if is_left_out and is_header(row) {
+    refuse(line)
+  } else if count_things_named(row) >= 3 {
+    // An export names a time, a depth and both quantities, but its time may not be recognised.
+    @unclear_line = line
+  }
+}
+
+fn refuse(line: Int) {
+  fail Unusable {
+    reason: "Line {line} starts a table with other columns. Give the whole file the same ones.",
+  }
+}
+
+fn is_header(row: [Text]) -> Bool {
+  (read_header(row) catch Unusable(_) { return true }) is not none
+}
+
+const number_bytes = ascii_set("0123456789.,:+- ")
+
+// Where an export has no last line break, the next one's first name runs on from its last cell.
+fn ends_in_names_of(first: Header, row: [Text]) -> Bool {
+  seam = row.size - first.width
+  if not 0 <= seam < first.width { return false }
+  var names: List<Text> = row[seam..]
+  if seam > 0 {
+    names[0] = names[0].bytes[names[0].bytes.skip(0, number_bytes)..].utf8_lossy()
+    if names[0].is_empty() or not is_readings(row[..seam]) { return false }
+  }
+
+  (read_header(names, usual_times: first.times) catch Unusable(_) { return false }) == first
+}
+
+// Whether these cells are the start of a row of readings, with none of a wider table's names.
+fn is_readings(cells: [Text]) -> Bool {
+  cells.any(cell => read_number(cell) is not none or clock.read(cell.trim(), none) is not none)
+    and not cells.any(cell => mentions_time(cell))
+}
