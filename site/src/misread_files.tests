@@ -38,3 +38,23 @@ test "exports with the same columns are joined, though each has a byte-order mar
   go_to_hour(tab, 0)
   expect figures(tab) == "Roomy | 0–20 m | 15,915 m³"
 }
+
+// One hour at 1, 10 and 20 m, with these two columns after the temperature.
+fn with_two_columns(names: Str, cells: Str) -> Text {
+  "Tid;Dybde;Temperatur;{names}\n"
+    + [1, 10, 20].map(depth => "01.07.2026 10:00;{depth};12;{cells}\n").join("")
+}
+
+test "oxygen in mg/L is refused, though a column beside it is in percent" {
+  name = each("Totalgassmetning (%)", "DO sensor battery (%)", "Oxygen alarm limit (%)")
+  expect refusal(with_two_columns("Oksygen (mg/l);{name}", "3,5;101"))
+    == "This page needs oxygen as percent saturation, and not in another unit such as mg/L."
+}
+
+test "plain saturation is oxygen, and total gas is named as left out" {
+  plain = open_deep_farm(with_two_columns("Oksygen (mg/l);Metning (%)", "3,5;40"))
+  expect figures(plain) == "Crowded | no known depth | 0 m³"
+  gas = open_deep_farm(with_two_columns("Oksygen (%);Totalgassmetning (%)", "40;101"))
+  expect figures(gas) == "Crowded | no known depth | 0 m³"
+  expect text_of(gas, ".notice").starts_with("Left out “Totalgassmetning (%)”.")
+}
