@@ -587,3 +587,29 @@ test "the first digit of a depth isn't taken for the 2 of O2" {
   expect shown("time,temp 1m,DO2.5m,DO20m\n2026-07-01 10:00,12,90,30")
     == ["10:1200 25:9000 200:3000"]
 }
+
+const not_probes: List<Text> = [
+  "gas", "Total gas", "Totalgass", "Gass", "TGP", "TDG", "nitrogen", "N2", "N₂", "battery",
+  "Batteri", "batt", "alarm", "Alarmer", "limit", "Limits", "grense", "Grenseverdi",
+]
+
+const probe_words: List<Text> = ["Oxygen", "Metning", "Saturation", "Temp"]
+
+test "a column that names gas, nitrogen, a battery, an alarm or a limit is only named" (
+  word: Pick,
+  joint: Pick,
+  is_probe_first: Bool,
+  is_upper: Bool,
+  has_depth: Bool,
+) {
+  for what in not_probes {
+    parts: List<Text> = [what, probe_words[word]]
+    plain = (if is_probe_first { parts.reversed() } else { parts }).join(joints[joint])
+    name = "{if is_upper { plain.upper_ascii() } else { plain }}{if has_depth { " 2 m" } else { "" }} (%)"
+    for (names, cells) in [("temp 1m;o2 % 1m", "19;90"), ("depth;temp;o2 %", "1;19;90")] {
+      text = "time;{name};{names}\n2026-07-01 10:00;31;{cells}"
+      expect shown(text) == ["10:1900 10:9000"] and load(text).unused_columns == [name]
+      expect refusal(text.replace("o2 %", "o2 mg/L")) == header.oxygen_unit_advice
+    }
+  }
+}
