@@ -1,4 +1,5 @@
 // Working out what a file's columns hold from their names, in English or Norwegian.
+import unicode
 import ../rules/probes { Depth, layers_per_metre }
 import ./clock { UtcOffset }
 
@@ -36,6 +37,7 @@ type Role =
   | reading(Quantity)
   | oxygen_in_other_unit
   | other_temperature
+  | lookalike
   | other
 
 const oxygen_words: List<Text> = ["oxygen", "oksygen", "o2", "o₂", "metning", "saturation"]
@@ -47,6 +49,31 @@ const other_lengths: List<Text> = ["ft", "feet", "fot", "dm", "cm", "mm"]
 const lengths: List<Text> = ["m", "meter", "meters", "metre", "metres"] + other_lengths
 
 fn role_of(name: Str) -> Role {
+  role = apparent_role(name)
+  if role is :reading(_) | :oxygen_in_other_unit and is_never_a_probe(name) {
+    :lookalike
+  } else {
+    role
+  }
+}
+
+// Norwegian joins its words, so most of these count anywhere in a name. README.md lists them.
+const barred_stems: List<Text> = [
+  "gass", "totalgas", "tgp", "tdg", "nitrogen", "batter", "alarm", "limit", "grense",
+]
+
+const barred_words: List<Text> = ["gas", "gases", "batt"]
+
+// Gas, nitrogen, a battery, an alarm and a limit can all be in percent, and named after oxygen.
+fn is_never_a_probe(name: Str) -> Bool {
+  lower = name.lower_ascii()
+  formulas = lower.replace("₂", "2").replace("metning", " ").replace("saturation", " ")
+  barred_stems.any(stem => lower.contains(stem))
+    or parts_of(name).any(part => barred_words.has(part))
+    or unicode.split_where(formulas, c => not unicode.is_letter(c) and not c.is_digit()).has("n2")
+}
+
+fn apparent_role(name: Str) -> Role {
   lower = name.lower_ascii()
   if lower.contains("co2") { return :other }
   if is_pen(lower) { return :pen }
@@ -207,7 +234,8 @@ pub fn read_header(names: [Text], usual_times: [Size] = []) -> Header? {
   roles = names.map(name => role_of(name.trim()))
   named: List<Size> = [roles.find(:date), roles.find(:time)].filter_map(column => column)
   times: List<Size> = if named.is_empty() { usual_times } else { named }
-  if times.is_empty() or not roles.any(role => role is :reading(_) | :oxygen_in_other_unit) {
+  if times.is_empty()
+      or not roles.any(role => role is :reading(_) | :oxygen_in_other_unit | :lookalike) {
     return none
   }
 
@@ -239,7 +267,7 @@ fn unused_names(names: [Text], roles: [Role], sources: [Source]) -> List<Text> {
       :oxygen_in_other_unit => not sources.any(
         source => source.quantity == :oxygen and source.depth == depth_in(names[column])
       )
-      :other_temperature => true
+      :other_temperature | :lookalike => true
       :other => mentions_depth(names[column])
       :date | :time | :depth | :pen => false
     }

@@ -68,6 +68,14 @@ test role_of {
   "5m DO mg/L"                     => :oxygen_in_other_unit
   "5m Door"                        => :other
   "To do"                          => :other
+  "Totalgassmetning"               => :lookalike
+  "DissolvedGas saturation"        => :lookalike
+  "N2metning"                      => :lookalike
+  "Oksygengrense mg/L"             => :lookalike
+  "Oksygen Langasund"              => :reading(:oxygen)
+  "Oxygen2 5m"                     => :reading(:oxygen)
+  "O2 N 2 m"                       => :reading(:oxygen)
+  "Battery (V)"                    => :other
   "Cage_ID"                        => :pen
   "Pen 2"                          => :other
   "Pen depth"                      => :other

@@ -23,6 +23,7 @@ pub view Guide(on.close) {
     <ul>
       <li>"A column for each probe works too, named like “temp 5 m” and “oxygen 5 m”."</li>
       <li>"So do Norwegian names, semicolons, decimal commas and 14.07.2026 13:00."</li>
+      <li>"A column that names gas, nitrogen, a battery, an alarm or a limit is never a probe."</li>
       <li>"Times are Norwegian unless they say otherwise. Readings in one hour are averaged."</li>
       <li>"A blank, or an impossible value such as -999, means that the probe was dead."</li>
       <li>
