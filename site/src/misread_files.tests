@@ -58,3 +58,17 @@ test "plain saturation is oxygen, and total gas is named as left out" {
   expect figures(gas) == "Crowded | no known depth | 0 m³"
   expect text_of(gas, ".notice").starts_with("Left out “Totalgassmetning (%)”.")
 }
+
+test "a probe called DO or ODO is at the depth that it names, with or without spaces" {
+  set_time_limit(2m)
+  (names, deepest) = each(
+    ("DO1m, DO10m, DO15m, DO20m", 20),
+    ("ODO1m, ODO10m, ODO15m, ODO20m", 20),
+    ("DO1m, DO10m, DO15m, Oxygen_DO20m", 20),
+    ("DO1m, DO10m, DO15m, DO25m", 25),
+  )
+  file = "time, Temp1m, Temp10m, Temp20m, {names}\n2026-07-01 10:00, 12, 12, 12, 90, 90, 70, 20"
+  tab = open_deep_farm(file.replace(", ", each(", ", ",")))
+  expect figures(tab) == "Crowded | 0–15 m | 11,937 m³" and tab.count(css(".notice")) == 0
+  expect text_of(tab, ".provenance span").ends_with("1 m to {deepest} m")
+}
