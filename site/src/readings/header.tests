@@ -129,7 +129,23 @@ test "a probe is never put at another depth than was meant, and only an undersco
   mark: Pick,
   is_depth_first: Bool,
 ) {
-  word = each("Temp", "O2", "O₂", "DO", "Dissolved_O2", "Oksygen")
+  word = each(
+    "Temp",
+    "O2",
+    "O₂",
+    "DO",
+    "do",
+    "ODO",
+    "Oxygen_DO",
+    "OxygenDO",
+    "Oxygen ODO",
+    "Oxygen RDO",
+    "Dissolved_O2",
+    "DissolvedO2",
+    "DISSOLVEDO2",
+    "MeasuredO2",
+    "Oksygen",
+  )
   (between, point) = ([" ", "_", ""][joint], [".", ",", "_"][mark])
   metres = if depth % 10 == 0 { "{depth / 10}m" } else { "{depth / 10}{point}{depth % 10}m" }
   name = if is_depth_first { "{metres} {word}" } else { "{word}{between}{metres}" }

@@ -613,3 +613,30 @@ test "a column that names gas, nitrogen, a battery, an alarm or a limit is only 
     }
   }
 }
+
+const paddings: List<Text> = ["", " ", "   ", "\u{a0}"]
+
+const padded_names: List<Text> = [
+  "Tid", "Merd", "Temp 0,5 m", "Air temp", "DO25m", "O220m", "ODO1m",
+]
+
+test "spaces around the columns' names change nothing, in any export of a join" (
+  before: [Pick; 14],
+  after: [Pick; 14],
+  is_quoted: Bool,
+) {
+  (separator, quote) = (each(";", "\t"), if is_quoted { "\"" } else { "" })
+  var plain = "", padded = ""
+  for export in 0..2 {
+    row = "\n2026-07-01 1{export}:00;7;12;20;40;60;90\n".replace(";", separator)
+    plain.add(padded_names.join(separator) + row)
+    names = List.filled_by(7, i => {
+      at = 7 * export + i
+      "{paddings[before[at]]}{quote}{padded_names[i]}{quote}{paddings[after[at]]}"
+    })
+
+    padded.add(names.join(separator) + row)
+  }
+
+  expect load(padded) == load(plain)
+}
