@@ -106,7 +106,7 @@ pub fn mentions_time(text: Str) -> Bool {
 pub fn count_things_named(row: [Text]) -> Int {
   var roles = Set<Role>(), depths = Set<Depth>()
   for cell in row {
-    role = role_within(cell.trim())
+    role = role_within(unicode.trim(cell))
     if role is :date | :time | :depth | :reading(_) { roles.add(role) }
     if role is :reading(_) and (depth_in(cell) catch Unusable(_) { none }) is some(depth) {
       depths.add(depth)
@@ -125,11 +125,12 @@ fn role_within(text: Str) -> Role {
 }
 
 // "Do" is an everyday word too, so it only counts at the start of a name, or after a depth there.
+// "ODO" is an optical probe's.
 fn starts_with_do(name: Str) -> Bool {
-  if first_word(name.lower_ascii()) == "do" { return true }
+  if first_word(name.lower_ascii()) is "do" | "odo" { return true }
   parts = parts_of(name)
   at = parts.find_where(part => not part[0].is_digit()) else return false
-  at > 0 and lengths.has(parts[at]) and parts.get(at + 1) == "do"
+  at > 0 and lengths.has(parts[at]) and parts.get(at + 1) is some("do" | "odo")
 }
 
 // This takes in depths that `depth_in` can't read, such as "5 meter" and "500 cm".
@@ -157,7 +158,7 @@ fn parts_of(name: Str) -> List<Text> {
 fn is_other_temperature(lower: Str) -> Bool {
   if not lower.contains("temp") or lower.has('%') { return false }
   rest = lower.replace("temperature", " ").replace("temperatur", " ").replace("temp", " ")
-  has_word(rest, ["air", "luft", "do"]) or oxygen_words.any(word => rest.contains(word))
+  has_word(rest, ["air", "luft", "do", "odo"]) or oxygen_words.any(word => rest.contains(word))
 }
 
 // Spaces and signs don't matter, so "PenID" and "Merd nr." both count.
@@ -190,10 +191,7 @@ pub fn read_depth(text: Str) -> Depth? {
 // Finds the depth in a name such as "Temp 2,5 m" or "o2_10m". "Temp_0_5m" could be at half a metre,
 // or be probe 0 at 5 m, so it's refused.
 fn depth_in(name: Str) -> Depth? {
-  // The 2 of "O2" is no part of a number, but that of "DO20m" is.
-  lower = name.lower_ascii()
-  plain = if lower.strip_prefix("do2") is some(rest) { "d2{rest}" } else { lower }
-  bytes = plain.replace("o2", "oxygen").into_bytes()
+  bytes = without_formulas(name)
   var from = 0
   for at, byte in bytes {
     if byte == 'm' and from < at and not letters.has(bytes.get(at + 1) else ' ') {
@@ -214,6 +212,20 @@ fn depth_in(name: Str) -> Depth? {
   none
 }
 
+// The name in lower case, with "ox" for "O2", whose 2 is no part of a number. That of "DO20m" is,
+// unless the D ends another word, as in "DissolvedO2".
+fn without_formulas(name: Str) -> List<u8> {
+  var bytes = name.lower_ascii().into_bytes()
+  for at in 0..bytes.size {
+    if not bytes[..=at].ends_with("o2") { continue }
+    ends_word = bytes[..at].ends_with("dissolvedo")
+      or (at >= 3 and letters.has(bytes[at - 3]) and name.bytes[..at].ends_with("dO"))
+    if ends_word or not bytes[..at].ends_with("do") { bytes[at] = 'x' }
+  }
+
+  bytes
+}
+
 const offset_bytes = ascii_set("0123456789:")
 
 // Finds the offset in a name such as "Time (UTC)", "Time UTC+2" or "Time, GMT+02:00".
@@ -230,8 +242,9 @@ fn offset_in(name: Str) -> UtcOffset? {
 
 // Returns none for a row that isn't a header, such as a logger's title line. If it names no time,
 // that's taken to be in the columns `usual_times`.
-pub fn read_header(names: [Text], usual_times: [Size] = []) -> Header? {
-  roles = names.map(name => role_of(name.trim()))
+pub fn read_header(row: [Text], usual_times: [Size] = []) -> Header? {
+  names = row.map(cell => Text(unicode.trim(cell)))
+  roles = names.map(name => role_of(name))
   named: List<Size> = [roles.find(:date), roles.find(:time)].filter_map(column => column)
   times: List<Size> = if named.is_empty() { usual_times } else { named }
   if times.is_empty()

@@ -66,6 +66,10 @@ test role_of {
   "O2 % air sat., temp. corrected" => :reading(:oxygen)
   "2.5m_DO (%)"                    => :reading(:oxygen)
   "5m DO mg/L"                     => :oxygen_in_other_unit
+  "5m ODO"                         => :reading(:oxygen)
+  "ODO mg/L"                       => :oxygen_in_other_unit
+  "ODO temp"                       => :other_temperature
+  "Odometer"                       => :other
   "5m Door"                        => :other
   "To do"                          => :other
   "Totalgassmetning"               => :lookalike
@@ -90,6 +94,9 @@ test depth_in {
   "Temp 5 m mean"         => 50
   "Temp 50 cm"            => none
   "DO2 5m"                => 50
+  "O220m"                 => 200
+  "O25m"                  => 50
+  "dO20m"                 => 200
   "Probe1_temp_5m"        => 50
   "O2 100m"               => 1000
 }

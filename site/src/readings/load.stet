@@ -1,5 +1,6 @@
 // Reading a logger's CSV file into a season.
 import csv
+import unicode
 import ../rules/probes { Depth, Probe, Profile, Reading }
 import ../rules/water { Hour }
 import ./clock
@@ -29,10 +30,21 @@ pub data Loaded {
 }
 
 pub fn load(text: Str) -> Loaded fails Unusable {
-  // Each of the exports in a file may have brought a byte-order mark.
-  read_rows(text.replace("\u{feff}", "")) catch csv.ParseError(problem) {
+  read_rows(tidied(text)) catch csv.ParseError(problem) {
     fail Unusable { reason: "It can't be read as CSV at line {problem.line}." }
   }
+}
+
+// Each of the exports in a file may have brought a byte-order mark, and strict CSV allows no space
+// outside a name's quotes.
+fn tidied(text: Str) -> Text {
+  var plain = ""
+  for index, part in text.replace("\u{feff}", "").split('"') {
+    if index > 0 { plain.push('"') }
+    plain.add(unicode.trim_where(part, c => c.is_space() and c is not '\t' | '\n' | '\r'))
+  }
+
+  plain
 }
 
 fn read_rows(text: Str) -> Loaded {
