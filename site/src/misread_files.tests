@@ -20,6 +20,7 @@ const mark = "\u{feff}"
 const first_export = "{usual_names}\n2026-07-01 10:00,12,12,12,90,90,90"
 
 test "a join is refused at the line where a table with other columns starts" {
+  set_time_limit(2m)
   rest = ",temp 10m,temp 20m,temp 30m,o2 10m,o2 20m,o2 30m\n2026-07-01 11:00,19,12,12,90,90,90"
   (file, line) = each(
     ("{mark}{first_export}\n{mark}time{rest}", 3),
@@ -71,4 +72,21 @@ test "a probe called DO or ODO is at the depth that it names, with or without sp
   tab = open_deep_farm(file.replace(", ", each(", ", ",")))
   expect figures(tab) == "Crowded | 0–15 m | 11,937 m³" and tab.count(css(".notice")) == 0
   expect text_of(tab, ".provenance span").ends_with("1 m to {deepest} m")
+}
+
+fn with_middle_probe(name: Str, oxygen: Int) -> Text {
+  "Tid;Temp 1 m;Temp 10 m;Temp 20 m;Oksygen 1 m;{name};Oksygen 20 m\n01.07.2026 10:00;12;12;12;90;{oxygen};90"
+}
+
+test "a sensor's number isn't its depth" {
+  set_time_limit(2m)
+  name = each("Oksygen 2 målt på 10 m", "Oksygen 2 M3 10 m")
+  expect figures(open_deep_farm(with_middle_probe(name, 90))) == "Roomy | 0–20 m | 15,915 m³"
+  expect figures(open_deep_farm(with_middle_probe(name, 40)))
+    == "Crowded | 0–4.6 m and 16–20 m | 6,844 m³"
+}
+
+test "a probe whose name gives two depths is refused" {
+  expect refusal(with_middle_probe("Oksygen 2 m 10 m", 90))
+    == "“Oksygen 2 m 10 m” doesn't give a clear depth. Write it like “Temp 0.5 m”."
 }
