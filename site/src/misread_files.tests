@@ -83,7 +83,7 @@ test "a sensor's number isn't its depth" {
   name = each("Oksygen 2 målt på 10 m", "Oksygen 2 M3 10 m")
   expect figures(open_deep_farm(with_middle_probe(name, 90))) == "Roomy | 0–20 m | 15,915 m³"
   expect figures(open_deep_farm(with_middle_probe(name, 40)))
-    == "Crowded | 0–4.6 m and 16–20 m | 6,844 m³"
+    == "Crowded | 0–4.6 m, 16–20 m | 6,844 m³"
 }
 
 test "a probe whose name gives two depths is refused" {

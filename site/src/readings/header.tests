@@ -165,3 +165,37 @@ test "a probe is never put at another depth than was meant, and only an undersco
     expect read_header(names)?.sources[0].depth == depth
   }
 }
+
+test "a probe with another number in its name is at its one depth, or is refused for having two" (
+  depth: Decimetres,
+  number: Pick,
+  is_spaced: Bool,
+  is_depth_first: Bool,
+) {
+  // The last two are “målt” and “MÅLER” from a file that wasn't saved as UTF-8.
+  after = each(
+    "",
+    "m",
+    "M",
+    "min",
+    "målt",
+    "MÅLT",
+    "møre",
+    "mètre",
+    "M3",
+    "m³",
+    "m\u{fffd}lt",
+    "M\u{fffd}LER",
+  )
+  gap = if is_spaced { " " } else { "" }
+  (metres, other) = ("{depth / 10},{depth % 10}{gap}m", "{number}{gap}{after}")
+  name = if is_depth_first { "Oksygen {metres} ({other})" } else { "Oksygen {other} på {metres}" }
+  names: List<Text> = ["time", name, "temp 99m"]
+  if after is "m" | "M" and 10 * number != depth {
+    expect read_header(names) fails Unusable {
+      reason: "“{name}” doesn't give a clear depth. Write it like “Temp 0.5 m”.",
+    }
+  } else {
+    expect read_header(names)?.sources[0].depth == depth
+  }
+}
