@@ -189,17 +189,19 @@ pub fn read_depth(text: Str) -> Depth? {
 }
 
 // Finds the depth in a name such as "Temp 2,5 m" or "o2_10m". "Temp_0_5m" could be at half a metre,
-// or be probe 0 at 5 m, so it's refused.
+// or be probe 0 at 5 m, so it's refused, and so is "Temp 2 m 10 m".
 fn depth_in(name: Str) -> Depth? {
   bytes = without_formulas(name)
-  var from = 0
+  var from = 0, found: Text? = none
   for at, byte in bytes {
-    if byte == 'm' and from < at and not letters.has(bytes.get(at + 1) else ' ') {
-      if from >= 2 and bytes[from - 1] == '_' and bytes[from - 2].is_digit() {
+    if byte == 'm' and from < at and not runs_on(bytes[at + 1..]) {
+      number = bytes[from..at].utf8_lossy()
+      is_second = found is some(first) and read_number(first) != read_number(number)
+      if is_second or (from >= 2 and bytes[from - 1] == '_' and bytes[from - 2].is_digit()) {
         fail Unusable { reason: "“{name}” doesn't give a clear depth. Write it like “Temp 0.5 m”." }
       }
 
-      return read_depth(bytes[from..at].utf8_lossy())
+      found = number
     }
 
     // A point belongs to the number in "2.5m" and "temp .5m", but not in "temp.5m".
@@ -209,7 +211,17 @@ fn depth_in(name: Str) -> Depth? {
     if not is_in_number { from = at + 1 }
   }
 
-  none
+  read_depth(try found)
+}
+
+// Whether a word goes on after an "m", as in "målt" and "M3", so that it isn't metres.
+fn runs_on(rest: [u8]) -> Bool {
+  match rest[..min(rest.size, 8)].utf8_lossy().chars.list() {
+    // A file that wasn't saved as UTF-8 has lost its å and ø, but also the ° of "5m°C".
+    ['\u{fffd}', next, ..] => next != 'c' and unicode.is_letter(next)
+    [next, ..] => unicode.is_letter(next) or unicode.is_digit(next) or next is '²' | '³'
+    [] => false
+  }
 }
 
 // The name in lower case, with "ox" for "O2", whose 2 is no part of a number. That of "DO20m" is,

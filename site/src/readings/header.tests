@@ -97,11 +97,17 @@ test depth_in {
   "O220m"                 => 200
   "O25m"                  => 50
   "dO20m"                 => 200
+  "Temp 5m°C"             => 50
+  "Temp 5m\u{fffd}C"      => 50
+  "Temp 5 m (16 ft)"      => 50
+  "Oksygen 2 målt"        => none
+  "Temp 5m2"              => none
   "Probe1_temp_5m"        => 50
   "O2 100m"               => 1000
 }
 
 expect depth_in("DO2_5m") fails Unusable { .. }
+expect depth_in("Temp 150m 10m") fails Unusable { .. }
 expect read_header(["time", "temp 1m", "o2 5m", "o2_mg_0_5m"]) fails Unusable { .. }
 expect read_header(["time", "temp 1m", "o2 5m", "Sat_0_5m"])?.unused == ["Sat_0_5m"]
 
