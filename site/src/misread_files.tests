@@ -90,3 +90,16 @@ test "a probe whose name gives two depths is refused" {
   expect refusal(with_middle_probe("Oksygen 2 m 10 m", 90))
     == "“Oksygen 2 m 10 m” doesn't give a clear depth. Write it like “Temp 0.5 m”."
 }
+
+// Four crowded hours from 04:00 on 1 July, whose times end in these ways.
+fn four_hours(endings: [Text]) -> Text {
+  usual_names
+    + List.filled_by(4, i => "\n2026-07-01 0{4 + i}:00{endings[i]},12,12,12,40,40,40").join("")
+}
+
+test "hours that are written as ranges are refused, and one offset behind UTC is read" {
+  expect refusal(four_hours(["-05:00", "-06:00", "-07:00", "-08:00"]))
+    .contains("each row needs one time and not a range")
+  tab = open_deep_farm(four_hours(List.filled(4, "-05:00")))
+  expect text_of(tab, ".row-link") == "1 Jul 11:00 – 1 Jul 15:00"
+}
