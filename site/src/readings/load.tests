@@ -1,3 +1,5 @@
+import zone
+
 // Each hour's probes, as "depth:reading", with the temperatures first.
 fn shown(text: Str) -> List<Text> {
   load(text).season.hours.map(hour => {
@@ -639,4 +641,47 @@ test "spaces around the columns' names change nothing, in any export of a join" 
   }
 
   expect load(padded) == load(plain)
+}
+
+// Each has its minutes ahead of UTC. Norway's are 120 in July.
+const offsets: List<(Text, Int)> = [
+  ("", 120), ("Z", 0), ("-00:00", 0), ("+01:00", 60), ("+02:00", 120), ("+03:00", 180),
+  ("-05:00", -300), ("-0500", -300), ("-04:00", -240), ("-04:30", -270), ("-23:00", -1380),
+]
+
+type OffsetPick = Int where 0 <= it <= 10
+
+test "each row is in the hour that its offset gives, unless three different ones are behind UTC" (
+  first: OffsetPick,
+  others: List<OffsetPick>,
+) {
+  chosen = ([first] + others).map(pick => offsets[pick])
+  text = "time,temp 1m,o2 1m\n"
+    + chosen.map(((ending, _)) => "2026-07-01 10:00{ending},12,90\n").join("")
+  if Set.of(chosen.map(each => each.1).filter(minutes => minutes < 0)).size >= 3 {
+    expect refusal(text).contains("each row needs one time and not a range")
+    return
+  }
+
+  season = load(text).season
+  for index, hour in season.hours {
+    // Hour 495,250 began at 10:00 UTC.
+    is_written =
+      chosen.any(((_, minutes)) => 495_250 + (-minutes).floor_div(60) == season.first_hour + index)
+    expect (hour.oxygen[0].reading is not none) == is_written
+  }
+}
+
+test "four ranges in a row are refused, whenever they start and however long they are" {
+  (start, minutes) = (each(0..24), each(10, 60, 180))
+  times = List.filled_by(
+    5,
+    i => Moment.checked_from_ms((60 * (495_240 + start) + i * minutes) * 60_000)
+      else panic("it's in 2026"),
+  )
+  rows = List.filled_by(
+    4,
+    i => "{zone.format("%F %H:%M", times[i])}-{zone.format("%H:%M", times[i + 1])},12,90",
+  )
+  expect refusal("time,temp 1m,o2 1m\n{rows.join("\n")}").contains("one time and not a range")
 }
