@@ -65,16 +65,23 @@ const norwegian_patterns: List<Text> = ["%d.%m.%Y %H:%M", "%d.%m.%Y %H:%M:%S", "
 // How many minutes a file's clock is ahead of UTC.
 pub type UtcOffset = Int where -12 * 60 <= it <= 14 * 60
 
+// A row's time, and the offset from UTC in seconds if one was written with it.
+pub data RowTime { stamp: Stamp, own_offset: Int? }
+
 // Reads 2026-07-14 13:00 or 14.07.2026 13:00. A date alone doesn't say which hour it's about, and
 // a time that the clocks skipped never happened, so both are none.
-pub fn read(text: Str, offset: UtcOffset?) -> Stamp? {
+pub fn read(text: Str, offset: UtcOffset?) -> RowTime? {
   if not text.has(' ') and not text.has('T') { return none }
   parsed = try parse(text)
-  match parsed.moment_in(if offset is some(minutes) { fixed_zone(minutes) } else { norway }) {
+  stamp = match parsed.moment_in(
+    if offset is some(minutes) { fixed_zone(minutes) } else { norway }
+  ) {
     :unique(moment) => Stamp.once(moment)
     :ambiguous(first, second) => Stamp.twice(first, second)
-    :skipped(_, _) => none
+    :skipped(_, _) => return none
   }
+
+  RowTime { stamp, own_offset: parsed.offset }
 }
 
 fn fixed_zone(minutes: UtcOffset) -> Zone {

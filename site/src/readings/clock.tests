@@ -1,5 +1,5 @@
 fn shown(text: Str, offset: UtcOffset? = none) -> Text {
-  match read(text, offset) {
+  match read(text, offset)?.stamp {
     some(:once(moment)) => format("%F %H:%M", hour_of(moment))
     some(:twice(_, _)) => "twice"
     none => "none"

@@ -126,6 +126,7 @@ data HeldRow { row: List<Text>, line: Int, moment: Moment }
 data Logbook {
   probes: Map<(Quantity, Depth), Map<Int, Sum>> = Map(),
   hours: Set<Int> = Set(),
+  offsets_behind: Set<Int> = Set(),
   pen_by_column: Map<Int, Text> = Map(),
   trails: Map<Depth?, clock.Trail> = Map(),
   repeated: Map<(Depth?, Int), List<HeldRow>> = Map(),
@@ -137,6 +138,9 @@ data Logbook {
 // A row with cells to spare has been split in the wrong places, as by a decimal comma, so none of
 // its readings can be trusted.
 fn Logbook.add_row(edit self, row: [Text], line: Int, header: Header) {
+  written = header.times.map(column => Text(cell(row, column))).join(" ")
+  time = clock.read(written, header.offset)
+  if time?.own_offset is some(offset) { @check_offset(offset, written) }
   row_depth = header.depths.map(column => read_depth(cell(row, column))) else none
   has_spare_cells = row[min(header.width, row.size)..].any(spare => not spare.is_blank())
   if has_spare_cells or (header.depths is not none and row_depth is none) {
@@ -144,8 +148,7 @@ fn Logbook.add_row(edit self, row: [Text], line: Int, header: Header) {
     return
   }
 
-  written = header.times.map(column => Text(cell(row, column))).join(" ")
-  stamp = clock.read(written, header.offset) else {
+  stamp = time?.stamp else {
     @leave_out(line, row_depth, header)
     return
   }
@@ -158,6 +161,18 @@ fn Logbook.add_row(edit self, row: [Text], line: Int, header: Header) {
     @repeated.get_or_insert((row_depth, hour), []).push(HeldRow { row, line, moment })
   } else {
     @add_readings(row, row_depth, hour, header)
+  }
+}
+
+// "04:00-05:00" reads as a time five hours behind UTC. A real clock has at most two offsets, for
+// summer and winter, while ranges give a new one in each row.
+fn Logbook.check_offset(edit self, seconds: Int, written: Str) {
+  if seconds >= 0 { return }
+  @offsets_behind.add(seconds)
+  if @offsets_behind.size >= 3 {
+    fail Unusable {
+      reason: "It has times such as “{written}”, but each row needs one time and not a range.",
+    }
   }
 }
 
