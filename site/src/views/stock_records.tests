@@ -1,6 +1,7 @@
 import test_tabs { BrowserTab, css, open_tab }
 import ../helpers {
-  drop_file, logger_file, open_growing_farm, open_small_farm, paste_records, text_of,
+  cool, deep_file, drop_file, logger_file, open_deep_farm, open_growing_farm, open_small_farm,
+  paste_records, text_of,
 }
 
 with test_tabs
@@ -130,4 +131,54 @@ test "one bad line refuses a whole paste, and is named with the reason" {
 
   paste_records(tab, pasted)
   expect problems(tab) == ""
+}
+
+// The count of hours, and the harvest that would end the squeeze.
+fn outcome(tab: BrowserTab) -> Text { text_of(tab, "#count dd, .squeezes tbody td:last-child") }
+
+const stocked = "01.07.2026;100000;4"
+const emptied = "24 h | 48 h | 0 h | 529 fish (2.1 t)"
+
+fn open_records() -> BrowserTab {
+  tab = open_deep_farm(deep_file("2026-07-01T00:00", cool(72)))
+  tab.click("Add stock records")
+  tab
+}
+
+test "a pen that is emptied with no weight keeps its fish's weight until then" {
+  set_time_limit(2m)
+  tab = open_records()
+  paste_records(tab, "{stocked}\n03.07.2026;{each("0;0", "0;", "0")}")
+  expect problems(tab) == "" and outcome(tab) == emptied
+  expect listed(tab) == ["1 Jul 2026 | 100,000 | 4.000", "3 Jul 2026 | 0 | –"]
+  tab.reload()
+  expect outcome(tab) == emptied
+}
+
+test "an empty record can be typed with no weight, and one that is given leads the line" {
+  set_time_limit(2m)
+  tab = open_records()
+  paste_records(tab, "{stocked}\n03.07.2026;0;0,01")
+  expect text_of(tab, "#count dd") == "71 h | 1 h | 0 h"
+  tab.click("Remove 3 Jul 2026")
+  send(tab, "Add", "2026-07-03", "0", "")
+  expect problems(tab) == "" and outcome(tab) == emptied
+  tab.click("Change 3 Jul 2026")
+  expect tab.value("Mean weight, kg") == ""
+  send(tab, "Save", "2026-07-03", "1", "")
+  expect problems(tab) == "The mean weight must be 0.01 to 20 kg, with at most three decimals."
+  tab.click("Cancel")
+  for ending in ["1;0", "1;"] {
+    paste_records(tab, "{stocked}\n03.07.2026;{ending}")
+    expect problems(tab).starts_with("Nothing was replaced. Line 2:") and outcome(tab) == emptied
+  }
+}
+
+test "the sample's last harvest needs no weight" {
+  set_time_limit(2m)
+  tab = open_tab("/")
+  expect text_of(tab, "#count dd") == "2,056 h | 803 h | 69 h"
+  tab.click("Add stock records")
+  paste_records(tab, "01.06.2026;160000;2\n15.07.2026;157000;2,8\n13.09.2026;0;0")
+  expect text_of(tab, "#count dd") == "2,129 h | 733 h | 66 h"
 }
