@@ -1,3 +1,6 @@
+import ./rules/growth { Censuses, stock_at }
+import ./rules/room { Stock }
+
 fn reason(date: Str, fish: Str, weight: Str) -> Text {
   _ = read_record(date, fish, weight) catch refusal { return refusal.reason }
   "none"
@@ -87,4 +90,53 @@ test "a paste may have 400 records, and no more" {
   lines = List.filled_by(401, day => "{Date.from_day_number(20_000 + day)};5;4")
   expect read_paste(lines[..400].join("\n")).size == 400
   expect paste_problem(lines.join("\n")) == "Line 401: There can't be more than 400 records."
+}
+
+// How a line ends, where it gives no weight.
+table NoWeight | ending: Str {
+  zero         | ";0"
+  decimal_zero | ";0,000"
+  blank        | ";"
+  spaces       | "; "
+  absent       | ""
+}
+
+type Entry = weighed(Headcount, MeanWeight) | empty(NoWeight)
+type Entries = List<Entry> where 1 <= it.size <= 8
+
+// The stock in every sixth hour, from a day before the first record until after the last.
+fn stocks_from(lines: [Text]) -> List<Stock> {
+  censuses: Censuses = read_paste(lines.join("\n")).map(record => record.census())
+  List.filled_by(4 * lines.size + 8, i => stock_at(censuses, censuses[0].hour + 6 * i - 24, 25))
+}
+
+test "an empty record with no weight gives the fish of one with the weight before it" (
+  entries: Entries,
+  any_weight: MeanWeight,
+) {
+  var unweighed = List<Text>(), weighed = List<Text>(), before = any_weight
+  for day, entry in entries {
+    date = "{day + 1}.7.2026"
+    match entry {
+      :weighed(fish, weight) => {
+        before = weight
+        unweighed.push("{date};{fish};{weight}")
+        weighed.push("{date};{fish};{weight}")
+      }
+      :empty(how) => {
+        unweighed.push("{date};0{how.ending}")
+        weighed.push("{date};0;{before}")
+      }
+    }
+  }
+
+  // Before the first weight there are no fish, so any weight will do there.
+  expected = stocks_from(weighed)
+  for i, stock in stocks_from(unweighed) {
+    expect stock == expected[i] or (entries[0] is :empty(_) and stock.fish == 0 == expected[i].fish)
+  }
+}
+
+test "a record with fish needs a weight" (fish: Headcount, how: NoWeight) {
+  expect (paste_problem("1.7.2026;{fish}{how.ending}") == "none") == (fish == 0)
 }
