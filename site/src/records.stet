@@ -4,7 +4,7 @@ import json { Json }
 import time { Date }
 import unicode
 import ./readings/clock
-import ./rules/growth { Census }
+import ./rules/growth { Census, Censuses, stock_at }
 import ./spelling { plain_decimal, plain_whole }
 import ./words
 
@@ -12,7 +12,9 @@ pub type Headcount = Int where 0 <= it <= 5_000_000
 pub type Thousandths = Decimal(3)
 pub type MeanWeight = Thousandths where 0.01 <= it <= 20
 
-pub data Record { date: Date, fish: Headcount, weight: MeanWeight }
+// An empty pen has no fish to weigh, so its record may have no weight.
+pub data Record { date: Date, fish: Headcount, weight: MeanWeight? }
+  where fish == 0 or weight is not none
 
 Record is Json
 pub Record is fields.Fields
@@ -26,8 +28,46 @@ fn is_by_date(records: [Record]) -> Bool {
   every i in 1..records.size { records[i - 1].date < records[i].date }
 }
 
-pub fn Record.census(self) -> Census {
-  Census { hour: clock.first_hour_of(@date), fish: @fish, grams_each: @weight.units }
+// A record with no weight has that of the one before it. Those at the start have no fish, and take
+// the first weight that is given, or else `usual_grams`.
+pub fn censuses_of(records: Records, usual_grams: Int) -> Censuses {
+  require not records.is_empty() and usual_grams > 0
+  claim result.size == records.size
+  claim every i, record in records {
+    result[i].fish == record.fish and match record.weight {
+      some(weight) => result[i].grams_each == weight.units
+      none => i == 0 or result[i].grams_each == result[i - 1].grams_each
+    }
+  }
+
+  var censuses = List<Census>()
+  var grams_each: Int = records.filter_map(record => record.weight).first()?.units else usual_grams
+  for record in records {
+    if record.weight is some(weight) { grams_each = weight.units }
+    censuses.push(Census { hour: clock.first_hour_of(record.date), fish: record.fish, grams_each })
+  }
+
+  censuses
+}
+
+// Up to an empty record with no weight, the fish weigh just what their own record says.
+pub proof fn emptying_shrinks_no_fish(
+  records: Records,
+  usual_grams: Int,
+  i: Int,
+  hour: Int,
+  most_per_litre: Int,
+) {
+  require 1 <= i < records.size
+    and records[i].weight is none
+    and usual_grams > 0
+    and most_per_litre > 0
+
+  spec censuses = censuses_of(records, usual_grams)
+  claim if censuses[i - 1].hour <= hour < censuses[i].hour
+      and records[i - 1].weight is some(weight) {
+    if stock_at(censuses, hour, most_per_litre) returns stock { stock.grams_each == weight.units }
+  }
 }
 
 pub data Refusal { reason: Text }
@@ -85,15 +125,18 @@ fn cells_of(line: Str) -> List<Text> {
 }
 
 fn read_cells(cells: [Text]) -> Record {
-  [date, fish, weight] = cells else fail Refusal {
-    reason: "It must have a date, a number and a weight, separated by tabs or semicolons.",
+  match cells {
+    [date, fish, weight] => read_record(date, fish, weight)
+    [date, fish] if plain_whole(fish).to_int() == 0 => read_record(date, fish, "")
+    else => fail Refusal {
+      reason: "It must have a date, a number and a weight, separated by tabs or semicolons.",
+    }
   }
-
-  read_record(date, fish, weight)
 }
 
 pub fn read_record(date: Str, fish: Str, weight: Str) -> Record {
-  Record { date: read_date(date), fish: read_fish(fish), weight: read_weight(weight) }
+  (day, count) = (read_date(date), read_fish(fish))
+  Record { date: day, fish: count, weight: read_weight(weight, count) }
 }
 
 fn read_date(text: Str) -> Date {
@@ -116,11 +159,13 @@ fn read_fish(text: Str) -> Headcount {
   fail Refusal { reason: "The number of fish must be a whole number from 0 to 5,000,000." }
 }
 
-fn read_weight(text: Str) -> MeanWeight {
-  if Thousandths.read(plain_decimal(text)) is some(number)
-      and MeanWeight.of(number) is some(weight) {
-    return weight
+fn read_weight(text: Str, fish: Headcount) -> MeanWeight? {
+  plain = plain_decimal(text)
+  number = Thousandths.read(plain)
+  if fish == 0 and (plain.is_empty() or number?.units == 0) { return none }
+  if number is some(kilograms) and MeanWeight.of(kilograms) is some(weight) { return weight }
+  advice = if fish == 0 { " With 0 fish, it can be left blank." } else { "" }
+  fail Refusal {
+    reason: "The mean weight must be 0.01 to 20 kg, with at most three decimals.{advice}",
   }
-
-  fail Refusal { reason: "The mean weight must be 0.01 to 20 kg, with at most three decimals." }
 }

@@ -1,4 +1,3 @@
-import ./rules/growth { Censuses, stock_at }
 import ./rules/room { Stock }
 
 fn reason(date: Str, fish: Str, weight: Str) -> Text {
@@ -6,14 +5,16 @@ fn reason(date: Str, fish: Str, weight: Str) -> Text {
   "none"
 }
 
+fn weight_text(record: Record) -> Text { record.weight.map(weight => "{weight}") else "" }
+
 test "a record reads back from either way of writing it" (record: Record) {
   Date { year, month, day } = record.date
   spaced = record.fish.with_commas().replace(",", " ")
-  expect read_record("{record.date}", "{record.fish}", "{record.weight}") == record
+  expect read_record("{record.date}", "{record.fish}", weight_text(record)) == record
   expect read_record(
     "{day}.{month}.{year.zero_pad(4)}",
     spaced,
-    "{record.weight}".replace(".", ","),
+    weight_text(record).replace(".", ","),
   ) == record
 }
 
@@ -65,7 +66,7 @@ fn paste_problem(text: Str) -> Text {
 
 test "a paste gives all its records by date, unless two share one" (records: List<Record>) {
   (mark, end) = (each(";", "\t"), each("\n", "\r\n\r\n"))
-  text = records.map(it => "{it.date}{mark}{it.fish}{mark}{it.weight}{end}").join("")
+  text = records.map(it => "{it.date}{mark}{it.fish}{mark}{weight_text(it)}{end}").join("")
   if 1 <= records.size <= 400 and Set.of(records.map(it => it.date)).size == records.size {
     expect read_paste(text) == records.sorted_by(it => it.date)
   } else {
@@ -106,7 +107,7 @@ type Entries = List<Entry> where 1 <= it.size <= 8
 
 // The stock in every sixth hour, from a day before the first record until after the last.
 fn stocks_from(lines: [Text]) -> List<Stock> {
-  censuses: Censuses = read_paste(lines.join("\n")).map(record => record.census())
+  censuses = censuses_of(read_paste(lines.join("\n")), 3000)
   List.filled_by(4 * lines.size + 8, i => stock_at(censuses, censuses[0].hour + 6 * i - 24, 25))
 }
 
@@ -139,4 +140,22 @@ test "an empty record with no weight gives the fish of one with the weight befor
 
 test "a record with fish needs a weight" (fish: Headcount, how: NoWeight) {
   expect (paste_problem("1.7.2026;{fish}{how.ending}") == "none") == (fish == 0)
+}
+
+test "a weight that can't be used is refused with 0 fish too, and the reason offers a blank" {
+  expect reason("2026-07-14", "0", each("0.009", "-1", "20.001", "none"))
+    .ends_with("With 0 fish, it can be left blank.")
+}
+
+test "empty records at the start have the first weight that is given, or else the usual one" {
+  expect censuses_of(read_paste("1.7.2026;0\n2.7.2026;5;4\n3.7.2026;5;5"), 3000)[0].grams_each
+    == 4000
+  expect censuses_of(read_paste("1.7.2026;0"), 3000)[0].grams_each == 3000
+}
+
+test "records are saved as they were, and one with fish can't be read without a weight" {
+  saved =
+    `[{"date":"2026-07-01","fish":5,"weight":4.000},{"date":"2026-07-03","fish":0,"weight":0.010}]`
+  expect json.decode<Records>(saved) == read_paste("1.7.2026;5;4\n3.7.2026;0;0,01")
+  expect json.try_decode<Records>(saved.replace(`,"weight":4.000`, "")) is none
 }

@@ -4,8 +4,8 @@ import time { Date }
 import ../readings/clock
 import ../readings/sample
 import ../readings/season { Season }
-import ../records { Record, Records, with_record, without_date }
-import ../rules/growth { Censuses, stock_at }
+import ../records { Record, Records, censuses_of, with_record, without_date }
+import ../rules/growth { stock_at }
 import ../rules/net { Pen }
 import ../rules/outcome { Outcome }
 import ../rules/room { Stock }
@@ -51,7 +51,7 @@ pub live hours_beyond_records = if @records.first() is some(first)
 
 fn stock_in_each_hour() -> List<Stock> {
   if @records.is_empty() { return List.filled(@season.hours.size, @steady_stock) }
-  censuses: Censuses = @records.map(record => record.census())
+  censuses = censuses_of(@records, @steady_stock.grams_each)
   List.filled_by(@season.hours.size, hour => {
     stock_at(censuses, @season.first_hour + hour, @steady_stock.most_per_litre)
   })

@@ -74,8 +74,8 @@ pub view Guide(on.close) {
       </li>
       <li>
         "A record starts at 00:00 Norwegian time, and its number holds until the next. So deaths show "
-        "only at the next record. The weight follows a straight line between records, so give a true "
-        "one even with 0 fish."
+        "only at the next record. The weight follows a straight line between records. A record of "
+        "0 fish can have a weight of 0 or none, and the weight before it then holds up to its date."
       </li>
       <li>
         "Before the first record's date and after the last's, the nearest holds. An hour with no fish "

@@ -34,7 +34,8 @@ pub view StockRecords(on.close) {
     </header>
     <p class="muted">
       "Records are used instead of Number and Mean weight, and stay in this browser. A number holds "
-      "from 00:00 until the next record, and the weight follows a straight line between them."
+      "from 00:00 until the next record, and the weight follows a straight line between them. "
+      "A record of 0 fish needs no weight."
     </p>
     <RecordForm key={@changing} before={@changing} on.done={fill_form(none)}/>
     <PasteForm on.done={@changing = none}/>
@@ -45,7 +46,7 @@ pub view StockRecords(on.close) {
 view RecordForm(before: Record?, on.done) {
   var date = before.map(record => "{record.date}") else ""
   var fish = before.map(record => "{record.fish}") else ""
-  var weight = before.map(record => "{record.weight}") else ""
+  var weight = before?.weight.map(kilograms => "{kilograms}") else ""
   var problem: Text? = none
 
   fn save() {
@@ -129,7 +130,7 @@ view RecordTable(on.change: Record) {
       match field {
         "date" => "{words.date(record.date)}"
         "fish" => "{record.fish.with_commas()}"
-        "weight" => "{record.weight}"
+        "weight" => if record.weight is some(weight) { "{weight}" } else { "–" }
         else => {
           <button
             class="ghost icon small"
