@@ -103,3 +103,11 @@ test "hours that are written as ranges are refused, and one offset behind UTC is
   tab = open_deep_farm(four_hours(List.filled(4, "-05:00")))
   expect text_of(tab, ".row-link") == "1 Jul 11:00 – 1 Jul 15:00"
 }
+
+test "a span that starts or ends in October's repeated hour says which of the two it is" {
+  tab = open_deep_farm(
+    "{usual_names}\n2026-10-25T00:00Z,12,12,12,40,40,40\n2026-10-25T01:00Z,12,12,12,90,90,90"
+  )
+  expect text_of(tab, ".row-link") == "25 Oct 02:00 CEST – 25 Oct 02:00 CET"
+  expect text_of(tab, "#selection header p") == "25 Oct 02:00 CEST – 25 Oct 03:00 · 2 hours"
+}
