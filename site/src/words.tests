@@ -1,0 +1,29 @@
+import ./readings/clock
+import ./rules/water { Hour }
+
+type Year = Int where 2000 <= it <= 2060
+
+test "no two spans read alike, and only a time that happens twice has its zone" (year: Year) {
+  // The clocks change on the last Sundays of March and October.
+  first_hour = clock.first_hour_of(Date { year, month: each(3, 10), day: 25 })
+  season = Season { first_hour, hours: List.filled(7 * 24, Hour { temperature: [], oxygen: [] }) }
+  times = List.filled_by(7 * 24 + 1, hour => moment(season, hour))
+  var seen = Set<Text>()
+  for hour in 1..7 * 24 {
+    ending = period(season, Span { from: 0, to: hour })
+    starting = period(season, Span { from: hour, to: 7 * 24 })
+    expect not seen.has(ending) and not seen.has(starting)
+    seen.add(ending)
+    seen.add(starting)
+    zone_name = if times[hour] == times[hour + 1] {
+      " CEST"
+    } else if times[hour] == times[hour - 1] {
+      " CET"
+    } else {
+      ""
+    }
+
+    expect ending == "{times[0]} – {times[hour]}{zone_name}"
+    expect starting == "{times[hour]}{zone_name} – {times[7 * 24]}"
+  }
+}
