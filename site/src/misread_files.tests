@@ -105,9 +105,17 @@ test "hours that are written as ranges are refused, and one offset behind UTC is
 }
 
 test "a span that starts or ends in October's repeated hour says which of the two it is" {
+  set_time_limit(2m)
   tab = open_deep_farm(
     "{usual_names}\n2026-10-25T00:00Z,12,12,12,40,40,40\n2026-10-25T01:00Z,12,12,12,90,90,90"
   )
   expect text_of(tab, ".row-link") == "25 Oct 02:00 CEST – 25 Oct 02:00 CET"
   expect text_of(tab, "#selection header p") == "25 Oct 02:00 CEST – 25 Oct 03:00 · 2 hours"
+  for width in [320, 390, 601, 801, 900, 1141, 1300] {
+    tab.resize(width, 800)
+    (table, section) =
+      (tab.bounding_box(css(".squeezes table")), tab.bounding_box(css(".squeezes")))
+    expect table.width <= section.width and not tab.overflows_horizontally(css("html"))
+    expect not tab.overflows_horizontally(css("#selection header p"))
+  }
 }

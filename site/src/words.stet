@@ -1,6 +1,7 @@
 // How amounts and times are written on the page.
 import time { Date }
 import zone
+import ./readings/clock
 import ./readings/season { Season }
 import ./rules/probes { layers_per_metre }
 import ./rules/tally { Span }
@@ -41,7 +42,18 @@ pub fn moment(season: Season, hour: Int) -> Text { season.format("%-d %b %H:%M",
 
 // It ends when the span's last hour does.
 pub fn period(season: Season, span: Span) -> Text {
-  "{moment(season, span.from)} – {moment(season, span.to)}"
+  "{edge(season, span.from)} – {edge(season, span.to)}"
+}
+
+// CEST or CET tells October's two 02:00s apart.
+fn edge(season: Season, hour: Int) -> Text {
+  zone_name = if clock.is_repeated(season.first_hour + hour) {
+    season.format(" %Z", hour)
+  } else {
+    ""
+  }
+
+  moment(season, hour) + zone_name
 }
 
 pub fn dates(season: Season) -> Text {

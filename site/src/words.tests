@@ -1,4 +1,4 @@
-import ./readings/clock
+import ./readings/load { load }
 import ./rules/water { Hour }
 
 type Year = Int where 2000 <= it <= 2060
@@ -26,4 +26,9 @@ test "no two spans read alike, and only a time that happens twice has its zone" 
     expect ending == "{times[0]} – {times[hour]}{zone_name}"
     expect starting == "{times[hour]}{zone_name} – {times[7 * 24]}"
   }
+}
+
+test "a span can be written at either end of the calendar" {
+  season = load("time,temp 1m,o2 1m\n{each("0000-01-01 00:00", "9999-12-31 23:00")},12,90").season
+  expect not period(season, season.whole()).contains("CE")
 }

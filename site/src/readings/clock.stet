@@ -24,6 +24,8 @@ pub fn format(pattern: Str, hour: Int) -> Text { norway.format(pattern, start_of
 // When the clocks go back in October, a time between 02:00 and 03:00 happens twice.
 pub type Stamp = once(Moment) | twice(Moment, Moment)
 
+pub fn is_repeated(hour: Int) -> Bool { norway.to_moment(local(hour)) is :ambiguous(_, _) }
+
 // Which way one sensor's times run in a file, which is all that tells those two hours apart.
 pub type Trail { last_hour: Int? = none, has_risen: Bool = false, has_fallen: Bool = false }
 
