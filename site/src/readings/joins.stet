@@ -16,8 +16,7 @@ pub fn Seams.follow(edit self, row: [Text], line: Int, is_left_out: Bool) {
     refuse(start)
   }
 
-  // A row that was read can still end in names, if it left off its last cells and its line break.
-  if not is_left_out and not row.any(cell => cell.lower_ascii().contains("temp")) { return }
+  if not may_have_names(row, is_left_out) { return }
   if ends_in_names_of(@first, row) {
     @unclear_line = none
   } else if is_left_out and is_header(row) {
@@ -25,6 +24,20 @@ pub fn Seams.follow(edit self, row: [Text], line: Int, is_left_out: Bool) {
   } else if count_things_named(row) >= 3 {
     // An export names a time, a depth and both quantities, but its time may not be recognised.
     @unclear_line = line
+  }
+}
+
+// A time may have a T and a Z in it.
+const word_bytes = ascii_set_where(c => c is 'a'..='z' | 'A'..='S' | 'U'..='Y')
+
+// Reading names is slow, so this passes over most rows. One that was read can still end in a whole
+// export's names, if it left off its last cells and its line break.
+fn may_have_names(row: [Text], is_left_out: Bool) -> Bool {
+  words = row.count(cell => cell.bytes.find_in(word_bytes) is not none)
+  if is_left_out {
+    words >= 2
+  } else {
+    words >= 3 and row.any(cell => cell.lower_ascii().contains("temp"))
   }
 }
 

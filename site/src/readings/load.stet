@@ -30,21 +30,24 @@ pub data Loaded {
 }
 
 pub fn load(text: Str) -> Loaded fails Unusable {
-  read_rows(tidied(text)) catch csv.ParseError(problem) {
-    fail Unusable { reason: "It can't be read as CSV at line {problem.line}." }
+  // Each of the exports in a file may have brought a byte-order mark.
+  plain = text.replace("\u{feff}", "")
+  read_rows(plain) catch csv.ParseError(_) {
+    read_rows(trimmed_at_quotes(plain)) catch csv.ParseError(problem) {
+      fail Unusable { reason: "It can't be read as CSV at line {problem.line}." }
+    }
   }
 }
 
-// Each of the exports in a file may have brought a byte-order mark, and strict CSV allows no space
-// outside a name's quotes.
-fn tidied(text: Str) -> Text {
-  var plain = ""
-  for index, part in text.replace("\u{feff}", "").split('"') {
-    if index > 0 { plain.push('"') }
-    plain.add(unicode.trim_where(part, c => c.is_space() and c is not '\t' | '\n' | '\r'))
+// Strict CSV allows no space outside a name's quotes. This is slow, so it's only a second try.
+fn trimmed_at_quotes(text: Str) -> Text {
+  var trimmed = ""
+  for index, part in text.split('"') {
+    if index > 0 { trimmed.push('"') }
+    trimmed.add(unicode.trim_where(part, c => c.is_space() and c is not '\t' | '\n' | '\r'))
   }
 
-  plain
+  trimmed
 }
 
 fn read_rows(text: Str) -> Loaded {
