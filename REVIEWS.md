@@ -1,5 +1,8 @@
 # Reviews
 
+These describe the commits that they name. Bugs 1, 2, 6, 7 and 9, and the span in October's repeated
+hour, have since been mended. README.md gives the other findings as limits.
+
 ## 9 January 2027, of commit 4ac6fd1
 
 The built page was tried in Chromium. **The rules gave no wrong answer, but the file reader did.**
