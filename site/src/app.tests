@@ -1,8 +1,8 @@
 import test_tabs { css, open_tab }
 import time { Date }
 import ./helpers {
-  cold_box, drop_file, fill_in, open_deep_farm, open_emptied_farm, open_small_farm, paste_records,
-  text_of,
+  cold_box, drop_file, figures, fill_in, open_deep_farm, open_emptied_farm, open_small_farm,
+  paste_records, room_and_crowding, room_and_doubt, text_of,
 }
 
 with test_tabs
@@ -47,16 +47,16 @@ fn cool_hour(depths: [Int]) -> Text {
 }
 
 test "the middle of a gap of over 10 m between sensors is unknown" {
-  figures = ".verdict, .figures dd"
   tab = open_deep_farm(cool_hour([1, 20]))
 
   // Geometry gives 8,753.52 m³, but each of the 110 layers is rounded down to 79,577 litres.
-  expect text_of(tab, figures)
+  expect figures(tab, room_and_crowding)
     == "Undecided | 0–6 m, 15–20 m | 8,753 m³ | 7,162 m³ | 18.8 to 34.3 kg/m³"
   drop_file(tab, "near.csv", cool_hour([1, 12, 20]))
-  expect text_of(tab, figures) == "Roomy | 0–6 m, 7–20 m | 15,120 m³ | 796 m³ | 18.8 to 19.8 kg/m³"
+  expect figures(tab, room_and_crowding)
+    == "Roomy | 0–6 m, 7–20 m | 15,120 m³ | 796 m³ | 18.8 to 19.8 kg/m³"
   drop_file(tab, "nearer.csv", cool_hour([1, 11, 20]))
-  expect text_of(tab, figures) == "Roomy | 0–20 m | 15,915 m³ | 0 m³ | 18.8 kg/m³"
+  expect figures(tab, room_and_crowding) == "Roomy | 0–20 m | 15,915 m³ | 0 m³ | 18.8 kg/m³"
 }
 
 // Sixty hours at 1, 10 and 20 m. Each probe goes to and fro, except that the thermometer at 10 m
@@ -78,7 +78,7 @@ test "a probe that says the same for 48 hours is dead from the first of them, an
   tab = open_deep_farm(freezing_file(48))
   expect text_of(tab, "#count dd") == "12 h | 0 h | 48 h"
   tab.press_in("Timeline", "home")
-  expect text_of(tab, ".verdict, .figures dd").starts_with("Undecided | 0–1 m | 796 m³ | 15,120 m³")
+  expect figures(tab, room_and_doubt) == "Undecided | 0–1 m | 796 m³ | 15,120 m³"
   expect text_of(tab, ".notice") == note_on_48_hours
   drop_file(tab, "47.csv", freezing_file(47))
   expect text_of(tab, "#count dd, .notice") == "60 h | 0 h | 0 h"
@@ -95,8 +95,9 @@ test "a blank hour neither breaks a stuck probe's run nor counts towards it" {
 test "“5m DO” is read as “DO 5m” is, and “Sat 5m” is named as left out" {
   file = "time,temp 1m,temp 10m,temp 20m,DO 1m,5m DO,DO 10m,DO 20m\n2026-07-01 10:00,12,12,12,90,30,90,90"
   tab = open_deep_farm(file)
-  expect text_of(tab, ".notice, .verdict, .figures dd")
+  expect figures(tab, room_and_crowding)
     == "Crowded | 0–2.3 m, 8.3–20 m | 11,141 m³ | 0 m³ | 26.9 kg/m³"
+  expect tab.count(css(".notice")) == 0
   drop_file(tab, "sat.csv", file.replace("5m DO", "Sat 5m"))
   expect text_of(tab, ".verdict") == "Roomy"
   expect text_of(tab, ".notice").starts_with("Left out “Sat 5m”.")

@@ -145,6 +145,58 @@ pub fn go_to_hour(tab: BrowserTab, hour: Int) {
 
 pub fn text_of(tab: BrowserTab, selector: Str) -> Text { tab.texts(css(selector)).join(" | ") }
 
+// What the panel beside the charts says of its hour. All but the first two stand beside a label.
+pub table Figure | label: Str {
+  time           | ""
+  verdict        | ""
+  depths         | "Comfortable at"
+  volume         | "Volume"
+  doubt          | "Water in doubt"
+  crowding       | "Crowding"
+  fish           | "Fish"
+  tonnes         | "Total weight"
+}
+
+pub const room: List<Figure> = [:verdict, :depths, :volume]
+pub const room_and_doubt: List<Figure> = room + [:doubt]
+pub const room_and_crowding: List<Figure> = room_and_doubt + [:crowding]
+
+pub fn figures(tab: BrowserTab, wanted: [Figure]) -> Text {
+  (labels, values) = (tab.texts(css(".hour dt")), tab.texts(css(".hour dd")))
+  shown = wanted.map(figure => match figure {
+    :time => text_of(tab, ".hour h2")
+    :verdict => text_of(tab, ".verdict")
+    else => values[labels.find(figure.label) else panic("no figure has that label")]
+  })
+
+  shown.join(" | ")
+}
+
+// The columns of the table of squeezes, with the words that their headings start with.
+pub table SqueezeColumn | heading: Str {
+  rank                  | "Rank"
+  period                | "When"
+  length                | "Length"
+  worst                 | "At its worst"
+  cause                 | "Cause"
+  net                   | "Gone with a net of"
+  trial                 | "With a "
+  harvest               | "Gone with a harvest of"
+}
+
+// Each of the table's rows, from the top.
+pub fn squeezes(tab: BrowserTab, wanted: [SqueezeColumn]) -> List<Text> {
+  headings = tab.texts(css(".squeezes th"))
+  places = wanted.map(column => {
+    headings.find_where(heading => heading.starts_with(column.heading))
+      else panic("no column has that heading")
+  })
+
+  tab.texts(css(".squeezes tbody td"))
+    .chunks(headings.size)
+    .map(cells => places.map(place => cells[place]).join(" | "))
+}
+
 pub fn path_of(tab: BrowserTab, selector: Str) -> Text {
   tab.attribute(css(selector), "d") else panic("it has no path")
 }

@@ -1,13 +1,10 @@
 // The whole page, with files whose readings could be taken from the wrong column, depth or hour.
 import test_tabs { BrowserTab, css }
-import ./helpers { go_to_hour, open_deep_farm, text_of }
+import ./helpers { figures, go_to_hour, open_deep_farm, room, text_of }
 
 with test_tabs
 
 const usual_names = "time,temp 1m,temp 10m,temp 20m,o2 1m,o2 10m,o2 20m"
-
-// The hour's verdict, its comfortable depths and their volume.
-fn figures(tab: BrowserTab) -> Text { tab.texts(css(".verdict, .figures dd"))[..3].join(" | ") }
 
 fn refusal(file: Str) -> Text {
   Text(
@@ -35,9 +32,9 @@ test "exports with the same columns are joined, though each has a byte-order mar
   tab = open_deep_farm(
     "{mark}{first_export}\n{mark}{usual_names}\n2026-07-01 11:00,19,19,12,90,90,90"
   )
-  expect figures(tab) == "Crowded | 14.3–20 m | 4,536 m³"
+  expect figures(tab, room) == "Crowded | 14.3–20 m | 4,536 m³"
   go_to_hour(tab, 0)
-  expect figures(tab) == "Roomy | 0–20 m | 15,915 m³"
+  expect figures(tab, room) == "Roomy | 0–20 m | 15,915 m³"
 }
 
 // One hour at 1, 10 and 20 m, with these two columns after the temperature.
@@ -54,9 +51,9 @@ test "oxygen in mg/L is refused, though a column beside it is in percent" {
 
 test "plain saturation is oxygen, and total gas is named as left out" {
   plain = open_deep_farm(with_two_columns("Oksygen (mg/l);Metning (%)", "3,5;40"))
-  expect figures(plain) == "Crowded | no known depth | 0 m³"
+  expect figures(plain, room) == "Crowded | no known depth | 0 m³"
   gas = open_deep_farm(with_two_columns("Oksygen (%);Totalgassmetning (%)", "40;101"))
-  expect figures(gas) == "Crowded | no known depth | 0 m³"
+  expect figures(gas, room) == "Crowded | no known depth | 0 m³"
   expect text_of(gas, ".notice").starts_with("Left out “Totalgassmetning (%)”.")
 }
 
@@ -70,7 +67,7 @@ test "a probe called DO or ODO is at the depth that it names, with or without sp
   )
   file = "time, Temp1m, Temp10m, Temp20m, {names}\n2026-07-01 10:00, 12, 12, 12, 90, 90, 70, 20"
   tab = open_deep_farm(file.replace(", ", each(", ", ",")))
-  expect figures(tab) == "Crowded | 0–15 m | 11,937 m³" and tab.count(css(".notice")) == 0
+  expect figures(tab, room) == "Crowded | 0–15 m | 11,937 m³" and tab.count(css(".notice")) == 0
   expect text_of(tab, ".provenance span").ends_with("1 m to {deepest} m")
 }
 
@@ -81,8 +78,8 @@ fn with_middle_probe(name: Str, oxygen: Int) -> Text {
 test "a sensor's number isn't its depth" {
   set_time_limit(2m)
   name = each("Oksygen 2 målt på 10 m", "Oksygen 2 M3 10 m")
-  expect figures(open_deep_farm(with_middle_probe(name, 90))) == "Roomy | 0–20 m | 15,915 m³"
-  expect figures(open_deep_farm(with_middle_probe(name, 40)))
+  expect figures(open_deep_farm(with_middle_probe(name, 90)), room) == "Roomy | 0–20 m | 15,915 m³"
+  expect figures(open_deep_farm(with_middle_probe(name, 40)), room)
     == "Crowded | 0–4.6 m, 16–20 m | 6,844 m³"
 }
 

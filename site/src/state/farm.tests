@@ -1,30 +1,28 @@
 // The page with a stock that changes.
-import test_tabs { BrowserTab, css, open_tab }
+import test_tabs { css, open_tab }
 import ../helpers {
-  cool, deep_file, go_to_hour, open_deep_farm, open_emptied_farm, open_growing_farm,
-  open_small_farm, open_thinned_farm, store_records, text_of,
+  Figure, SqueezeColumn, cool, deep_file, figures, go_to_hour, open_deep_farm, open_emptied_farm,
+  open_growing_farm, open_small_farm, open_thinned_farm, squeezes, store_records, text_of,
 }
 
 with test_tabs
 
-fn panel(tab: BrowserTab) -> Text {
-  text_of(tab, ".hour h2, .verdict, .figures dd:last-child, #hour-stock dd")
-}
-
-// When the longest squeeze was, its length, its worst, its cause and the net that would end it.
-fn longest(tab: BrowserTab) -> Text { tab.texts(css(".squeezes tbody td"))[1..6].join(" | ") }
+const hour_and_stock: List<Figure> = [:time, :verdict, :crowding, :fish, :tonnes]
+const story: List<SqueezeColumn> = [:period, :length, :worst, :cause, :net]
 
 test "fish that outgrow the net are crowded from the hour in which they do" {
   tab = open_growing_farm()
   expect text_of(tab, "#count dd, #no-fish, .notice") == "16 h | 56 h | 0 h"
   go_to_hour(tab, 15)
-  expect panel(tab) == "1 Jul 15:00 | Roomy | 25.0 kg/m³ | 100,000 of 3.975 kg | 397.5 tonnes"
+  expect figures(tab, hour_and_stock)
+    == "1 Jul 15:00 | Roomy | 25.0 kg/m³ | 100,000 of 3.975 kg | 397.5 tonnes"
   tab.press("right")
-  expect panel(tab) == "1 Jul 16:00 | Crowded | 25.0 kg/m³ | 100,000 of 3.980 kg | 398.0 tonnes"
+  expect figures(tab, hour_and_stock)
+    == "1 Jul 16:00 | Crowded | 25.0 kg/m³ | 100,000 of 3.980 kg | 398.0 tonnes"
   tab.click("Download")
   expect tab.downloads()[0].text().lines()[17]
     == "2026-07-01T16:00+02:00,crowded,15915,0,25.0,25.0,100000,3.980"
-  expect longest(tab)
+  expect squeezes(tab, story)[0]
     == "1 Jul 16:00 – 4 Jul 00:00 | at least 2 days 8 hours | 26.0 kg/m³ or more | Too many fish | 21 m"
 
   // Half a metre more holds fish of up to 4.078 kg, which they pass on 2 Jul at 12:00.
@@ -48,11 +46,14 @@ test "an hour with no fish is roomy, though every sensor is dead" {
   tab = open_emptied_farm()
   expect text_of(tab, "#count dd, #no-fish")
     == "40 h | 32 h | 0 h | Roomy includes 24 h with no fish."
-  expect longest(tab) == "1 Jul 16:00 – 3 Jul 00:00 | 32 hours | 26.0 kg/m³ | Too many fish | 21 m"
-  expect panel(tab) == "2 Jul 23:00 | Crowded | 26.0 kg/m³ | 100,000 of 4.135 kg | 413.5 tonnes"
+  expect squeezes(tab, story)[0]
+    == "1 Jul 16:00 – 3 Jul 00:00 | 32 hours | 26.0 kg/m³ | Too many fish | 21 m"
+  expect figures(tab, hour_and_stock)
+    == "2 Jul 23:00 | Crowded | 26.0 kg/m³ | 100,000 of 4.135 kg | 413.5 tonnes"
   expect tab.count(css(".fish")) > 0
   for _ in 0..2 { tab.press_in("Timeline", "shift+right") }
-  expect panel(tab) == "3 Jul 01:00 | Roomy | no fish | 0 of 4.140 kg | 0.0 tonnes"
+  expect figures(tab, hour_and_stock)
+    == "3 Jul 01:00 | Roomy | no fish | 0 of 4.140 kg | 0.0 tonnes"
   expect tab.count(css(".fish")) == 0
   expect text_of(tab, "#count dd, #no-fish") == "2 h | 1 h | 0 h | Roomy includes 2 h with no fish."
   tab.click("Download")
@@ -63,21 +64,24 @@ test "an hour with no fish is roomy, though every sensor is dead" {
 test "a pen that is empty all season is roomy even where no water is comfortable" {
   tab = open_small_farm("X?.")
   store_records(tab, ["2026-07-01 0 4"])
-  expect panel(tab) == "1 Jul 00:00 | Roomy | no fish | 0 of 4.000 kg | 0.0 tonnes"
+  expect figures(tab, hour_and_stock)
+    == "1 Jul 00:00 | Roomy | no fish | 0 of 4.000 kg | 0.0 tonnes"
   expect text_of(tab, "#count dd, #needs, #holds")
     == "3 h | 0 h | 0 h | There are no fish in any hour of these readings. | It's 10 m deep and holds 7,958 m³."
 }
 
 test "a squeeze's worst hour has the most kg/m³, and needn't have the least water" {
   tab = open_thinned_farm()
-  expect longest(tab).starts_with("1 Jul 23:00 – 2 Jul 01:00 | 2 hours | 45.2 kg/m³ | Warm water")
+  expect squeezes(tab, story)[0]
+    .starts_with("1 Jul 23:00 – 2 Jul 01:00 | 2 hours | 45.2 kg/m³ | Warm water")
   go_to_hour(tab, 0)
   tab.click("1 Jul 23:00 – 2 Jul 01:00")
-  expect panel(tab) == "1 Jul 23:00 | Crowded | 45.2 kg/m³ | 90,000 of 4.000 kg | 360.0 tonnes"
+  expect figures(tab, hour_and_stock)
+    == "1 Jul 23:00 | Crowded | 45.2 kg/m³ | 90,000 of 4.000 kg | 360.0 tonnes"
 }
 
 test "the fish are the cause if they overfill the net in any hour of a squeeze" {
-  expect longest(open_thinned_farm(fish_at_first: 100_000)).starts_with(
+  expect squeezes(open_thinned_farm(fish_at_first: 100_000), story)[0].starts_with(
     "1 Jul 22:00 – 2 Jul 01:00 | at least 3 hours | 50.3 kg/m³ or more | Too many fish"
   )
 }
@@ -92,7 +96,7 @@ test "records start at Norwegian midnight, and the day that the clocks go back h
     (27, "26 Oct 00:00 | 40,000 of 4.250 kg"),
   ] {
     go_to_hour(tab, hour)
-    expect text_of(tab, ".hour h2, #hour-stock dd:first-of-type") == shown
+    expect figures(tab, [:time, :fish]) == shown
   }
 
   expect text_of(tab, ".notice")
@@ -103,7 +107,7 @@ test "half a gram goes up, and records may be at the ends of the calendar" {
   tab = open_small_farm("..")
   go_to_hour(tab, 1)
   store_records(tab, ["2026-07-01 1000 3", "2026-07-02 1000 3.012"])
-  expect text_of(tab, "#hour-stock dd") == "1,000 of 3.001 kg | 3.0 tonnes"
+  expect figures(tab, [:fish, :tonnes]) == "1,000 of 3.001 kg | 3.0 tonnes"
   store_records(tab, ["0000-01-01 5000000 10", "9999-12-31 0 20"])
   expect text_of(tab, "#hour-stock dd, .notice") == "5,000,000 of 12.026 kg | 60130.0 tonnes"
 }
@@ -119,6 +123,8 @@ test "the sample is followed through growth, deaths and two harvests" {
   expect text_of(tab, "#count dd, #no-fish")
     == "2,131 h | 722 h | 75 h | Roomy includes 432 h with no fish."
   expect text_of(tab, ".notice").contains(" 408 hours ")
-  expect longest(tab).starts_with("4 Aug 08:00 – 19 Aug 22:00 | 15 days 14 hours | 77.3 kg/m³ |")
-  expect panel(tab) == "11 Aug 14:00 | Crowded | 77.3 kg/m³ | 157,000 of 3.391 kg | 532.4 tonnes"
+  expect squeezes(tab, story)[0]
+    .starts_with("4 Aug 08:00 – 19 Aug 22:00 | 15 days 14 hours | 77.3 kg/m³ |")
+  expect figures(tab, hour_and_stock)
+    == "11 Aug 14:00 | Crowded | 77.3 kg/m³ | 157,000 of 3.391 kg | 532.4 tonnes"
 }

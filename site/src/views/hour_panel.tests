@@ -1,27 +1,29 @@
-import test_tabs { BrowserTab, css, wait }
+import test_tabs { css, wait }
 import ../helpers {
-  cold_box, drop_file, fill_in, open_cold_farm, open_small_farm, path_of, text_of, x_of,
+  Figure, cold_box, drop_file, figures, fill_in, open_cold_farm, open_small_farm, path_of,
+  room_and_crowding, text_of, x_of,
 }
 
 with test_tabs
 
-fn figures(tab: BrowserTab) -> Text { text_of(tab, ".hour h2, .verdict, .figures dd") }
+const whole_hour: List<Figure> = [:time] + room_and_crowding
 
 test "the page opens on the worst hour of the longest squeeze" {
-  expect figures(open_small_farm(".X.wWw."))
+  expect figures(open_small_farm(".X.wWw."), whole_hour)
     == "1 Jul 04:00 | Crowded | 7–10 m | 2,387 m³ | 0 m³ | 41.9 kg/m³"
 }
 
 test "each hour shows its own figures and readings" {
   tab = open_small_farm(".?bX")
   tab.press_in("Timeline", "home")
-  expect figures(tab) == "1 Jul 00:00 | Roomy | 0–10 m | 7,958 m³ | 0 m³ | 12.6 kg/m³"
+  expect figures(tab, whole_hour) == "1 Jul 00:00 | Roomy | 0–10 m | 7,958 m³ | 0 m³ | 12.6 kg/m³"
   tab.press("right")
-  expect figures(tab)
+  expect figures(tab, whole_hour)
     == "1 Jul 01:00 | Undecided | 8–10 m | 1,592 m³ | 6,366 m³ | 12.6 to 62.8 kg/m³"
   expect text_of(tab, ".pen .dead") == "dead | dead"
   tab.press("right")
-  expect figures(tab) == "1 Jul 02:00 | Crowded | no known depth | 0 m³ | 0 m³ | no room"
+  expect figures(tab, whole_hour)
+    == "1 Jul 02:00 | Crowded | no known depth | 0 m³ | 0 m³ | no room"
   expect text_of(tab, ".reading text")
     == "19.0° | 90% | 18.0° | 75% | 14.0° | 55% | 12.0° | 55% | 12.0° | 55%"
   expect text_of(tab, ".too-warm") == "19.0° | 18.0°"
@@ -69,7 +71,7 @@ test "playing pauses, stops at the end, and starts again from the beginning" {
 test "an hour with no known room is at least as crowded as all of its doubt would make it" {
   tab = open_small_farm("?")
   fill_in(tab, "Straight wall m down", "8")
-  expect figures(tab)
+  expect figures(tab, whole_hour)
     == "1 Jul 00:00 | Undecided | no known depth | 0 m³ | 6,366 m³ | 15.7 kg/m³ or more"
 }
 

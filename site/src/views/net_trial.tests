@@ -1,5 +1,5 @@
 import test_tabs { BrowserTab, css }
-import ../helpers { fill_in, open_small_farm, path_of, style_of, text_of }
+import ../helpers { figures, fill_in, open_small_farm, path_of, style_of, text_of }
 
 with test_tabs
 
@@ -65,7 +65,8 @@ test "the strip, the curves and the pen all show the deeper net" {
   expect path_of(tab, "#volume .deeper") == "M0 1000H0V600H1V667H2V867H3V1000"
   expect path_of(tab, "#crowding .deeper") == "M0 1000H0V721H1V665H2V163H3V1000"
   tab.press_in("Timeline", "home")
-  expect text_of(tab, ".figures dd") == "6–12 m | 4,775 m³ | 0 m³ | 20.9 kg/m³"
+  expect figures(tab, [:depths, :volume, :doubt, :crowding])
+    == "6–12 m | 4,775 m³ | 0 m³ | 20.9 kg/m³"
   expect path_of(tab, ".pen .net") == "M8 0V129.5H168V0"
 
   // The last fish is in the new bottom layer, at 11.9 m, and the bar is still of the net as built.

@@ -1,7 +1,7 @@
 import test_tabs { BrowserTab, css, open_tab }
 import ../helpers {
-  cool, deep_file, drop_file, logger_file, open_deep_farm, open_growing_farm, open_small_farm,
-  paste_records, text_of,
+  cool, deep_file, drop_file, figures, logger_file, open_deep_farm, open_growing_farm,
+  open_small_farm, paste_records, squeezes, text_of,
 }
 
 with test_tabs
@@ -32,7 +32,7 @@ test "records are listed by date, and stay through a reload and other readings" 
   tab.click("Close")
   drop_file(tab, "other.csv", logger_file("w"))
   tab.reload()
-  expect text_of(tab, "#hour-stock dd") == "100,000 of 3.900 kg | 390.0 tonnes"
+  expect figures(tab, [:fish, :tonnes]) == "100,000 of 3.900 kg | 390.0 tonnes"
   tab.click("Back to the sample")
   tab.click("Edit stock records")
   expect listed(tab) == growing
@@ -134,7 +134,9 @@ test "one bad line refuses a whole paste, and is named with the reason" {
 }
 
 // The count of hours, and the harvest that would end the squeeze.
-fn outcome(tab: BrowserTab) -> Text { text_of(tab, "#count dd, .squeezes tbody td:last-child") }
+fn outcome(tab: BrowserTab) -> Text {
+  ([text_of(tab, "#count dd")] + squeezes(tab, [:harvest])).join(" | ")
+}
 
 const stocked = "01.07.2026;100000;4"
 const emptied = "24 h | 48 h | 0 h | 529 fish (2.1 t)"
