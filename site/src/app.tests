@@ -1,8 +1,8 @@
 import test_tabs { css, open_tab }
 import time { Date }
 import ./helpers {
-  cold_box, drop_file, figures, fill_in, open_deep_farm, open_emptied_farm, open_small_farm,
-  paste_records, room_and_crowding, room_and_doubt, text_of,
+  cold_box, deep_file, drop_file, figures, fill_in, open_deep_farm, open_emptied_farm,
+  open_small_farm, paste_records, room_and_crowding, room_and_doubt, text_of,
 }
 
 with test_tabs
@@ -62,14 +62,13 @@ test "the middle of a gap of over 10 m between sensors is unknown" {
 // Sixty hours at 1, 10 and 20 m. Each probe goes to and fro, except that the thermometer at 10 m
 // says 13.0 in the first `frozen` hours, and nothing in the hour `blank`.
 fn freezing_file(frozen: Int, blank: Int? = none) -> Text {
-  var text = "time,temp 1m,temp 10m,temp 20m,o2 1m,o2 10m,o2 20m\n"
-  for hour in 0..60 {
+  hours = List.filled_by(60, hour => {
     (heat, air) = ("12.{hour % 2}", ",9{hour % 2}".repeat(3))
     middle: Text = if hour == blank { "" } else if hour < frozen { "13.0" } else { heat }
-    text.add("2026-07-0{1 + hour / 24} {(hour % 24).zero_pad(2)}:00,{heat},{middle},{heat}{air}\n")
-  }
+    "{heat},{middle},{heat}{air}"
+  })
 
-  text
+  deep_file("2026-07-01T00:00", hours.map(cells => cells[..]))
 }
 
 const note_on_48_hours = "Treated as dead where a value didn't change for 48 hours or more: temperature at 10 m (48 hours, first on 1 Jul 00:00)."

@@ -1,16 +1,25 @@
-// A small farm whose every figure can be worked out by hand.
+// What the page's tests share: two farms whose every figure can be worked out by hand, and the ways
+// to work the page and to read it back.
 //
-// The net is a cylinder 100 m round and 10 m deep, so each metre of it holds 795.77 m³. Its 100
-// tonnes of fish need 4,000 m³ at 25 kg/m³, which is a little over 5 m of it.
+// Both farms have fish of 4 kg, and limits of 16 °C, 70% and 25 kg/m³. Their nets are cylinders
+// 100 m round, so each metre holds 795.77 m³.
+// - The small farm's net is 10 m deep. Its 25,000 fish need 4,000 m³, or a little over 5 m of it.
+// - The deep farm's is 20 m deep, and holds 15,915 m³. Its 75,000 fish need 12,000 m³.
 import test_tabs { BrowserTab, css, open_blank_tab }
 import time
 
-const small_farm = """
-  \{"warmest":16.0,"least_oxygen":70,"fish":25000,"weight":4.0,"most_density":25,
-  "ring":100,"wall":10.0,"taper":0.0,"bottom_ring":0}
-  """
+fn open_farm(fish: Int, wall_metres: Int) -> BrowserTab {
+  settings = """
+    \{"warmest":16.0,"least_oxygen":70,"fish":{fish},"weight":4.0,"most_density":25,
+    "ring":100,"wall":{wall_metres}.0,"taper":0.0,"bottom_ring":0}
+    """
+  tab = open_blank_tab()
+  tab.store(:local, "settings", settings)
+  tab.visit("/")
+  tab
+}
 
-// Each kind of hour has temperatures and then oxygen, at 0, 4, 8, 12 and 16 m.
+// Each of the small farm's kinds of hour has temperatures and then oxygen, at 0, 4, 8, 12 and 16 m.
 table readings(kind: u8) -> Str {
   // Comfortable all the way down.
   '.'  => "12,12,12,12,12,90,90,90,90,90"
@@ -54,19 +63,14 @@ pub fn drop_file(tab: BrowserTab, name: Str, contents: [u8]) {
 }
 
 pub fn open_small_farm(hours: Str = two_days) -> BrowserTab {
-  tab = open_blank_tab()
-  tab.store(:local, "settings", small_farm)
-  tab.visit("/")
+  tab = open_farm(25_000, 10)
   tab.store_file("readings", logger_file(hours).bytes)
   tab.reload()
   tab
 }
 
-// The same ring with a wall of 20 m, which holds 15,915 m³. Its fish need 12,000 m³.
 pub fn open_deep_farm(file: Str) -> BrowserTab {
-  tab = open_blank_tab()
-  tab.store(:local, "settings", small_farm.replace("25000", "75000").replace("10.0", "20.0"))
-  tab.visit("/")
+  tab = open_farm(75_000, 20)
   drop_file(tab, "deep.csv", file)
   tab
 }
@@ -97,10 +101,12 @@ pub fn paste_records(tab: BrowserTab, lines: Str) {
   tab.click("Replace the list")
 }
 
-// Each hour has temperatures and then oxygen, at 1, 10 and 20 m.
+pub const usual_names = "time,temp 1m,temp 10m,temp 20m,o2 1m,o2 10m,o2 20m"
+
+// Each hour has its cells under the usual names. `start` is in Norwegian summer time.
 pub fn deep_file(start: Str, hours: [Str]) -> Text {
   first = time.parse("{start}:00+02:00") else panic("it's a time")
-  var text = "time,temp 1m,temp 10m,temp 20m,o2 1m,o2 10m,o2 20m\n"
+  var text = "{usual_names}\n"
   for hour, cells in hours { text.add("{first + 1h * hour},{cells}\n") }
 
   text

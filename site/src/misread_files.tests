@@ -1,10 +1,8 @@
 // The whole page, with files whose readings could be taken from the wrong column, depth or hour.
 import test_tabs { BrowserTab, css }
-import ./helpers { figures, go_to_hour, open_deep_farm, room, text_of }
+import ./helpers { figures, go_to_hour, open_deep_farm, room, text_of, usual_names }
 
 with test_tabs
-
-const usual_names = "time,temp 1m,temp 10m,temp 20m,o2 1m,o2 10m,o2 20m"
 
 fn refusal(file: Str) -> Text {
   Text(
