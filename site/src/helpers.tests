@@ -75,6 +75,12 @@ pub fn open_deep_farm(file: Str) -> BrowserTab {
   tab
 }
 
+// Why the page refuses a file.
+pub fn page_refusal(file: Str) -> Text {
+  notice = text_of(open_deep_farm(file), ".notice span")
+  Text(notice.strip_prefix("deep.csv wasn't loaded. ") else "none")
+}
+
 pub const cold_box = "Less will do in cold water"
 
 // The deep farm from 1 July at 23:00, in which 55% oxygen will do up to 12 °C.

@@ -1,15 +1,8 @@
 // The whole page, with files whose readings could be taken from the wrong column, depth or hour.
-import test_tabs { BrowserTab, css }
-import ./helpers { figures, go_to_hour, open_deep_farm, room, text_of, usual_names }
+import test_tabs { css }
+import ./helpers { figures, go_to_hour, open_deep_farm, page_refusal, room, text_of, usual_names }
 
 with test_tabs
-
-fn refusal(file: Str) -> Text {
-  Text(
-    text_of(open_deep_farm(file), ".notice span").strip_prefix("deep.csv wasn't loaded. ")
-      else "none"
-  )
-}
 
 const mark = "\u{feff}"
 const first_export = "{usual_names}\n2026-07-01 10:00,12,12,12,90,90,90"
@@ -22,7 +15,7 @@ test "a join is refused at the line where a table with other columns starts" {
     ("{first_export}\nLogged at{rest}", 3),
     ("{first_export}time{rest}", 2),
   )
-  expect refusal(file)
+  expect page_refusal(file)
     == "Line {line} starts a table with other columns. Give the whole file the same ones."
 }
 
@@ -43,7 +36,7 @@ fn with_two_columns(names: Str, cells: Str) -> Text {
 
 test "oxygen in mg/L is refused, though a column beside it is in percent" {
   name = each("Totalgassmetning (%)", "DO sensor battery (%)", "Oxygen alarm limit (%)")
-  expect refusal(with_two_columns("Oksygen (mg/l);{name}", "3,5;101"))
+  expect page_refusal(with_two_columns("Oksygen (mg/l);{name}", "3,5;101"))
     == "This page needs oxygen as percent saturation, and not in another unit such as mg/L."
 }
 
@@ -82,7 +75,7 @@ test "a sensor's number isn't its depth" {
 }
 
 test "a probe whose name gives two depths is refused" {
-  expect refusal(with_middle_probe("Oksygen 2 m 10 m", 90))
+  expect page_refusal(with_middle_probe("Oksygen 2 m 10 m", 90))
     == "“Oksygen 2 m 10 m” doesn't give a clear depth. Write it like “Temp 0.5 m”."
 }
 
@@ -93,7 +86,7 @@ fn four_hours(endings: [Text]) -> Text {
 }
 
 test "hours that are written as ranges are refused, and one offset behind UTC is read" {
-  expect refusal(four_hours(["-05:00", "-06:00", "-07:00", "-08:00"]))
+  expect page_refusal(four_hours(["-05:00", "-06:00", "-07:00", "-08:00"]))
     .contains("each row needs one time and not a range")
   tab = open_deep_farm(four_hours(List.filled(4, "-05:00")))
   expect text_of(tab, ".row-link") == "1 Jul 11:00 – 1 Jul 15:00"

@@ -149,3 +149,13 @@ test "an unknown name is taken for the time where the first has it, and rows wit
     first + "id,Logged at (UTC),temp 1m,o2 1m\n7,2026-07-01 11:00,27,32"
   ) fails header.Unusable { .. }
 }
+
+test "a single table whose rows name their probes is taken for a join, until that column goes" {
+  names = "Tid;Lokalitet;Sensor;Status;Dybde;Temperatur;Oksygen (%)"
+  rows = "\n01.07.2026 10:00;Dypvika;Temp 1 m;OK;1;12;90".repeat(2)
+  expect load(names + rows) fails header.Unusable {
+    reason: "Line 2 starts a table with other columns. Give the whole file the same ones.",
+  }
+
+  expect readings_in(names.replace("Sensor;", "") + rows.replace("Temp 1 m;", "")).size == 2
+}

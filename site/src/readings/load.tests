@@ -1,4 +1,6 @@
+import test_tabs
 import zone
+import ../helpers { open_deep_farm, page_refusal, text_of, usual_names }
 
 // Each hour's probes, as "depth:reading", with the temperatures first.
 fn shown(text: Str) -> List<Text> {
@@ -258,6 +260,13 @@ test "a second table's readings aren't put under the first one's names" {
   june = "time,temp 1m,o2 1m\n2026-06-30 23:00,18,90\n"
   expect refusal(june + "time,temp 9m,o2 9m\n2026-07-01 00:00,11,90\n")
     == "Line 3 starts a table with other columns. Give the whole file the same ones."
+}
+
+test "30 title lines may come before the names, and no more" with test_tabs {
+  file = "{usual_names}\n2026-07-01 10:00,12,12,12,90,90,90"
+  expect text_of(open_deep_farm("Report\n".repeat(30) + file), ".notice, .verdict") == "Roomy"
+  expect page_refusal("Report\n".repeat(31) + file)
+    == "It has no row of column names such as time, depth, temperature, oxygen."
 }
 
 test "a file that can't be used says why" {

@@ -1,7 +1,7 @@
 import test_tabs { css, wait }
 import ../helpers {
-  Figure, cold_box, drop_file, figures, fill_in, open_cold_farm, open_small_farm, path_of,
-  room_and_crowding, text_of, x_of,
+  Figure, cold_box, deep_file, drop_file, figures, fill_in, open_cold_farm, open_deep_farm,
+  open_small_farm, path_of, room_and_crowding, squeezes, text_of, x_of,
 }
 
 with test_tabs
@@ -75,6 +75,16 @@ test "an hour with no known room is at least as crowded as all of its doubt woul
     == "1 Jul 00:00 | Undecided | no known depth | 0 m³ | 6,366 m³ | 15.7 kg/m³ or more"
 }
 
+test "a sliver of room is over 1,000 kg/m³, and with water in doubt only the least is given" {
+  tab = open_deep_farm(deep_file("2026-07-01T10:00", ["20,20,15.96,90,90,90"]))
+  expect figures(tab, room_and_crowding) == "Crowded | 19.9–20 m | 80 m³ | 0 m³ | over 1,000 kg/m³"
+  expect squeezes(tab, [:harvest]) == ["74,503 fish (298.0 t)"]
+  drop_file(tab, "doubt.csv", deep_file("2026-07-01T10:00", ["12,20,15.96,,90,90"]))
+  expect figures(tab, room_and_crowding)
+    == "Crowded | 19.9–20 m | 80 m³ | 4,377 m³ | 67.3 kg/m³ or more"
+  expect squeezes(tab, [:harvest]) == ["74,503 fish (298.0 t) or fewer"]
+}
+
 test "the hour's verdict is for the net that is drawn, and says so" {
   tab = open_small_farm("w")
   tab.type("Extra depth", "15")
@@ -88,6 +98,13 @@ test "a reading that is exactly on its limit isn't marked" {
   fill_in(tab, "Least oxygen % sat.", "75")
   expect text_of(tab, ".too-warm") == "19.0°"
   expect text_of(tab, ".too-low") == "55% | 55% | 55%"
+}
+
+test "a reading that is just beyond its limit is marked, however it's rounded" {
+  tab = open_deep_farm(deep_file("2026-07-01T10:00", ["16.04,16.04,16.04,69.99,69.99,69.99"]))
+  expect text_of(tab, ".reading .too-warm") == "16.0° | 16.0° | 16.0°"
+  expect text_of(tab, ".reading .too-low") == "69% | 69% | 69%"
+  expect squeezes(tab, [:cause]) == ["Both"]
 }
 
 test "an oxygen reading is marked by the limit for the temperature at its depth" {

@@ -1,4 +1,4 @@
-import test_tabs { css }
+import test_tabs { css, open_tab }
 import ../helpers { drop_file, in_view, logger_file, open_small_farm, text_of, x_of }
 
 with test_tabs
@@ -17,6 +17,19 @@ test "the buttons, the keys and the slider zoom, and the axis follows" {
   tab.press_in("Timeline", "+")
   tab.click("Show all")
   expect in_view(tab) == (0, 48)
+}
+
+test "the sample's axis marks weeks, then every third day, and then each day" {
+  tab = open_tab("/")
+  (axis, thirds) = (".time-axis span", "25 Jul | 28 Jul | 1 Aug | 4 Aug | 7 Aug")
+  tab.press_in("Timeline", "=")
+  expect text_of(tab, axis) == "8 Jul | 15 Jul | 22 Jul | 1 Aug | 8 Aug | 15 Aug | 22 Aug"
+  for _ in 0..2 { tab.press("=") }
+  expect text_of(tab, axis) == thirds
+  tab.press("=")
+  expect text_of(tab, axis) == "29 Jul | 30 Jul | 31 Jul | 1 Aug | 2 Aug | 3 Aug | 4 Aug"
+  tab.press("-")
+  expect text_of(tab, axis) == thirds
 }
 
 test "the overview and a sideways wheel move the view, and a new file starts it over" {

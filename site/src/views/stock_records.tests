@@ -1,7 +1,7 @@
 import test_tabs { BrowserTab, css, open_tab }
 import ../helpers {
-  cool, deep_file, drop_file, figures, logger_file, open_deep_farm, open_growing_farm,
-  open_small_farm, paste_records, squeezes, text_of,
+  cool, deep_file, drop_file, figures, fill_in, go_to_hour, logger_file, open_deep_farm,
+  open_growing_farm, open_small_farm, paste_records, squeezes, text_of,
 }
 
 with test_tabs
@@ -141,8 +141,10 @@ fn outcome(tab: BrowserTab) -> Text {
 const stocked = "01.07.2026;100000;4"
 const emptied = "24 h | 48 h | 0 h | 529 fish (2.1 t)"
 
+fn open_cool_farm() -> BrowserTab { open_deep_farm(deep_file("2026-07-01T00:00", cool(72))) }
+
 fn open_records() -> BrowserTab {
-  tab = open_deep_farm(deep_file("2026-07-01T00:00", cool(72)))
+  tab = open_cool_farm()
   tab.click("Add stock records")
   tab
 }
@@ -174,6 +176,25 @@ test "an empty record can be typed with no weight, and one that is given leads t
     paste_records(tab, "{stocked}\n03.07.2026;{ending}")
     expect problems(tab).starts_with("Nothing was replaced. Line 2:") and outcome(tab) == emptied
   }
+}
+
+test "where no record has a weight, the fish have Mean weight" {
+  tab = open_cool_farm()
+  fill_in(tab, "Mean weight kg", "2.5")
+  tab.click("Add stock records")
+  paste_records(tab, "01.07.2026;0")
+  expect text_of(tab, "#count dd") == "72 h | 0 h | 0 h"
+  expect figures(tab, [:fish]) == "0 of 2.500 kg"
+}
+
+test "in a pen that is emptied and stocked again, the weight that was held leads on to the next" {
+  tab = open_records()
+  paste_records(tab, "{stocked}\n02.07.2026;0\n03.07.2026;200000;0,15")
+  tab.click("Close")
+  expect outcome(tab) == "48 h | 24 h | 0 h | 529 fish (2.1 t)"
+  expect text_of(tab, "#no-fish") == "Roomy includes 24 h with no fish."
+  go_to_hour(tab, 36)
+  expect figures(tab, [:time, :fish]) == "2 Jul 12:00 | 0 of 2.075 kg"
 }
 
 test "the sample's last harvest needs no weight" {

@@ -1,5 +1,7 @@
 import test_tabs { css, open_tab, role }
-import ../helpers { drop_file, logger_file, text_of, two_days }
+import ../helpers {
+  drop_file, logger_file, open_deep_farm, squeezes, text_of, two_days, usual_names,
+}
 
 with test_tabs
 
@@ -14,6 +16,13 @@ test "a dropped file is shown, and is still there after a reload" {
   tab.click("Back to the sample")
   tab.reload()
   expect text_of(tab, ".provenance strong") == "An invented sample"
+}
+
+test "readings that run into a new year are described with both years" {
+  cells = "12,12,12,40,40,40"
+  tab = open_deep_farm("{usual_names}\n2026-12-31 23:00,{cells}\n2027-01-01 00:00,{cells}")
+  expect text_of(tab, ".provenance span") == "31 Dec 2026 – 1 Jan 2027 · 3 sensors, 1 m to 20 m"
+  expect squeezes(tab, [:period, :length]) == ["31 Dec 23:00 – 1 Jan 01:00 | at least 2 hours"]
 }
 
 test "a file that can't be used says why, and replaces nothing" {
