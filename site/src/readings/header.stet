@@ -1,12 +1,10 @@
 // Working out what a file's columns hold from their names, in English or Norwegian.
 import unicode
-import ../rules/probes { Depth, layers_per_metre }
+import ../rules/probes { Depth }
+import ./cells { read_depth, read_number }
 import ./clock { UtcOffset }
-
-pub table Quantity | label: Str {
-  temperature      | "temperature"
-  oxygen           | "oxygen"
-}
+import ./season { Quantity }
+import ./unusable { Unusable }
 
 // A column of readings. Its name gives its depth, unless the file has a column of depths.
 pub data Source { column: Size, quantity: Quantity, depth: Depth? }
@@ -23,13 +21,10 @@ pub data Header {
   unused: List<Text>,  // The names of the columns that look like a probe's, but aren't read.
 }
 
-// Why a file can't be used, as a sentence for the person who chose it.
-pub data Unusable { reason: Text }
-
 pub const oxygen_unit_advice =
   "This page needs oxygen as percent saturation, and not in another unit such as mg/L."
 
-type Role =
+pub type Role =
   | date
   | time
   | depth
@@ -48,7 +43,7 @@ const other_unit_words: List<Text> = ["um", "ppb", "hpa", "kpa", "mbar", "torr",
 const other_lengths: List<Text> = ["ft", "feet", "fot", "dm", "cm", "mm"]
 const lengths: List<Text> = ["m", "meter", "meters", "metre", "metres"] + other_lengths
 
-fn role_of(name: Str) -> Role {
+pub fn role_of(name: Str) -> Role {
   role = apparent_role(name)
   if role is :reading(_) | :oxygen_in_other_unit and is_never_a_probe(name) {
     :lookalike
@@ -95,35 +90,6 @@ fn apparent_role(name: Str) -> Role {
   }
 }
 
-// This finds a time's name even where it has run into other text, as in "90time".
-pub fn mentions_time(text: Str) -> Bool {
-  lower = text.lower_ascii()
-  ["time", "tid", "date", "dato", "klokkeslett"].any(word => lower.contains(word))
-}
-
-// How many different things a row's cells name. Each quantity counts, and so do a time, a date, a
-// column of depths and each probe's depth.
-pub fn count_things_named(row: [Text]) -> Int {
-  var roles = Set<Role>(), depths = Set<Depth>()
-  for cell in row {
-    role = role_within(unicode.trim(cell))
-    if role is :date | :time | :depth | :reading(_) { roles.add(role) }
-    if role is :reading(_) and (depth_in(cell) catch Unusable(_) { none }) is some(depth) {
-      depths.add(depth)
-    }
-  }
-
-  roles.size + depths.size
-}
-
-// A depth's name or "DO" may have run into other text too.
-fn role_within(text: Str) -> Role {
-  (role, lower) = (role_of(text), text.lower_ascii())
-  if role != :other { return role }
-  if ["depth", "dybde", "dyp"].any(word => lower.contains(word)) { return :depth }
-  if lower.contains("do") and mentions_depth(text) { :reading(:oxygen) } else { :other }
-}
-
 // "Do" is an everyday word too, so it only counts at the start of a name, or after a depth there.
 // "ODO" is an optical probe's.
 fn starts_with_do(name: Str) -> Bool {
@@ -134,7 +100,7 @@ fn starts_with_do(name: Str) -> Bool {
 }
 
 // This takes in depths that `depth_in` can't read, such as "5 meter" and "500 cm".
-fn mentions_depth(name: Str) -> Bool {
+pub fn mentions_depth(name: Str) -> Bool {
   parts = parts_of(name)
   any i in 1..parts.size { parts[i - 1][0].is_digit() and lengths.has(parts[i]) }
 }
@@ -176,21 +142,9 @@ fn has_word(name: Str, wanted: [Text]) -> Bool {
   spaced.words().list().any(word => wanted.any(each => each.bytes == word))
 }
 
-// Reads a number that has a decimal point or a decimal comma.
-pub fn read_number(text: Str) -> F64? {
-  number = try text.trim().replace(",", ".").to_float()
-  if number.is_finite() { number } else { none }
-}
-
-// Reads metres, which some loggers write as negative, to the nearest decimetre.
-pub fn read_depth(text: Str) -> Depth? {
-  metres = try read_number(text.trim().strip_suffix("m") else text)
-  Depth.of(try (metres.abs() * F64(layers_per_metre)).round().to_int())
-}
-
 // Finds the depth in a name such as "Temp 2,5 m" or "o2_10m". "Temp_0_5m" could be at half a metre,
 // or be probe 0 at 5 m, so it's refused, and so is "Temp 2 m 10 m".
-fn depth_in(name: Str) -> Depth? {
+pub fn depth_in(name: Str) -> Depth? {
   bytes = without_formulas(name)
   var from = 0, found: Text? = none
   for at, byte in bytes {

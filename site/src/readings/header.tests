@@ -37,11 +37,6 @@ test "a header that can't be used says why" {
   }
 }
 
-expect read_depth("-4,96") == 50
-expect read_depth("5 m") == 50
-expect read_depth("100.1") is none
-expect read_number("NaN") is none
-
 test "neither carbon dioxide nor oxygen in another unit is taken for saturation" {
   expect probes(["time", "depth", "temp", "CO2", "O2 µmol/kg", "O2 ml/L", "O2"])
     == ["2 temperature -1", "6 oxygen -1"]

@@ -1,7 +1,11 @@
 // Exports that were joined each bring a row of names, and the whole file is read by the first. So
 // a table with other columns has to be noticed, or its readings would be put in the wrong places.
+import unicode
+import ../rules/probes { Depth }
+import ./cells { read_number }
 import ./clock
-import ./header { Header, Unusable, count_things_named, mentions_time, read_header, read_number }
+import ./header { Header, Role, depth_in, mentions_depth, read_header, role_of }
+import ./unusable { Unusable }
 
 // Follows the rows after the first names. `unclear_line` names probes, but isn't plainly a header.
 // It starts a table only if readings follow it, since a title or a footer can list probes too.
@@ -70,4 +74,33 @@ fn ends_in_names_of(first: Header, row: [Text]) -> Bool {
 fn is_readings(cells: [Text]) -> Bool {
   cells.any(cell => read_number(cell) is not none or clock.read(cell.trim(), none) is not none)
     and not cells.any(cell => mentions_time(cell))
+}
+
+// This finds a time's name even where it has run into other text, as in "90time".
+fn mentions_time(text: Str) -> Bool {
+  lower = text.lower_ascii()
+  ["time", "tid", "date", "dato", "klokkeslett"].any(word => lower.contains(word))
+}
+
+// How many different things a row's cells name. Each quantity counts, and so do a time, a date, a
+// column of depths and each probe's depth.
+fn count_things_named(row: [Text]) -> Int {
+  var roles = Set<Role>(), depths = Set<Depth>()
+  for cell in row {
+    role = role_within(unicode.trim(cell))
+    if role is :date | :time | :depth | :reading(_) { roles.add(role) }
+    if role is :reading(_) and (depth_in(cell) catch Unusable(_) { none }) is some(depth) {
+      depths.add(depth)
+    }
+  }
+
+  roles.size + depths.size
+}
+
+// A depth's name or "DO" may have run into other text too.
+fn role_within(text: Str) -> Role {
+  (role, lower) = (role_of(text), text.lower_ascii())
+  if role != :other { return role }
+  if ["depth", "dybde", "dyp"].any(word => lower.contains(word)) { return :depth }
+  if lower.contains("do") and mentions_depth(text) { :reading(:oxygen) } else { :other }
 }

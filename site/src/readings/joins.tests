@@ -1,7 +1,6 @@
 // Exports that were joined as they came, with whatever lies at the seams.
 import ./load { load }
-import ./season { profile_of }
-import ./header { Quantity }
+import ./season { Quantity, profile_of }
 
 // A row of names and a row of cells, with @ for the time. Those of one `kind` mean the same.
 table Columns           | kind: Int | names: Str                      | cells: Str {
@@ -128,7 +127,7 @@ test "names that could end the same in another table are refused after a missing
     ("time,temp 1m,o2 1m", "@,NaN", "time,id,temp 1m,o2 1m"),
   ] {
     row = cells.replace("@", "2026-07-01 10:00")
-    expect load("{names}\n{row}\n{row}{other_names}\n{row}") fails header.Unusable {
+    expect load("{names}\n{row}\n{row}{other_names}\n{row}") fails Unusable {
       reason: "Line 3 starts a table with other columns. Give the whole file the same ones.",
     }
   }
@@ -138,22 +137,22 @@ test "a wider table isn't taken for the first one's names after a row of reading
   names = each("Logged at,id,temp 1m,o2 1m", "id,time,temp 1m,o2 1m")
   expect load(
     "time,temp 1m,o2 1m\n2026-07-01 10:00,26,31\n{names}\n2026-07-01 11:00,7,26,"
-  ) fails header.Unusable { .. }
+  ) fails Unusable { .. }
 }
 
 test "an unknown name is taken for the time where the first has it, and rows without one are left out" {
   first = "id,time,temp 1m,o2 1m\n7,2026-07-01 10:00,26,31\n"
   text = first + "Logged at,id,temp 1m,o2 1m\n2026-07-01 11:00,7,27,32"
   expect readings_in(text) == readings_in(first) and load(text).skipped_lines == [3, 4]
-  expect load(
-    first + "id,Logged at (UTC),temp 1m,o2 1m\n7,2026-07-01 11:00,27,32"
-  ) fails header.Unusable { .. }
+  expect load(first + "id,Logged at (UTC),temp 1m,o2 1m\n7,2026-07-01 11:00,27,32") fails Unusable {
+    ..,
+  }
 }
 
 test "a single table whose rows name their probes is taken for a join, until that column goes" {
   names = "Tid;Lokalitet;Sensor;Status;Dybde;Temperatur;Oksygen (%)"
   rows = "\n01.07.2026 10:00;Dypvika;Temp 1 m;OK;1;12;90".repeat(2)
-  expect load(names + rows) fails header.Unusable {
+  expect load(names + rows) fails Unusable {
     reason: "Line 2 starts a table with other columns. Give the whole file the same ones.",
   }
 

@@ -3,11 +3,13 @@ import csv
 import unicode
 import ../rules/probes { Depth, Probe, Profile, Reading }
 import ../rules/water { Hour }
+import ./cells { as_reading, cell, read_depth, read_number }
 import ./clock
-import ./header { Header, Quantity, Unusable, read_depth, read_header, read_number }
+import ./header { Header, read_header }
 import ./joins { Seams }
-import ./season { Season }
+import ./season { Quantity, Season }
 import ./stuck
+import ./unusable { Unusable }
 
 const most_days = 400
 const most_probes = 80
@@ -88,12 +90,6 @@ fn find_header(edit reader: csv.Reader) -> Header {
   fail Unusable {
     reason: "It has no row of column names such as time, depth, temperature, oxygen.",
   }
-}
-
-// Loggers write codes such as -999 for a failed probe, and a failed oxygen probe often says 0.
-fn as_reading(value: F64, quantity: Quantity) -> Reading? {
-  is_possible = if quantity == :temperature { -2.5 <= value <= 35.0 } else { 0.0 < value <= 250.0 }
-  if is_possible { Reading.of(try (value * 100.0).round().to_int()) } else { none }
 }
 
 // How many of a file's numbers for oxygen are usual for percent saturation, and how many for
@@ -232,10 +228,6 @@ fn Logbook.list_probe(edit self, quantity: Quantity, depth: Depth) {
   if @probes.size > most_probes {
     fail Unusable { reason: "It has over {most_probes} probes. Give each sensor one fixed depth." }
   }
-}
-
-fn cell(row: [Text], column: Size) -> Str {
-  if column < row.size { row[column].trim() } else { "" }
 }
 
 fn Logbook.add_cell(edit self, text: Str, quantity: Quantity, depth: Depth, hour: Int) {

@@ -3,7 +3,11 @@ import ../rules/probes { Depth, Profile }
 import ../rules/tally { Span }
 import ../rules/water { Hour }
 import ./clock
-import ./header { Quantity }
+
+pub table Quantity | label: Str {
+  temperature      | "temperature"
+  oxygen           | "oxygen"
+}
 
 // `first_hour` is the clock's number for hours[0]. Every hour has the same probes.
 pub data Season { first_hour: Int, hours: List<Hour> } where not hours.is_empty()
