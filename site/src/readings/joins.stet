@@ -4,8 +4,12 @@ import unicode
 import ../rules/probes { Depth }
 import ./cells { read_number }
 import ./clock
-import ./header { Header, Role, depth_in, mentions_depth, read_header, role_of }
+import ./depths { depth_in, mentions_depth }
+import ./header { Header, read_header }
+import ./name { Name }
+import ./roles { Role, role_of }
 import ./unusable { Unusable }
+import ./vocabulary
 
 // Follows the rows after the first names. `unclear_line` names probes, but isn't plainly a header.
 // It starts a table only if readings follow it, since a title or a footer can list probes too.
@@ -76,12 +80,6 @@ fn is_readings(cells: [Text]) -> Bool {
     and not cells.any(cell => mentions_time(cell))
 }
 
-// This finds a time's name even where it has run into other text, as in "90time".
-fn mentions_time(text: Str) -> Bool {
-  lower = text.lower_ascii()
-  ["time", "tid", "date", "dato", "klokkeslett"].any(word => lower.contains(word))
-}
-
 // How many different things a row's cells name. Each quantity counts, and so do a time, a date, a
 // column of depths and each probe's depth.
 fn count_things_named(row: [Text]) -> Int {
@@ -97,10 +95,21 @@ fn count_things_named(row: [Text]) -> Int {
   roles.size + depths.size
 }
 
-// A depth's name or "DO" may have run into other text too.
+// At a seam, a name can have run on from the cell before it, as in "90time". So here the words that
+// must otherwise start a name are looked for as stems.
 fn role_within(text: Str) -> Role {
-  (role, lower) = (role_of(text), text.lower_ascii())
+  role = role_of(text)
   if role != :other { return role }
-  if ["depth", "dybde", "dyp"].any(word => lower.contains(word)) { return :depth }
-  if lower.contains("do") and mentions_depth(text) { :reading(:oxygen) } else { :other }
+  name = Name(text)
+  if name.has_stem(vocabulary.depth_words) { return :depth }
+  if name.has_stem(vocabulary.do_words) and mentions_depth(text) {
+    :reading(:oxygen)
+  } else {
+    :other
+  }
+}
+
+fn mentions_time(text: Str) -> Bool {
+  name = Name(text)
+  name.has_stem(vocabulary.time_words) or name.has_stem(vocabulary.date_words)
 }
