@@ -4,6 +4,7 @@ import ../rules/probes { Depth }
 import ./clock { UtcOffset }
 import ./depths { depth_in, mentions_depth }
 import ./name { Name }
+import ./oxygen_unit
 import ./roles { Role, role_of }
 import ./season { Quantity }
 import ./unusable { Unusable }
@@ -23,9 +24,6 @@ pub data Header {
   says_percent: Bool,  // Whether each column of oxygen has % in its name.
   unused: List<Text>,  // The names of the columns that look like a probe's, but aren't read.
 }
-
-pub const oxygen_unit_advice =
-  "This page needs oxygen as percent saturation, and not in another unit such as mg/L."
 
 const offset_bytes = ascii_set("0123456789:")
 
@@ -115,7 +113,7 @@ fn why_missing(quantity: Quantity, roles: [Role]) -> Text {
   if roles.has(:reading(quantity)) {
     "It doesn't say how deep the {quantity.label} was measured. Add a column called depth."
   } else if quantity == :oxygen and roles.has(:oxygen_in_other_unit) {
-    oxygen_unit_advice
+    oxygen_unit.advice
   } else {
     "It has no column for {quantity.label}."
   }

@@ -25,7 +25,7 @@ test "a header that can't be used says why" {
   }
 
   expect read_header(["time", "depth", "temp", "Oxygen mg/l"]) fails Unusable {
-    reason: oxygen_unit_advice,
+    reason: oxygen_unit.advice,
   }
 
   expect read_header(["time", "temp", "oxygen"]) fails Unusable {

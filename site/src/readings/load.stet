@@ -7,6 +7,7 @@ import ./cells { as_reading, cell, read_depth, read_number }
 import ./clock
 import ./header { Header, read_header }
 import ./joins { Seams }
+import ./oxygen_unit { UnitClues }
 import ./season { Quantity, Season }
 import ./stuck
 import ./unusable { Unusable }
@@ -14,9 +15,6 @@ import ./unusable { Unusable }
 const most_days = 400
 const most_probes = 80
 const most_title_lines = 30
-
-// No sea is this poor in oxygen all season, so such numbers are milligrams in a litre.
-const highest_by_weight = 2000
 
 // How many hours of a probe's values were set aside, and the clock's number for the first.
 pub data StuckProbe { quantity: Quantity, depth: Depth, hours: Size, first_hour: Int }
@@ -66,12 +64,7 @@ fn read_rows(text: Str) -> Loaded {
   (first, last) = log.first_and_last_hours()
   stuck_probes = log.blank_stuck_hours()
   season = log.season(first, last)
-  if not header.says_percent and log.oxygen_clues().is_doubtful() {
-    fail Unusable {
-      reason: "Its oxygen doesn't look like percent saturation. If it is, put % in each oxygen column's name.",
-    }
-  }
-
+  oxygen_unit.check(season.hours, log.oxygen_clues(), header.says_percent)
   Loaded {
     season,
     unused_columns: header.unused,
@@ -91,17 +84,6 @@ fn find_header(edit reader: csv.Reader) -> Header {
     reason: "It has no row of column names such as time, depth, temperature, oxygen.",
   }
 }
-
-// How many of a file's numbers for oxygen are usual for percent saturation, and how many for
-// another unit. Counting them means that a few stray ones can't decide which it is.
-data UnitClues { for_percent: Int = 0, against: Int = 0 }
-
-// Sea water has about 9 mg/L, 21 kPa, 210 hPa or 280 µM. Anything above 500 is an error code.
-fn UnitClues.add(edit self, value: F64) {
-  if 25.0 < value <= 150.0 { @for_percent += 1 } else if 0.0 < value <= 500.0 { @against += 1 }
-}
-
-fn UnitClues.is_doubtful(self) -> Bool { @against > 0 and @against >= @for_percent }
 
 // One probe's readings in one hour. Its `clues` also take in numbers that were impossible.
 data Sum { total: Int = 0, count: Int = 0, clues: UnitClues = UnitClues {} }
@@ -271,10 +253,7 @@ fn Logbook.blank_stuck_hours(edit self) -> List<StuckProbe> {
 fn Logbook.oxygen_clues(self) -> UnitClues {
   var all = UnitClues {}
   for _, sums in @probes {
-    for _, sum in sums {
-      all.for_percent += sum.clues.for_percent
-      all.against += sum.clues.against
-    }
+    for _, sum in sums { all.add_all(sum.clues) }
   }
 
   all
@@ -300,7 +279,6 @@ fn Logbook.season(self, first: Int, last: Int) -> Season {
     oxygen: @profile(keys, :oxygen, first + index),
   })
 
-  if is_oxygen_by_weight(hours) { fail Unusable { reason: header.oxygen_unit_advice } }
   Season { first_hour: first, hours }
 }
 
@@ -313,9 +291,4 @@ fn Logbook.profile(self, keys: [(Quantity, Depth)], quantity: Quantity, hour: In
   }
 
   found
-}
-
-fn is_oxygen_by_weight(hours: [Hour]) -> Bool {
-  highest = hours.filter_map(hour => hour.oxygen.filter_map(probe => probe.reading).max()).max()
-  highest is some(value) and value <= highest_by_weight
 }

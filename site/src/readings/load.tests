@@ -111,7 +111,7 @@ test "a reading and an hour's mean both go to the nearest hundredth" {
 test "oxygen that is called percent is taken for mg/L just when no probe is ever above 20" {
   head = "time,temp 1m,o2 % 1m,o2 % 5m,o2 % 9m\n"
   low = "2026-07-01 10:00,12,8,20,-999\n"
-  expect refusal(head + low) == header.oxygen_unit_advice
+  expect refusal(head + low) == oxygen_unit.advice
   expect refusal(head + low + "2026-07-01 11:00,12,8,20.01,8\n2026-07-01 12:00,12,8,8,8") == "none"
 
   // With every oxygen probe dead, there's no unit to doubt.
@@ -274,7 +274,7 @@ test "a file that can't be used says why" {
   expect refusal("") == "It has no row of column names such as time, depth, temperature, oxygen."
   expect refusal(head) == "It has no row with a depth and a time such as 2026-07-14 13:00."
   expect refusal(head + "\"2026") == "It can't be read as CSV at line 2."
-  expect refusal(head + "2026-07-01 10:00,1,12,8.4") == header.oxygen_unit_advice
+  expect refusal(head + "2026-07-01 10:00,1,12,8.4") == oxygen_unit.advice
   expect refusal(head + "1970-01-01 10:00,1,12,90\n2026-07-01 10:00,1,12,90")
     == "It runs from 1 Jan 1970 to 1 Jul 2026, and the most is 400 days."
   expect refusal(head + List.filled_by(41, i => "2026-07-01 10:00,{i},12,90\n").join(""))
@@ -539,7 +539,7 @@ test "equal values on each side of a stuck run are one run, as they would be aro
 test "a stuck oxygen probe neither passes mg/L off as percent nor spoils a file in percent" {
   nothing: List<Int?> = List.filled(48, none)
   expect refusal(hourly_file(nothing, List.filled(48, 9999), 900).replace("o2", "o2 %"))
-    == header.oxygen_unit_advice
+    == oxygen_unit.advice
   expect refusal(hourly_file(nothing, List.filled(48, 1), 9000)) == "none"
 }
 
@@ -620,7 +620,7 @@ test "a column that names gas, nitrogen, a battery, an alarm or a limit is only 
     for (names, cells) in [("temp 1m;o2 % 1m", "19;90"), ("depth;temp;o2 %", "1;19;90")] {
       text = "time;{name};{names}\n2026-07-01 10:00;31;{cells}"
       expect shown(text) == ["10:1900 10:9000"] and load(text).unused_columns == [name]
-      expect refusal(text.replace("o2 %", "o2 mg/L")) == header.oxygen_unit_advice
+      expect refusal(text.replace("o2 %", "o2 mg/L")) == oxygen_unit.advice
     }
   }
 }
