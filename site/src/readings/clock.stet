@@ -26,42 +26,6 @@ pub type Stamp = once(Moment) | twice(Moment, Moment)
 
 pub fn is_repeated(hour: Int) -> Bool { norway.to_moment(local(hour)) is :ambiguous(_, _) }
 
-// Which way one sensor's times run in a file, which is all that tells those two hours apart.
-pub type Trail { last_hour: Int? = none, has_risen: Bool = false, has_fallen: Bool = false }
-
-pub fn Trail.new() -> Trail { Trail {} }
-
-pub fn Trail.follow(edit self, hour: Int) {
-  if @last_hour is some(last) {
-    @has_risen = @has_risen or hour > last
-    @has_fallen = @has_fallen or hour < last
-  }
-
-  @last_hour = hour
-}
-
-// Whether each of the times that a sensor wrote in the repeated hour is in the later of the two.
-// It's none if their order doesn't show that, as when an hourly row is missing.
-pub fn Trail.which_are_later(self, written: [Moment]) -> List<Bool>? {
-  if @has_risen and @has_fallen { return none }
-  if @has_fallen { (try later_ones(written.reversed())).reversed() } else { later_ones(written) }
-}
-
-// The times are oldest first. Either they turn back once, or they were sorted and come in pairs.
-fn later_ones(written: [Moment]) -> List<Bool>? {
-  turns = List.filled_by(written.size, i => i).filter(i => i > 0 and written[i] <= written[i - 1])
-  if turns is [turn] and written[turn] < written[turn - 1] {
-    return List.filled_by(written.size, i => i >= turn)
-  }
-
-  is_in_pairs = written.chunks(2).all(pair => pair is [first, second] and first == second)
-  if is_in_pairs and 2 * turns.size == written.size {
-    List.filled_by(written.size, i => i % 2 == 1)
-  } else {
-    none
-  }
-}
-
 const norwegian_patterns: List<Text> = ["%d.%m.%Y %H:%M", "%d.%m.%Y %H:%M:%S", "%d.%m.%Y %H.%M"]
 
 // How many minutes a file's clock is ahead of UTC.
