@@ -8,6 +8,7 @@ import ./depths { depth_in, mentions_depth }
 import ./header { Header, read_header }
 import ./name { Name }
 import ./roles { Role, role_of }
+import ./season { Quantity }
 import ./unusable { Unusable }
 import ./vocabulary
 
@@ -17,36 +18,47 @@ pub type Seams { first: Header, unclear_line: Int? = none }
 
 pub fn Seams.new(first: Header) -> Seams { Seams { first } }
 
+// An export names a time, a depth and both quantities, but its time may not be recognised.
+const fewest_things_named = 3
+
 // Fails once the rows are known to be those of a table with other columns.
 pub fn Seams.follow(edit self, row: [Text], line: Int, is_left_out: Bool) {
-  if @unclear_line is some(start)
-      and (not is_left_out or row.count(cell => read_number(cell) is not none) >= 2) {
-    refuse(start)
-  }
-
+  if @unclear_line is some(start) and has_readings(row, is_left_out) { refuse(start) }
   if not may_have_names(row, is_left_out) { return }
   if ends_in_names_of(@first, row) {
     @unclear_line = none
   } else if is_left_out and is_header(row) {
     refuse(line)
-  } else if count_things_named(row) >= 3 {
-    // An export names a time, a depth and both quantities, but its time may not be recognised.
+  } else if count_things_named(row) >= fewest_things_named {
     @unclear_line = line
   }
+}
+
+// Every table has a column for each quantity, and at least one for the time.
+const fewest_quantities = Quantity.all.size
+const fewest_columns = fewest_quantities + 1
+
+// Another table's rows may well be left out under the first one's names, but they still have a
+// number for each quantity.
+fn has_readings(row: [Text], is_left_out: Bool) -> Bool {
+  not is_left_out or row.count(cell => read_number(cell) is not none) >= fewest_quantities
 }
 
 // A time may have a T and a Z in it.
 const word_bytes = ascii_set_where(c => c is 'a'..='z' | 'A'..='S' | 'U'..='Y')
 
-// Reading names is slow, so this passes over most rows. One that was read can still end in a whole
-// export's names, if it left off its last cells and its line break.
+// A name for the time and one for a quantity make a header, even if it's one that can't be used.
+const fewest_names = 2
+
+// Reading names is slow, so this passes over the rows that have too few cells with words in them.
 fn may_have_names(row: [Text], is_left_out: Bool) -> Bool {
   words = row.count(cell => cell.bytes.find_in(word_bytes) is not none)
-  if is_left_out {
-    words >= 2
-  } else {
-    words >= 3 and row.any(cell => cell.lower_ascii().contains("temp"))
-  }
+  if is_left_out { return words >= fewest_names }
+
+  // A row that was read can only hold names if it left off its last cells and its line break, and a
+  // whole export's names ran on from it. Of those, only the temperature's has a stem to count on.
+  words >= fewest_columns
+    and row.any(cell => cell.lower_ascii().contains(vocabulary.temperature_stem))
 }
 
 fn refuse(line: Int) {
@@ -68,14 +80,14 @@ fn ends_in_names_of(first: Header, row: [Text]) -> Bool {
   var names: List<Text> = row[seam..]
   if seam > 0 {
     names[0] = names[0].bytes[names[0].bytes.skip(0, number_bytes)..].utf8_lossy()
-    if names[0].is_empty() or not is_readings(row[..seam]) { return false }
+    if names[0].is_empty() or not starts_readings(row[..seam]) { return false }
   }
 
   (read_header(names, usual_times: first.times) catch Unusable(_) { return false }) == first
 }
 
 // Whether these cells are the start of a row of readings, with none of a wider table's names.
-fn is_readings(cells: [Text]) -> Bool {
+fn starts_readings(cells: [Text]) -> Bool {
   cells.any(cell => read_number(cell) is not none or clock.read(cell.trim(), none) is not none)
     and not cells.any(cell => mentions_time(cell))
 }
