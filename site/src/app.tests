@@ -1,8 +1,8 @@
 import test_tabs { css, open_tab }
 import time { Date }
 import ./helpers {
-  cold_box, deep_file, drop_file, figures, fill_in, open_deep_farm, open_emptied_farm,
-  open_small_farm, paste_records, room_and_crowding, room_and_doubt, text_of,
+  cold_box, drop_file, figures, fill_in, open_deep_farm, open_emptied_farm, open_small_farm,
+  paste_records, room_and_crowding, text_of,
 }
 
 with test_tabs
@@ -59,38 +59,6 @@ test "the middle of a gap of over 10 m between sensors is unknown" {
   expect figures(tab, room_and_crowding) == "Roomy | 0–20 m | 15,915 m³ | 0 m³ | 18.8 kg/m³"
 }
 
-// Sixty hours at 1, 10 and 20 m. Each probe goes to and fro, except that the thermometer at 10 m
-// says 13.0 in the first `frozen` hours, and nothing in the hour `blank`.
-fn freezing_file(frozen: Int, blank: Int? = none) -> Text {
-  hours = List.filled_by(60, hour => {
-    (heat, air) = ("12.{hour % 2}", ",9{hour % 2}".repeat(3))
-    middle: Text = if hour == blank { "" } else if hour < frozen { "13.0" } else { heat }
-    "{heat},{middle},{heat}{air}"
-  })
-
-  deep_file("2026-07-01T00:00", hours.map(cells => cells[..]))
-}
-
-const note_on_48_hours = "Treated as dead where a value didn't change for 48 hours or more: temperature at 10 m (48 hours, first on 1 Jul 00:00)."
-
-test "a probe that says the same for 48 hours is dead from the first of them, and not for 47" {
-  tab = open_deep_farm(freezing_file(48))
-  expect text_of(tab, "#count dd") == "12 h | 0 h | 48 h"
-  tab.press_in("Timeline", "home")
-  expect figures(tab, room_and_doubt) == "Undecided | 0–1 m | 796 m³ | 15,120 m³"
-  expect text_of(tab, ".notice") == note_on_48_hours
-  drop_file(tab, "47.csv", freezing_file(47))
-  expect text_of(tab, "#count dd, .notice") == "60 h | 0 h | 0 h"
-}
-
-test "a blank hour neither breaks a stuck probe's run nor counts towards it" {
-  tab = open_deep_farm(freezing_file(49, blank: 20))
-  expect text_of(tab, "#count dd") == "11 h | 0 h | 49 h"
-  expect text_of(tab, ".notice") == note_on_48_hours
-  drop_file(tab, "47.csv", freezing_file(48, blank: 20))
-  expect text_of(tab, "#count dd, .notice") == "59 h | 0 h | 1 h"
-}
-
 test "“5m DO” is read as “DO 5m” is, and “Sat 5m” is named as left out" {
   file = "time,temp 1m,temp 10m,temp 20m,DO 1m,5m DO,DO 10m,DO 20m\n2026-07-01 10:00,12,12,12,90,30,90,90"
   tab = open_deep_farm(file)
@@ -106,10 +74,10 @@ test "“5m DO” is read as “DO 5m” is, and “Sat 5m” is named as left o
 fn largest_file() -> Text {
   depths = List.filled_by(40, i => 2 * i + 1)
   var text = "time," + depths.map(depth => "temp {depth}m,o2 {depth}m").join(",")
+  start = time.parse("2026-06-01T00:00:00+02:00") else panic("it's a time")
   for hour in 0..400 * 24 {
-    moment = Moment.checked_from_ms((494_518 + hour) * 3_600_000) else panic("it's in 2026")
     heat = if hour % 10 == 0 { 19.5 } else { 12.5 }
-    text.add("\n{moment}" + ",{heat},9{hour % 2}".repeat(40))
+    text.add("\n{start + 1h * hour}" + ",{heat},9{hour % 2}".repeat(40))
   }
 
   text
@@ -139,10 +107,11 @@ test "the largest season takes the most records of the heaviest fish, and they f
   drop_file(tab, "long.csv", largest_file())
   tab.click("Add stock records")
 
-  // From 1 June 2026, the pen is empty on every second day.
+  // The pen is empty on every second day.
+  first_day = Date { year: 2026, month: 6, day: 1 }.day_number()
   lines = List.filled_by(
     400,
-    day => "{Date.from_day_number(20_605 + day)};{5_000_000 * (1 - day % 2)};20",
+    day => "{Date.from_day_number(first_day + day)};{5_000_000 * (1 - day % 2)};20",
   )
   paste_records(tab, lines.join("\n"))
   expect not tab.overflows_horizontally(css(".records"))

@@ -1,4 +1,5 @@
 import ./readings/load { load }
+import ./readings/reader_helpers { hour_at }
 import ./readings/sample
 
 test "the sample reads back from its own file, dead sensors and all" {
@@ -7,8 +8,8 @@ test "the sample reads back from its own file, dead sensors and all" {
 }
 
 test "so does a season that runs through a change of the clocks" {
-  // These are the 48 hours from midnight on 24 October 2026.
-  autumn = Season { first_hour: 497_998, hours: sample.summer().hours[..48] }
+  first_hour = hour_at("2026-10-24T00:00:00+02:00")
+  autumn = Season { first_hour, hours: sample.summer().hours[..48] }
   expect autumn.format("%F %H:%M", 47) == "2026-10-25 22:00"
   expect load(readings_csv(autumn)).season == autumn
 }

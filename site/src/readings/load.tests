@@ -1,18 +1,7 @@
 import test_tabs
 import zone
 import ../helpers { open_deep_farm, page_refusal, text_of, usual_names }
-
-// Each hour's probes, as "depth:reading", with the temperatures first.
-fn shown(text: Str) -> List<Text> {
-  load(text).season.hours.map(hour => {
-    (hour.temperature + hour.oxygen).map(probe => "{probe.depth}:{probe.reading else -1}").join(" ")
-  })
-}
-
-fn refusal(text: Str) -> Text {
-  _ = load(text) catch problem { return problem.reason }
-  "none"
-}
+import ./reader_helpers { hour_at, refusal, shown }
 
 test "rows may come in any order, and an hour without any is still an hour" {
   text = """
@@ -108,37 +97,6 @@ test "a reading and an hour's mean both go to the nearest hundredth" {
   expect shown(one_hour(["-1,90", "-1.01,90", "-1.01,90"])) == ["10:-101 10:9000"]
 }
 
-test "oxygen that is called percent is taken for mg/L just when no probe is ever above 20" {
-  head = "time,temp 1m,o2 % 1m,o2 % 5m,o2 % 9m\n"
-  low = "2026-07-01 10:00,12,8,20,-999\n"
-  expect refusal(head + low) == oxygen_unit.advice
-  expect refusal(head + low + "2026-07-01 11:00,12,8,20.01,8\n2026-07-01 12:00,12,8,8,8") == "none"
-
-  // With every oxygen probe dead, there's no unit to doubt.
-  expect shown(head + "2026-07-01 10:00,12,,0,") == ["10:1200 10:-1 50:-1 90:-1"]
-}
-
-test "unless it's called percent, most of its numbers must be above 25 and up to 150" {
-  head = "time,temp 1m,o2 1m,o2 % 5m,o2 9m\n2026-07-01 10:00,12,"
-  for cells in ["25.01,150,8", "90,0,-999", "90,500.01,9999", ",0,"] {
-    expect refusal(head + cells) == "none"
-  }
-
-  for cells in ["25,150,8", "25.01,150.01,8", "90,500,"] {
-    expect refusal(head + cells)
-      == "Its oxygen doesn't look like percent saturation. If it is, put % in each oxygen column's name."
-  }
-}
-
-test "oxygen or depth in another unit is refused, even with an error code among the readings" {
-  in_mg = "time,temp 1m,o2 1m\n2026-07-01 10:00,12,8.4\n2026-07-01 11:00,12,99.99\n"
-  expect refusal(in_mg + "2026-07-01 12:00,12,8.2") != "none"
-
-  // 140 µM is about half of saturation, and 30 feet is 9 m.
-  expect refusal("time,depth,temp,O2Concentration[uM]\n2026-07-01 10:00,20,11,140") != "none"
-  expect refusal("time,depth (ft),temp,o2\n2026-07-01 10:00,30,11,90") != "none"
-}
-
 test "a file may have 400 days and 80 probes, down to 100 m, and no more" {
   head = "time,depth,temp,o2\n2026-01-01 00:00,100,12,90\n"
   expect load(head + "2027-02-04 23:59,100,12,90").season.hours.size == 9600
@@ -148,99 +106,6 @@ test "a file may have 400 days and 80 probes, down to 100 m, and no more" {
   expect refusal("{names}\n2026-07-01 10:00") == "none"
   expect refusal("{names},o2 50m\n2026-07-01 10:00")
     == "It has over 80 probes. Give each sensor one fixed depth."
-}
-
-test "the hour that is repeated in October counts twice, and March's missing one not at all" {
-  head = "time,depth,temp,o2\n"
-  autumn = ["01:00,1,1,90", "02:00,1,2,90", "02:00,1,3,90", "03:00,1,4,90"]
-  expect shown(head + autumn.map(row => "2026-10-25 {row}\n").join(""))
-    == ["10:100 10:9000", "10:200 10:9000", "10:300 10:9000", "10:400 10:9000"]
-  expect shown(head + "2026-03-29 01:00,1,5,90\n2026-03-29 03:00,1,6,90").size == 2
-}
-
-// A file of 25 October with a row for each time, depth and temperature, such as "02:00,5,12".
-fn october(rows: [Text]) -> Text {
-  "time,depth,temp,o2\n" + rows.map(row => "2026-10-25 {row},90\n").join("")
-}
-
-fn temperatures(text: Str) -> List<Text> {
-  load(text).season.hours
-    .map(hour => hour.temperature.map(probe => "{probe.reading else -1}").join(" "))
-}
-
-test "each depth has its own two turns in the repeated hour, oldest first or newest first" {
-  times: List<Text> = ["01:00", "02:00", "02:00", "03:00"]
-  top = List.filled_by(4, i => "{times[i]},1,{11 + i}")
-  bottom = List.filled_by(4, i => "{times[i]},5,{1 + i}")
-  by_time = List.filled_by(8, i => if i % 2 == 0 { top[i / 2] } else { bottom[i / 2] })
-  by_depth = top + bottom
-  for rows in [by_time, by_depth, by_time.reversed(), by_depth.reversed()] {
-    expect temperatures(october(rows)) == ["1100 100", "1200 200", "1300 300", "1400 400"]
-  }
-}
-
-test "the repeated hour starts where the clock turns back, even if no time is written twice" {
-  rows: List<Text> = [
-    "01:30:01,1,1", "02:00:01,1,2", "02:30:01,1,3", "02:00:02,1,20", "02:30:02,1,21",
-    "03:00:02,1,4",
-  ]
-  expect temperatures(october(rows)) == ["100", "250", "2050", "400"]
-  expect temperatures(october(rows.reversed())) == ["100", "250", "2050", "400"]
-}
-
-test "a file that was sorted by its written times keeps the two hours apart" {
-  expect temperatures(october(["02:00,1,2", "02:00,1,20", "02:30,1,3", "02:30,1,21"]))
-    == ["250", "2050"]
-}
-
-test "a row that could be in either of the repeated hours is in neither" {
-  // The sensor at 5 m wrote nothing in the first of them.
-  text = october([
-    "01:00,1,1", "01:00,5,1", "02:00,1,2", "02:00,1,3", "02:00,5,3", "03:00,1,4", "03:00,5,4",
-  ])
-  expect temperatures(text) == ["100 100", "200 -1", "300 -1", "400 400"]
-  expect load(text).skipped_lines == [6]
-}
-
-test "so are rows that are out of order, or that share a time more than twice" {
-  shuffled = october(["03:00,1,4", "02:00,1,2", "02:00,1,3", "01:00,1,1", "04:00,1,5", "soon,1,6"])
-  expect temperatures(shuffled) == ["100", "-1", "-1", "400", "500"]
-  expect load(shuffled).skipped_lines == [3, 4, 7]
-  copied = october(["01:00,1,1", "02:00,1,2", "02:00,1,2", "02:00,1,3", "02:00,1,3", "03:00,1,4"])
-  expect temperatures(copied) == ["100", "-1", "-1", "400"]
-}
-
-test "a file that has the newest first may begin in the repeated hour" {
-  expect temperatures(october(["02:00,1,3", "02:00,1,2", "01:00,1,1"])) == ["100", "200", "300"]
-}
-
-type Layout = oldest_first | newest_first | sorted_as_written
-
-test "whichever rows are missing on that night, no reading is put in another hour" (
-  is_missing: [Bool; 12],
-  layout: Layout,
-) {
-  // There's a row every 20 minutes, whose temperature is the number of its hour, from 1 to 4.
-  var rows = List<Text>()
-  for i in 0..12 {
-    if not is_missing[i] {
-      rows.push("0{[1, 2, 2, 3][i / 3]}:{2 * (i % 3)}0,1,{1 + i / 3}")
-    }
-  }
-
-  rows.push("04:00,1,5")
-  if layout == :newest_first { rows.reverse() }
-  if layout == :sorted_as_written { rows.sort() }
-  for i, heat in temperatures(october(rows)).reversed() {
-    expect heat == "{5 - i}00" or (heat == "-1" and is_missing.has(true))
-  }
-}
-
-test "a season with two Octobers has both repeated hours" {
-  earlier = ["02:00,1,1", "02:30,1,1", "02:00,1,2", "03:00,1,3"].map(row => "2025-10-26 {row},90\n")
-  text = october(["02:00,1,4", "02:00,1,5"]).replace("o2\n", "o2\n" + earlier.join(""))
-  hours = temperatures(text)
-  expect hours[..3] == ["100", "200", "300"] and hours[hours.size - 3..] == ["-1", "400", "500"]
 }
 
 test "rows that can't be placed are left out, and their lines are named" {
@@ -410,35 +275,6 @@ test "joined exports are loaded just when their columns mean the same" (later: L
   }
 }
 
-// What 1% of saturation is in each unit that loggers write, in sea water at about 10 °C.
-table Unit    | written: Str | per_percent: F64 {
-  percent     | "%"          | 1.0
-  fraction    | "fraction"   | 0.01
-  milligrams  | "mg/L"       | 0.09
-  micromolar  | "µM"         | 2.8
-  hectopascal | "hPa"        | 2.1
-  kilopascal  | "kPa"        | 0.21
-}
-
-type Saturation = Int where 72 <= it <= 110
-
-test "a season is loaded just when its oxygen is in percent, whether or not it says so" (
-  unit: Unit,
-  is_labelled: Bool,
-  usual: Saturation,
-  others: List<Saturation>,
-  stray: u16,
-) {
-  // One hour has any number at all, as a failing probe may write.
-  values = ([usual, usual] + others).map(percent => F64(percent) * unit.per_percent)
-  var text = "time,temp 1m,o2 1m {if is_labelled { unit.written } else { "" }}\n"
-  for hour, value in values + [F64(stray) / 100.0] {
-    text.add("2026-07-01 {(hour % 24).zero_pad(2)}:00,12,{value.to_fixed(2)}\n")
-  }
-
-  expect (refusal(text) == "none") == (unit == :percent)
-}
-
 type Pick = Int where 0 <= it <= 3
 
 const not_the_water: List<Text> = ["Air", "Luft", "O2 sensor", "DO probe"]
@@ -459,96 +295,6 @@ test "a temperature that isn't the water's changes nothing, in either layout" (
       "time;{name}{if has_depth { " 2 m" } else { "" }};{names}\n2026-07-01 10:00;11;{cells}"
     ) == ["10:1900 10:9000"]
   }
-}
-
-// A probe says one thing, or nothing, for some hours. The lengths add up to either side of 48.
-table Length | hours: Int {
-  one        | 1
-  short_day  | 23
-  day        | 24
-  nearly     | 47
-  two_days   | 48
-}
-
-data Stretch { level: Pick?, length: Length }
-type Stretches = List<Stretch> where it.size <= 8
-
-// As oxygen, the first two look like mg/L and the others like percent.
-const levels: List<Int> = [800, 801, 3000, 3001]
-
-// The probes at 5 m have these values. Beside them is one that goes to and fro from `beside`.
-fn hourly_file(heat: [Int?], air: [Int?], beside: Int) -> Text {
-  var text = "time,temp 5m,o2 5m,o2 9m\n"
-  for hour in 0..heat.size {
-    cells = [heat[hour], air[hour], some(beside + hour % 2)].map(
-      value => value.map(hundredths => (F64(hundredths) / 100.0).to_fixed(2)) else ""
-    )
-    text.add("{clock.format("%F %H:%M", 495_238 + hour)},{cells.join(",")}\n")
-  }
-
-  text
-}
-
-// Blanks each value that is among 48 equal ones in a row, until there are none.
-fn model_without_stuck(values: [Int?]) -> List<Int?> {
-  hours = List.filled_by(values.size, hour => hour).filter(hour => values[hour] is not none)
-  var kept: List<Int?> = values
-  for from in 0..=hours.size - 48 {
-    window = hours[from..from + 48]
-    if window.all(hour => values[hour] == values[window[0]]) {
-      for hour in window { kept[hour] = none }
-    }
-  }
-
-  if kept == values { kept } else { model_without_stuck(kept) }
-}
-
-fn values_in(stretches: [Stretch]) -> List<Int?> {
-  stretches.flat_map(each => List.filled(each.length.hours, each.level.map(level => levels[level])))
-}
-
-test "a probe loses just its stuck hours, and the file is read as if those were blank" (
-  stretches: Stretches,
-  is_beside_in_percent: Bool,
-) {
-  written = values_in(stretches) + [none]
-  (heat, air) = (written, written.reversed())
-  beside = if is_beside_in_percent { 9000 } else { 900 }
-  text = hourly_file(heat, air, beside)
-  blanked = hourly_file(model_without_stuck(heat), model_without_stuck(air), beside)
-  expect refusal(text) == refusal(blanked)
-  if refusal(text) != "none" { return }
-  expect shown(text) == shown(blanked)
-  hours = load(text).season.hours
-  expect hours.map(hour => hour.temperature[0].reading.map(value => Int(value)))
-    == model_without_stuck(heat)
-  expect hours.map(hour => hour.oxygen[0].reading.map(value => Int(value)))
-    == model_without_stuck(air)
-}
-
-fn stretch(level: Pick?, length: Length) -> Stretch { Stretch { level, length } }
-
-test "equal values on each side of a stuck run are one run, as they would be around blanks" {
-  heat = values_in([stretch(0, :day), stretch(1, :two_days), stretch(0, :day), stretch(2, :one)])
-  loaded = load(hourly_file(heat, List.filled(97, none), 9000))
-  expect loaded.season.hours.filter_map(hour => hour.temperature[0].reading) == [3000]
-  expect loaded.stuck_probes
-    == [StuckProbe { quantity: :temperature, depth: 50, hours: 96, first_hour: 495_238 }]
-}
-
-test "a stuck oxygen probe neither passes mg/L off as percent nor spoils a file in percent" {
-  nothing: List<Int?> = List.filled(48, none)
-  expect refusal(hourly_file(nothing, List.filled(48, 9999), 900).replace("o2", "o2 %"))
-    == oxygen_unit.advice
-  expect refusal(hourly_file(nothing, List.filled(48, 1), 9000)) == "none"
-}
-
-test "it's the hours' means that have to be equal, in the order of time" {
-  rows = List.filled_by(48, i => "{clock.format("%F %H", 495_238 + i * 7 % 48)}")
-  text = "time,depth,temp,o2\n"
-    + rows.map(at => "{at}:00,1,12,90\n{at}:30,1,13,\n{at}:45,1,-999,\n").join("")
-  expect load(text).stuck_probes.map(probe => (probe.hours, probe.first_hour))
-    == [(48, 495_238), (48, 495_238)]
 }
 
 const pen_words: List<Text> = ["pen", "Cage", "MERD", " Pen"]

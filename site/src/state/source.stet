@@ -1,9 +1,8 @@
 // Where the readings come from: the sample, or a file that is kept in this browser.
-import ../readings/load { Loaded, StuckProbe, load }
+import ../readings/load { load }
+import ../readings/notes { notes_about }
 import ../readings/sample
 import ../readings/season { Season }
-import ../readings/stuck
-import ../words
 import ./farm
 import ./focus
 
@@ -56,7 +55,7 @@ fn open(file: File) -> Bool {
   // Excel may not save as UTF-8, but only signs such as ° are lost by reading it that way.
   bytes = await Files.read_bytes(file) else return refuse(name, "The browser couldn't read it.")
   loaded = load(bytes.utf8_lossy()) catch problem { return refuse(name, problem.reason) }
-  show(loaded.season, name, warnings_about(loaded))
+  show(loaded.season, name, notes_about(loaded))
   true
 }
 
@@ -77,35 +76,4 @@ fn show(season: Season, name: Text?, notes: List<Text>) {
   farm.set_season(season)
   focus.start_over()
   (@file_name, @warnings, @refusal) = (name, notes, none)
-}
-
-fn warnings_about(loaded: Loaded) -> List<Text> {
-  var notes = List<Text>()
-  if not loaded.unused_columns.is_empty() {
-    names = loaded.unused_columns.map(name => "“{name}”").join(", ")
-    notes.push("Left out {names}. A probe's column needs a name like “temp 5 m” or “oxygen % 5 m”.")
-  }
-
-  if loaded.skipped_lines.first() is some(line) {
-    rows = loaded.skipped_lines.size.with_noun("row", "rows")
-    notes.push("Left out {rows} with no clear time, depth or columns, starting at line {line}.")
-  }
-
-  if loaded.bad_values > 0 {
-    values = loaded.bad_values.with_noun("impossible value", "impossible values")
-    notes.push("Treated {values} as missing.")
-  }
-
-  if not loaded.stuck_probes.is_empty() {
-    probes = loaded.stuck_probes.map(probe => describe(probe, loaded.season)).join(", ")
-    run = words.hours(stuck.shortest_run)
-    notes.push("Treated as dead where a value didn't change for {run} or more: {probes}.")
-  }
-
-  notes
-}
-
-fn describe(probe: StuckProbe, season: Season) -> Text {
-  first = words.moment(season, probe.first_hour - season.first_hour)
-  "{probe.quantity.label} at {words.metres(probe.depth)} ({words.hours(probe.hours)}, first on {first})"
 }
