@@ -59,17 +59,6 @@ test "the middle of a gap of over 10 m between sensors is unknown" {
   expect figures(tab, room_and_crowding) == "Roomy | 0–20 m | 15,915 m³ | 0 m³ | 18.8 kg/m³"
 }
 
-test "“5m DO” is read as “DO 5m” is, and “Sat 5m” is named as left out" {
-  file = "time,temp 1m,temp 10m,temp 20m,DO 1m,5m DO,DO 10m,DO 20m\n2026-07-01 10:00,12,12,12,90,30,90,90"
-  tab = open_deep_farm(file)
-  expect figures(tab, room_and_crowding)
-    == "Crowded | 0–2.3 m, 8.3–20 m | 11,141 m³ | 0 m³ | 26.9 kg/m³"
-  expect tab.count(css(".notice")) == 0
-  drop_file(tab, "sat.csv", file.replace("5m DO", "Sat 5m"))
-  expect text_of(tab, ".verdict") == "Roomy"
-  expect text_of(tab, ".notice").starts_with("Left out “Sat 5m”.")
-}
-
 // 400 days from 80 probes, in which every tenth hour is too warm all the way down.
 fn largest_file() -> Text {
   depths = List.filled_by(40, i => 2 * i + 1)

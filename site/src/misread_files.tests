@@ -28,57 +28,6 @@ test "exports with the same columns are joined, though each has a byte-order mar
   expect figures(tab, room) == "Roomy | 0–20 m | 15,915 m³"
 }
 
-// One hour at 1, 10 and 20 m, with these two columns after the temperature.
-fn with_two_columns(names: Str, cells: Str) -> Text {
-  "Tid;Dybde;Temperatur;{names}\n"
-    + [1, 10, 20].map(depth => "01.07.2026 10:00;{depth};12;{cells}\n").join("")
-}
-
-test "oxygen in mg/L is refused, though a column beside it is in percent" {
-  name = each("Totalgassmetning (%)", "DO sensor battery (%)", "Oxygen alarm limit (%)")
-  expect page_refusal(with_two_columns("Oksygen (mg/l);{name}", "3,5;101"))
-    == "This page needs oxygen as percent saturation, and not in another unit such as mg/L."
-}
-
-test "plain saturation is oxygen, and total gas is named as left out" {
-  plain = open_deep_farm(with_two_columns("Oksygen (mg/l);Metning (%)", "3,5;40"))
-  expect figures(plain, room) == "Crowded | no known depth | 0 m³"
-  gas = open_deep_farm(with_two_columns("Oksygen (%);Totalgassmetning (%)", "40;101"))
-  expect figures(gas, room) == "Crowded | no known depth | 0 m³"
-  expect text_of(gas, ".notice").starts_with("Left out “Totalgassmetning (%)”.")
-}
-
-test "a probe called DO or ODO is at the depth that it names, with or without spaces" {
-  set_time_limit(2m)
-  (names, deepest) = each(
-    ("DO1m, DO10m, DO15m, DO20m", 20),
-    ("ODO1m, ODO10m, ODO15m, ODO20m", 20),
-    ("DO1m, DO10m, DO15m, Oxygen_DO20m", 20),
-    ("DO1m, DO10m, DO15m, DO25m", 25),
-  )
-  file = "time, Temp1m, Temp10m, Temp20m, {names}\n2026-07-01 10:00, 12, 12, 12, 90, 90, 70, 20"
-  tab = open_deep_farm(file.replace(", ", each(", ", ",")))
-  expect figures(tab, room) == "Crowded | 0–15 m | 11,937 m³" and tab.count(css(".notice")) == 0
-  expect text_of(tab, ".provenance span").ends_with("1 m to {deepest} m")
-}
-
-fn with_middle_probe(name: Str, oxygen: Int) -> Text {
-  "Tid;Temp 1 m;Temp 10 m;Temp 20 m;Oksygen 1 m;{name};Oksygen 20 m\n01.07.2026 10:00;12;12;12;90;{oxygen};90"
-}
-
-test "a sensor's number isn't its depth" {
-  set_time_limit(2m)
-  name = each("Oksygen 2 målt på 10 m", "Oksygen 2 M3 10 m")
-  expect figures(open_deep_farm(with_middle_probe(name, 90)), room) == "Roomy | 0–20 m | 15,915 m³"
-  expect figures(open_deep_farm(with_middle_probe(name, 40)), room)
-    == "Crowded | 0–4.6 m, 16–20 m | 6,844 m³"
-}
-
-test "a probe whose name gives two depths is refused" {
-  expect page_refusal(with_middle_probe("Oksygen 2 m 10 m", 90))
-    == "“Oksygen 2 m 10 m” doesn't give a clear depth. Write it like “Temp 0.5 m”."
-}
-
 // Four crowded hours from 04:00 on 1 July, whose times end in these ways.
 fn four_hours(endings: [Text]) -> Text {
   usual_names

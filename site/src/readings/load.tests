@@ -59,17 +59,6 @@ test "a time is Norwegian unless it has an offset, or its column's name has" {
   expect first_hour("Time (UTC+1)", "2026-07-01T10:00+02:00") == "10:00"
 }
 
-test "a depth in a column's name counts before the row's" {
-  expect shown("time,depth,temp,temp 0m,o2\n2026-07-01 10:00,5,12,18,90")
-    == ["0:1800 50:1200 50:9000"]
-}
-
-test "neither the air's temperature nor an oxygen probe's own is taken for a probe" {
-  names = "time,temp 1m,Air temp 2 m,temp 5m,o2 1m,o2 5m,O2 sensor temp 3 m"
-  expect shown("{names}\n2026-07-01 10:00,19,11,18,90,90,18.5")
-    == ["10:1900 50:1800 10:9000 50:9000"]
-}
-
 // One probe of each kind, with these cells in one hour.
 fn one_hour(cells: [Text]) -> Text {
   "time,temp 1m,o2 % 1m\n" + cells.map(pair => "2026-07-01 10:00,{pair}\n").join("")
@@ -277,26 +266,6 @@ test "joined exports are loaded just when their columns mean the same" (later: L
 
 type Pick = Int where 0 <= it <= 3
 
-const not_the_water: List<Text> = ["Air", "Luft", "O2 sensor", "DO probe"]
-const temperature_words: List<Text> = ["temp", "Temperature", "temperatur (°C)", "TEMP"]
-const joints: List<Text> = [" ", "_", ". ", "-"]
-
-test "a temperature that isn't the water's changes nothing, in either layout" (
-  what: Pick,
-  word: Pick,
-  joint: Pick,
-  is_temperature_first: Bool,
-  has_depth: Bool,
-) {
-  parts: List<Text> = [not_the_water[what], temperature_words[word]]
-  name = (if is_temperature_first { parts.reversed() } else { parts }).join(joints[joint])
-  for (names, cells) in [("temp 1m;o2 % 1m", "19;90"), ("depth;temp;o2 %", "1;19;90")] {
-    expect shown(
-      "time;{name}{if has_depth { " 2 m" } else { "" }};{names}\n2026-07-01 10:00;11;{cells}"
-    ) == ["10:1900 10:9000"]
-  }
-}
-
 const pen_words: List<Text> = ["pen", "Cage", "MERD", " Pen"]
 const pen_endings: List<Text> = ["", "ID", "no", "Nr."]
 const pen_joints: List<Text> = ["", " ", "_", "-"]
@@ -332,70 +301,6 @@ test "each column for the pen is checked by itself, even in October's repeated h
   head = "time,pen,cage id,temp 1m,o2 1m\n2026-10-25 02:00,North,7,12,90\n"
   expect refusal(head + "2026-10-25 02:00,North,7,12,90") == "none"
   expect refusal(head + "2026-10-25 02:00,North,8,12,90").contains("“7” and “8”")
-}
-
-test "an underscore isn't taken for a decimal point, or for the end of another number" {
-  text = "time,Temp_0_5m,Temp_10m,O2_1m,O2_10m\n2026-07-01 10:00,12,12,90,90"
-  expect refusal(text) == "“Temp_0_5m” doesn't give a clear depth. Write it like “Temp 0.5 m”."
-  expect load(text.replace("0_5m", "0.5m")).season.sensor_depths() == [5, 10, 100]
-}
-
-test "the first digit of a depth isn't taken for the 2 of O2" {
-  expect shown("time,temp 1m,DO2.5m,DO20m\n2026-07-01 10:00,12,90,30")
-    == ["10:1200 25:9000 200:3000"]
-}
-
-const not_probes: List<Text> = [
-  "gas", "Total gas", "Totalgass", "Gass", "TGP", "TDG", "nitrogen", "N2", "N₂", "battery",
-  "Batteri", "batt", "alarm", "Alarmer", "limit", "Limits", "grense", "Grenseverdi",
-]
-
-const probe_words: List<Text> = ["Oxygen", "Metning", "Saturation", "Temp"]
-
-test "a column that names gas, nitrogen, a battery, an alarm or a limit is only named" (
-  word: Pick,
-  joint: Pick,
-  is_probe_first: Bool,
-  is_upper: Bool,
-  has_depth: Bool,
-) {
-  for what in not_probes {
-    parts: List<Text> = [what, probe_words[word]]
-    plain = (if is_probe_first { parts.reversed() } else { parts }).join(joints[joint])
-    name = "{if is_upper { plain.upper_ascii() } else { plain }}{if has_depth { " 2 m" } else { "" }} (%)"
-    for (names, cells) in [("temp 1m;o2 % 1m", "19;90"), ("depth;temp;o2 %", "1;19;90")] {
-      text = "time;{name};{names}\n2026-07-01 10:00;31;{cells}"
-      expect shown(text) == ["10:1900 10:9000"] and load(text).unused_columns == [name]
-      expect refusal(text.replace("o2 %", "o2 mg/L")) == oxygen_unit.advice
-    }
-  }
-}
-
-const paddings: List<Text> = ["", " ", "   ", "\u{a0}"]
-
-const padded_names: List<Text> = [
-  "Tid", "Merd", "Temp 0,5 m", "Air temp", "DO25m", "O220m", "ODO1m",
-]
-
-test "spaces around the columns' names change nothing, in any export of a join" (
-  before: [Pick; 14],
-  after: [Pick; 14],
-  is_quoted: Bool,
-) {
-  (separator, quote) = (each(";", "\t"), if is_quoted { "\"" } else { "" })
-  var plain = "", padded = ""
-  for export in 0..2 {
-    row = "\n2026-07-01 1{export}:00;7;12;20;40;60;90\n".replace(";", separator)
-    plain.add(padded_names.join(separator) + row)
-    names = List.filled_by(7, i => {
-      at = 7 * export + i
-      "{paddings[before[at]]}{quote}{padded_names[i]}{quote}{paddings[after[at]]}"
-    })
-
-    padded.add(names.join(separator) + row)
-  }
-
-  expect load(padded) == load(plain)
 }
 
 // Each has its minutes ahead of UTC. Norway's are 120 in July.

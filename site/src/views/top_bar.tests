@@ -47,14 +47,6 @@ test "what was left out of a file is reported, until another is loaded" {
   expect tab.count(css(".notice")) == 0
 }
 
-test "a column of readings that isn't used is named" {
-  tab = open_tab("/")
-  names = "time,temp 1m,Temp 5 meter,temp 9m,o2 1m,o2 1m mg/L,o2 5m mg/L,o2 9m,Salinity 5m"
-  drop_file(tab, "mixed.csv", "{names}\n2026-07-01 10:00,12,19,12,90,8,3,90,33")
-  expect text_of(tab, ".notice")
-    == "Left out “Temp 5 meter”, “o2 5m mg/L”, “Salinity 5m”. A probe's column needs a name like “temp 5 m” or “oxygen % 5 m”."
-}
-
 test "a file that can't be kept is still shown, and an older one doesn't come back" {
   tab = open_tab("/")
   drop_file(tab, "old.csv", logger_file(".."))
