@@ -4,30 +4,6 @@ import ./helpers { figures, go_to_hour, open_deep_farm, page_refusal, room, text
 
 with test_tabs
 
-const mark = "\u{feff}"
-const first_export = "{usual_names}\n2026-07-01 10:00,12,12,12,90,90,90"
-
-test "a join is refused at the line where a table with other columns starts" {
-  set_time_limit(2m)
-  rest = ",temp 10m,temp 20m,temp 30m,o2 10m,o2 20m,o2 30m\n2026-07-01 11:00,19,12,12,90,90,90"
-  (file, line) = each(
-    ("{mark}{first_export}\n{mark}time{rest}", 3),
-    ("{first_export}\nLogged at{rest}", 3),
-    ("{first_export}time{rest}", 2),
-  )
-  expect page_refusal(file)
-    == "Line {line} starts a table with other columns. Give the whole file the same ones."
-}
-
-test "exports with the same columns are joined, though each has a byte-order mark" {
-  tab = open_deep_farm(
-    "{mark}{first_export}\n{mark}{usual_names}\n2026-07-01 11:00,19,19,12,90,90,90"
-  )
-  expect figures(tab, room) == "Crowded | 14.3–20 m | 4,536 m³"
-  go_to_hour(tab, 0)
-  expect figures(tab, room) == "Roomy | 0–20 m | 15,915 m³"
-}
-
 // Four crowded hours from 04:00 on 1 July, whose times end in these ways.
 fn four_hours(endings: [Text]) -> Text {
   usual_names

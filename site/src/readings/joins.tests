@@ -1,5 +1,8 @@
 // Exports that were joined as they came, with whatever lies at the seams.
+import test_tabs
+import ../helpers { figures, go_to_hour, open_deep_farm, page_refusal, room, usual_names }
 import ./load { load }
+import ./reader_helpers { refusal, shown }
 import ./season { Quantity, profile_of }
 
 // A row of names and a row of cells, with @ for the time. Those of one `kind` mean the same.
@@ -51,6 +54,34 @@ fn readings_in(text: Str) -> List<Text> {
   }
 
   found
+}
+
+test "a second table's readings aren't put under the first one's names" {
+  june = "time,temp 1m,o2 1m\n2026-06-30 23:00,18,90\n"
+  expect refusal(june + "time,temp 9m,o2 9m\n2026-07-01 00:00,11,90\n")
+    == "Line 3 starts a table with other columns. Give the whole file the same ones."
+}
+
+test "any number of exports are joined, until one has other columns, units or times" (
+  are_respelled: List<Bool>,
+  later: List<Export>,
+) {
+  var text = ""
+  for is_respelled in [false] + are_respelled {
+    text.add(if is_respelled { "Tid,Temperatur 1 m,Oksygen 1 m" } else { "time,temp 1m,o2 1m" })
+    text.add("\n2026-07-01 10:00,12,90\n")
+  }
+
+  expect shown(text) == ["10:1200 10:9000"]
+  other = each(
+    "time,o2 1m,temp 1m\n@,90,12\n",
+    "time,temp 9m,o2 9m\n@,12,90\n",
+    "time,temp 1m,o2 1m mg/L\n@,12,8\n",
+    "time,depth,temp,o2\n@,1,12,90\n",
+    "time (UTC),temp 1m,o2 1m\n@,12,90\n",
+  )
+  rest = other.replace("@", "2026-07-01 10:00") + later.map(export => export.text(0)).join("")
+  expect refusal(text + rest).starts_with("Line {text.lines().size + 1} starts a table")
 }
 
 test "a join loads just when its columns are the same, and then moves no reading" (
@@ -157,4 +188,28 @@ test "a single table whose rows name their probes is taken for a join, until tha
   }
 
   expect readings_in(names.replace("Sensor;", "") + rows.replace("Temp 1 m;", "")).size == 2
+}
+
+const byte_order_mark = "\u{feff}"
+const first_export = "{usual_names}\n2026-07-01 10:00,12,12,12,90,90,90"
+
+test "a join is refused at the line where a table with other columns starts" with test_tabs {
+  set_time_limit(2m)
+  rest = ",temp 10m,temp 20m,temp 30m,o2 10m,o2 20m,o2 30m\n2026-07-01 11:00,19,12,12,90,90,90"
+  (file, line) = each(
+    ("{byte_order_mark}{first_export}\n{byte_order_mark}time{rest}", 3),
+    ("{first_export}\nLogged at{rest}", 3),
+    ("{first_export}time{rest}", 2),
+  )
+  expect page_refusal(file)
+    == "Line {line} starts a table with other columns. Give the whole file the same ones."
+}
+
+test "exports with the same columns are joined, though each has a byte-order mark" with test_tabs {
+  tab = open_deep_farm(
+    "{byte_order_mark}{first_export}\n{byte_order_mark}{usual_names}\n2026-07-01 11:00,19,19,12,90,90,90"
+  )
+  expect figures(tab, room) == "Crowded | 14.3–20 m | 4,536 m³"
+  go_to_hour(tab, 0)
+  expect figures(tab, room) == "Roomy | 0–20 m | 15,915 m³"
 }

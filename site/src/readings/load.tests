@@ -110,12 +110,6 @@ test "rows that can't be placed are left out, and their lines are named" {
   expect load(text).skipped_lines == [3, 4, 5]
 }
 
-test "a second table's readings aren't put under the first one's names" {
-  june = "time,temp 1m,o2 1m\n2026-06-30 23:00,18,90\n"
-  expect refusal(june + "time,temp 9m,o2 9m\n2026-07-01 00:00,11,90\n")
-    == "Line 3 starts a table with other columns. Give the whole file the same ones."
-}
-
 test "30 title lines may come before the names, and no more" with test_tabs {
   file = "{usual_names}\n2026-07-01 10:00,12,12,12,90,90,90"
   expect text_of(open_deep_farm("Report\n".repeat(30) + file), ".notice, .verdict") == "Roomy"
@@ -241,27 +235,6 @@ test "a sensor whose rows are spoilt is as dead as one whose readings are blank"
   spoilt = faults.map(fault => "90,7,{fault.time},12{fault.ending}\n").join("")
   blank = ",7,2026-07-01 1{first.hour}:00,\n"
   expect load(text + spoilt).season == load(text + blank).season
-}
-
-// The names and one row of an export from a single sensor.
-table Export | names: Str                       | cells: Str {
-  usual      | "time,temp 1m,o2 1m"             | "12,90"
-  respelled  | "Tid,Temperatur 1 m,Oksygen 1 m" | "12,90"
-  swapped    | "time,o2 1m,temp 1m"             | "90,12"
-  moved      | "time,temp 9m,o2 9m"             | "12,90"
-  by_weight  | "time,temp 1m,o2 1m mg/L"        | "12,8"
-  by_depth   | "time,depth,temp,o2"             | "1,12,90"
-  in_utc     | "time (UTC),temp 1m,o2 1m"       | "12,90"
-}
-
-test "joined exports are loaded just when their columns mean the same" (later: List<Export>) {
-  exports: List<Export> = [:usual] + later
-  text = exports.map(export => "{export.names}\n2026-07-01 10:00,{export.cells}\n").join("")
-  if later.all(export => export is :usual | :respelled) {
-    expect shown(text) == ["10:1200 10:9000"]
-  } else {
-    expect refusal(text) != "none"
-  }
 }
 
 type Pick = Int where 0 <= it <= 3
