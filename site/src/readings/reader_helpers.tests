@@ -18,3 +18,8 @@ pub fn refusal(text: Str) -> Text {
 pub fn hour_at(written: Str) -> Int {
   (time.parse(written) else panic("it's a time")).ms() / 1h.ms()
 }
+
+// One probe of each kind, with these cells in one hour.
+pub fn one_hour(cells: [Text]) -> Text {
+  "time,temp 1m,o2 % 1m\n" + cells.map(pair => "2026-07-01 10:00,{pair}\n").join("")
+}

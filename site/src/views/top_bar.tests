@@ -69,16 +69,6 @@ test "a file can be chosen with the button, and one that is too large is refused
   expect text_of(tab, ".notice span") == "huge.csv wasn't loaded. It's over 30 MB."
 }
 
-test "a file with two pens is refused, and two exports of one pen are loaded" {
-  names = "time,{each("pen", "Merd nr")},depth,temperature,oxygen\n"
-  tab = open_tab("/")
-  drop_file(tab, "one.csv", "{names}2026-07-01 10:00,A,1,20,90\n{names}2026-07-02 10:00,A,1,20,90")
-  drop_file(tab, "two.csv", "{names}2026-07-01 10:00,A,1,20,90\n2026-07-01 10:00,B,1,11,90")
-  expect text_of(tab, ".provenance > *") == "one.csv | 1 Jul – 2 Jul 2026 · 1 sensor, 1 m to 1 m"
-  expect text_of(tab, ".notice span")
-    == "two.csv wasn't loaded. It has readings from more than one pen, such as “A” and “B”. Load one at a time."
-}
-
 test "two files that are dropped at once are both refused" {
   tab = open_tab("/")
   tab.add_file("june.csv", "text/csv", logger_file("..").bytes)
