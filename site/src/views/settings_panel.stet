@@ -15,23 +15,39 @@ fn enter(draft: Draft) {
   if draft != farm.entered { @problem = farm.enter(draft) }
 }
 
-// A form reads each parameter from the field of that name, and shows its type's message if it
-// can't.
-fn set_warmest(warmest: Celsius) { enter(Draft { ..farm.entered, warmest }) }
-fn set_least_oxygen(least_oxygen: Saturation) { enter(Draft { ..farm.entered, least_oxygen }) }
-fn set_cold_up_to(cold_up_to: Celsius) { enter(Draft { ..farm.entered, cold_up_to }) }
+// A form can't be generic in what it reads, but it can read a case. It refuses a value in the words
+// of that case's type.
+type Setting =
+  | warmest(Celsius)
+  | least_oxygen(Saturation)
+  | cold_up_to(Celsius)
+  | least_when_cold(Saturation)
+  | fish(FishCount)
+  | weight(Kilograms)
+  | most_density(Density)
+  | ring(TopRing)
+  | wall(Metres)
+  | taper(Metres)
+  | bottom_ring(BottomRing)
 
-fn set_least_when_cold(least_when_cold: Saturation) {
-  enter(Draft { ..farm.entered, least_when_cold })
+fn set(setting: Setting) {
+  var draft: Draft = copy farm.entered
+  match setting {
+    :warmest(value) => draft.warmest = value
+    :least_oxygen(value) => draft.least_oxygen = value
+    :cold_up_to(value) => draft.cold_up_to = value
+    :least_when_cold(value) => draft.least_when_cold = value
+    :fish(value) => draft.fish = value
+    :weight(value) => draft.weight = value
+    :most_density(value) => draft.most_density = value
+    :ring(value) => draft.ring = value
+    :wall(value) => draft.wall = value
+    :taper(value) => draft.taper = value
+    :bottom_ring(value) => draft.bottom_ring = value
+  }
+
+  enter(draft)
 }
-
-fn set_fish(fish: FishCount) { enter(Draft { ..farm.entered, fish }) }
-fn set_weight(weight: Kilograms) { enter(Draft { ..farm.entered, weight }) }
-fn set_most_density(most_density: Density) { enter(Draft { ..farm.entered, most_density }) }
-fn set_ring(ring: TopRing) { enter(Draft { ..farm.entered, ring }) }
-fn set_wall(wall: Metres) { enter(Draft { ..farm.entered, wall }) }
-fn set_taper(taper: Metres) { enter(Draft { ..farm.entered, taper }) }
-fn set_bottom_ring(bottom_ring: BottomRing) { enter(Draft { ..farm.entered, bottom_ring }) }
 
 pub view SettingsPanel() {
   var are_records_open = false
@@ -52,15 +68,12 @@ view Comfort(now: Draft) {
     <h2>"Comfort limits"</h2>
     <Field
       key={@slides}
+      name="warmest"
       label="Warmest"
       unit="°C"
-      on.submit={
-        set_warmest(form)
-        form.reset()
-      }
-    >
-      <NumberInput name="warmest" in_use="{now.warmest}" has_decimals={true}/>
-    </Field>
+      in_use="{now.warmest}"
+      has_decimals
+    />
     <input
       type="range"
       aria-label="Slide the temperature limit"
@@ -69,21 +82,17 @@ view Comfort(now: Draft) {
       step="0.1"
       value={now.warmest}
       on.input={
-        set_warmest(value)
+        set(:warmest(value))
         @slides += 1
       }
     />
     <Field
       key={@slides}
+      name="least_oxygen"
       label="Least oxygen"
       unit="% sat."
-      on.submit={
-        set_least_oxygen(form)
-        form.reset()
-      }
-    >
-      <NumberInput name="least_oxygen" in_use="{now.least_oxygen}"/>
-    </Field>
+      in_use="{now.least_oxygen}"
+    />
     <input
       type="range"
       aria-label="Slide the oxygen limit"
@@ -91,7 +100,7 @@ view Comfort(now: Draft) {
       max="110"
       value={now.least_oxygen}
       on.input={
-        set_least_oxygen(value)
+        set(:least_oxygen(value))
         @slides += 1
       }
     />
@@ -109,26 +118,13 @@ view ColdWater(now: Draft) {
     "Less will do in cold water"
   </label>
   if now.allows_less_when_cold {
+    <Field name="cold_up_to" label="Cold up to" unit="°C" in_use="{now.cold_up_to}" has_decimals/>
     <Field
-      label="Cold up to"
-      unit="°C"
-      on.submit={
-        set_cold_up_to(form)
-        form.reset()
-      }
-    >
-      <NumberInput name="cold_up_to" in_use="{now.cold_up_to}" has_decimals={true}/>
-    </Field>
-    <Field
+      name="least_when_cold"
       label="Least when cold"
       unit="% sat."
-      on.submit={
-        set_least_when_cold(form)
-        form.reset()
-      }
-    >
-      <NumberInput name="least_when_cold" in_use="{now.least_when_cold}"/>
-    </Field>
+      in_use="{now.least_when_cold}"
+    />
   }
 }
 
@@ -136,26 +132,8 @@ view Fish(now: Draft, on.open_records) {
   <section>
     <h2>"The fish"</h2>
     if farm.records.is_empty() {
-      <Field
-        label="Number"
-        unit="fish"
-        on.submit={
-          set_fish(form)
-          form.reset()
-        }
-      >
-        <NumberInput name="fish" in_use="{now.fish}"/>
-      </Field>
-      <Field
-        label="Mean weight"
-        unit="kg"
-        on.submit={
-          set_weight(form)
-          form.reset()
-        }
-      >
-        <NumberInput name="weight" in_use="{now.weight}" has_decimals={true}/>
-      </Field>
+      <Field name="fish" label="Number" unit="fish" in_use="{now.fish}"/>
+      <Field name="weight" label="Mean weight" unit="kg" in_use="{now.weight}" has_decimals/>
     } else {
       <p id="in-use">
         "Using " <strong>{farm.records.size.with_noun("stock record", "stock records")}</strong>
@@ -165,16 +143,7 @@ view Fish(now: Draft, on.open_records) {
     <button on.click={on.open_records()}>
       if farm.records.is_empty() { "Add stock records" } else { "Edit stock records" }
     </button>
-    <Field
-      label="Crowded above"
-      unit="kg/m³"
-      on.submit={
-        set_most_density(form)
-        form.reset()
-      }
-    >
-      <NumberInput name="most_density" in_use="{now.most_density}"/>
-    </Field>
+    <Field name="most_density" label="Crowded above" unit="kg/m³" in_use="{now.most_density}"/>
     <p class="muted" id="needs">
       if farm.heaviest.fish == 0 {
         "There are no fish in any hour of these readings."
@@ -192,46 +161,10 @@ view Fish(now: Draft, on.open_records) {
 view NetShape(now: Draft) {
   <section>
     <h2>"The net"</h2>
-    <Field
-      label="Top ring"
-      unit="m round"
-      on.submit={
-        set_ring(form)
-        form.reset()
-      }
-    >
-      <NumberInput name="ring" in_use="{now.ring}"/>
-    </Field>
-    <Field
-      label="Straight wall"
-      unit="m down"
-      on.submit={
-        set_wall(form)
-        form.reset()
-      }
-    >
-      <NumberInput name="wall" in_use="{now.wall}" has_decimals={true}/>
-    </Field>
-    <Field
-      label="Taper below it"
-      unit="m down"
-      on.submit={
-        set_taper(form)
-        form.reset()
-      }
-    >
-      <NumberInput name="taper" in_use="{now.taper}" has_decimals={true}/>
-    </Field>
-    <Field
-      label="Bottom ring"
-      unit="m round"
-      on.submit={
-        set_bottom_ring(form)
-        form.reset()
-      }
-    >
-      <NumberInput name="bottom_ring" in_use="{now.bottom_ring}"/>
-    </Field>
+    <Field name="ring" label="Top ring" unit="m round" in_use="{now.ring}"/>
+    <Field name="wall" label="Straight wall" unit="m down" in_use="{now.wall}" has_decimals/>
+    <Field name="taper" label="Taper below it" unit="m down" in_use="{now.taper}" has_decimals/>
+    <Field name="bottom_ring" label="Bottom ring" unit="m round" in_use="{now.bottom_ring}"/>
     if @problem is some(problem) { <p class="danger" role="alert">{problem}</p> }
     <p class="muted" id="holds">
       "It's {words.metres(farm.shape.depth())} deep and holds {words.cubic_metres(farm.pen.litres())}."
@@ -243,14 +176,24 @@ view NetShape(now: Draft) {
   </section>
 }
 
-// Each field has a form of its own, since only a form says why an entry was refused. Its handler
-// resets it, so that the field goes back to showing the value that is in use.
-view Field(label: Str, unit: Str, children: view(), ...form) {
+// `name` is a case of Setting. Each field has a form of its own, since only a form says why an
+// entry was refused. Once one is read, the reset has the field show the value that is in use.
+view Field(name: Literal, label: Str, unit: Str, in_use: Text, has_decimals: Bool = false) {
   // allow(form-timing): the form has one field, so there are no others to hold up or write over.
-  <form on.change={form.submit()} ...>
+  <form
+    on.change={form.submit()}
+    on.submit={
+      set(form)
+      form.reset()
+    }
+  >
+    <input type="hidden" name="setting" value={name}/>
     <label>
       {label}
-      <span class="input">children()<span class="unit">{unit}</span></span>
+      <span class="input">
+        <NumberInput name="setting.{name}" in_use={in_use} has_decimals={has_decimals}/>
+        <span class="unit">{unit}</span>
+      </span>
     </label>
   </form>
 }
