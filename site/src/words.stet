@@ -31,9 +31,13 @@ pub fn in_kilograms(grams: Int) -> Text { "{grams / 1000}.{(grams % 1000).zero_p
 
 pub fn in_tonnes(grams: Int) -> Text { (F64(grams) / 1e6).to_fixed(1) }
 
+// A sliver of water gives a figure that is huge and tells no more. This is the least that would be
+// rounded to 1000.0.
+const least_unwritten_density = 999.95
+
 pub fn density(kilograms: F64?) -> Text {
   known = kilograms else return "no room"
-  if known < 999.95 { "{known.to_fixed(1)} kg/m³" } else { "over 1,000 kg/m³" }
+  if known < least_unwritten_density { "{known.to_fixed(1)} kg/m³" } else { "over 1,000 kg/m³" }
 }
 
 pub fn date(day: Date) -> Text { zone.format("%-d %b %Y", day.start_of_day()) }
@@ -66,4 +70,5 @@ pub fn dates(season: Season) -> Text {
 expect metres(240) == "24 m" and metres(5) == "0.5 m"
 expect hours(1) == "1 hour" and hours(2928) == "2,928 hours"
 expect [47, 48, 73].map(duration) == ["47 hours", "2 days", "3 days 1 hour"]
+expect [some(999.94), some(999.95)].map(density) == ["999.9 kg/m³", "over 1,000 kg/m³"]
 expect [some(24.96), some(1e6), none].map(density) == ["25.0 kg/m³", "over 1,000 kg/m³", "no room"]

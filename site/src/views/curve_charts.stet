@@ -7,7 +7,7 @@ import ../state/farm
 import ../state/focus
 import ../state/trial
 import ../words
-import ./water_chart { Hatch }
+import ./hatch { Hatch }
 
 const chart_pixels = 88.0
 

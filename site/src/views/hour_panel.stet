@@ -85,11 +85,15 @@ fn comfortable_depths() -> Text {
   bands.map(band => words.depths(band.top, min(band.bottom, bottom))).join(", ")
 }
 
+// A range has to end in a figure, and not in “over 1,000”. So ranges stop at the last whole number
+// that `words.density` writes out, and from there on only the lower end is given.
+const range_ceiling = 999.0
+
 fn crowding(room: Room, stock: Stock) -> Text {
   if stock.fish == 0 { return "no fish" }
   (least, most) = (stock.density_in(room.at_most()), stock.density_in(room.comfortable))
   if room.possible == 0 { return words.density(most) }
-  if least is some(low) and most is some(high) and high < 999.0 {
+  if least is some(low) and most is some(high) and high < range_ceiling {
     return "{low.to_fixed(1)} to {words.density(high)}"
   }
 

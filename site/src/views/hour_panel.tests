@@ -85,6 +85,13 @@ test "a sliver of room is over 1,000 kg/m³, and with water in doubt only the le
   expect squeezes(tab, [:harvest]) == ["74,503 fish (298.0 t) or fewer"]
 }
 
+test "crowding is a range only while its upper end is under 999 kg/m³" {
+  sliver = Room { comfortable: 1000, possible: 9000 }
+  stock = Stock { fish: 9989, grams_each: 100, most_per_litre: 25 }
+  expect crowding(sliver, stock) == "99.9 to 998.9 kg/m³"
+  expect crowding(sliver, Stock { ..stock, fish: 9990 }) == "99.9 kg/m³ or more"
+}
+
 test "the hour's verdict is for the net that is drawn, and says so" {
   tab = open_small_farm("w")
   tab.type("Extra depth", "15")

@@ -1,6 +1,7 @@
 // The pen from the side in one hour, with the fish and the sensors' readings.
 import ../drawing/shoal { shoal }
 import ../drawing/water_paths { Coat }
+import ../readings/season { Quantity, profile_of }
 import ../rules/net { Net }
 import ../rules/probes { Depth }
 import ../rules/water { Hour, is_low_reading }
@@ -8,6 +9,7 @@ import ../state/farm
 import ../state/focus
 import ../state/trial
 import ./depth_scale { height, pixels }
+import ./hatch { Stripes }
 
 const water_width = 176.0
 const middle = 88.0
@@ -20,11 +22,7 @@ pub view PenPicture() {
   live shoal_size = if farm.stocks[focus.hour].fish == 0 { 0 } else { fish_drawn }
 
   <svg class="pen" width="268" height={height} role="img" aria-label="The pen from the side">
-    <defs>
-      <pattern id="pen-hatch" width="7" height="7" patternUnits="userSpaceOnUse">
-        <path class="stripe" d="M0 7L7 0M-1 1L1 -1M6 8L8 6"/>
-      </pattern>
-    </defs>
+    <Stripes id="pen-hatch"/>
     <rect class="sea" width={water_width} height={height}/>
     for band in @column.bands.filter(each => each.top < depth_scale.floor) key band.top {
       for coat in Coat.all.filter(each => water_paths.is_in_coat(each, band.water)) {
@@ -75,8 +73,8 @@ view SensorString() {
   }
   for depth in @labelled {
     <g class="reading" transform="translate({string_x} {max(pixels(depth), 5.0)})">
-      <Value x={40.0} hour={@hour} depth={depth} is_oxygen={false}/>
-      <Value x={80.0} hour={@hour} depth={depth} is_oxygen={true}/>
+      <Value x={40.0} hour={@hour} depth={depth} quantity={:temperature}/>
+      <Value x={80.0} hour={@hour} depth={depth} quantity={:oxygen}/>
     </g>
   }
 }
@@ -92,13 +90,12 @@ fn spaced_out(depths: [Depth]) -> List<Depth> {
   kept
 }
 
-view Value(x: F64, hour: Hour, depth: Depth, is_oxygen: Bool) {
-  probes = if is_oxygen { hour.oxygen } else { hour.temperature }
-  probe = probes.first_where(each => each.depth == depth) else return
+view Value(x: F64, hour: Hour, depth: Depth, quantity: Quantity) {
+  probe = profile_of(hour, quantity).first_where(each => each.depth == depth) else return
 
   match probe.reading {
     none => <text x={x} class="dead">"dead"</text>
-    some(reading) if is_oxygen => <text
+    some(reading) if quantity == :oxygen => <text
       x={x}
       class.too-low={is_low_reading(reading, depth, hour.temperature, farm.limits)}
     >

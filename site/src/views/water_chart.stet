@@ -3,6 +3,7 @@ import ../drawing/water_paths { Coat, coat_path }
 import ../state/farm
 import ../state/focus
 import ./depth_scale
+import ./hatch { Hatch }
 import ./net_trial { NetLine }
 
 pub view WaterChart() {
@@ -26,24 +27,6 @@ view CoatOfPaint(coat: Coat) {
   live path = coat_path(coat, farm.columns, depth_scale.floor)
 
   <path class="coat-{coat.name}" d={@path}/>
-}
-
-// Stripes that keep their size at any zoom, in a chart where a pixel is `down` units high.
-pub view Hatch(id: HtmlName, down: F64) {
-  // They only lean a little more or less in a chart that isn't this wide.
-  live across = focus.viewport.width / 700.0
-
-  <defs>
-    <pattern
-      id={id}
-      width="7"
-      height="7"
-      patternUnits="userSpaceOnUse"
-      patternTransform="scale({@across} {down})"
-    >
-      <path class="stripe" d="M0 7L7 0M-1 1L1 -1M6 8L8 6"/>
-    </pattern>
-  </defs>
 }
 
 pub view Legend() {
