@@ -2,7 +2,7 @@ import test_tabs { css, open_tab }
 import time { Date }
 import ./helpers {
   cold_box, drop_file, figures, fill_in, open_deep_farm, open_emptied_farm, open_small_farm,
-  paste_records, room_and_crowding, text_of,
+  paste_records, room_and_crowding, squeezes, text_of,
 }
 
 with test_tabs
@@ -12,6 +12,41 @@ test "the page opens on the whole of the sample summer" {
   expect tab.texts(css(".time-axis span"))
     == ["1 Jun", "15 Jun", "1 Jul", "15 Jul", "1 Aug", "15 Aug", "1 Sep", "15 Sep"]
   expect tab.attribute(css(".water > svg"), "viewBox") == "0 0 2928 455"
+}
+
+// README.md has this file, these settings and these figures.
+test "the first example works as it's written" {
+  set_time_limit(2m)
+  file = """
+    time,temp 1m,temp 10m,temp 20m,temp 30m,o2 1m,o2 10m,o2 20m,o2 30m
+    2026-07-01 10:00,14,13,12,11,95,90,85,80
+    2026-07-01 11:00,18,15,12,11,95,90,85,80
+    2026-07-01 12:00,20,16,12,11,95,90,85,80
+    2026-07-01 13:00,15,13,12,11,95,90,85,80
+    2026-07-01 14:00,15,,12,11,95,90,85,80
+    """
+  tab = open_tab("/")
+  drop_file(tab, "pen.csv", file)
+  for (label, typed) in [
+    ("Number fish", "75000"),
+    ("Mean weight kg", "4"),
+    ("Top ring m round", "100"),
+    ("Straight wall m down", "20"),
+    ("Taper below it m down", "0"),
+  ] {
+    fill_in(tab, label, typed)
+  }
+
+  expect text_of(tab, "#needs") == "300.0 tonnes of fish need 12,000 m³ of comfortable water."
+  expect text_of(tab, ".headline h2")
+    == "The fish were crowded for at least 2 hours, in one squeeze."
+  expect text_of(tab, "#count dd, .notice") == "2 h | 2 h | 1 h"
+  expect figures(tab, [:time] + room_and_crowding)
+    == "1 Jul 12:00 | Crowded | 10–20 m | 7,958 m³ | 0 m³ | 37.7 kg/m³"
+  expect squeezes(tab, [:period, :cause, :net, :harvest])
+    == ["1 Jul 11:00 – 1 Jul 13:00 | Warm water | 25.5 m | 25,265 fish (101.1 t)"]
+  tab.type("Extra depth", "55")
+  expect text_of(tab, "#chart-grip") == "Net to 25.5 m" and squeezes(tab, [:trial]) == ["Gone"]
 }
 
 test "nothing is cut off, and the chart holds still when hours are selected or the net is moved" {
