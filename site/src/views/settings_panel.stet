@@ -15,8 +15,8 @@ fn enter(draft: Draft) {
   if draft != farm.entered { @problem = farm.enter(draft) }
 }
 
-// A form can't be generic in what it reads, but it can read a case. It refuses a value in the words
-// of that case's type.
+// A form can't be generic in what it reads, but it can build a case from its name, which is the
+// only way that most of these are made. It refuses a value in the words of that case's type.
 type Setting =
   | warmest(Celsius)
   | least_oxygen(Saturation)
